@@ -1,0 +1,69 @@
+// Fixes, and the rule for when an upgrade loses one.
+import ./releases { Line, Upgrade, Version }
+
+// The worst comes first.
+pub table Severity | label: Str {
+  critical         | "Critical"
+  high             | "High"
+  medium           | "Medium"
+  low              | "Low"
+}
+
+pub table Module | label: Str {
+  ledger         | "Ledger"
+  billing        | "Billing"
+  payroll        | "Payroll"
+  tax            | "Tax"
+  inventory      | "Inventory"
+  reports        | "Reports"
+  sign_in        | "Sign-in"
+}
+
+// `faulty_lines` are those that were written with the bug. `repairs` has the first patch of each
+// line to carry the fix, and the line's later patches keep it.
+pub data Fix {
+  key id: Int,
+  title: Text,
+  severity: Severity,
+  module: Module,
+  faulty_lines: List<Line>,
+  repairs: List<Version>,
+}
+
+pub fn Fix.label(self) -> Text { "FIX-{@id}" }
+
+pub fn Fix.has_bug(self, version: Version) -> Bool { @faulty_lines.has(version.line) }
+
+pub fn Fix.has_repair(self, version: Version) -> Bool {
+  claim result == any repair in @repairs {
+    repair.line == version.line and repair.patch <= version.patch
+  }
+
+  @repairs.any(repair => repair.line == version.line and repair <= version)
+}
+
+// A bug that the old release never had is a new bug and not a lost fix, so the old release has to
+// have the repair.
+pub fn Fix.is_lost_on(self, upgrade: Upgrade) -> Bool {
+  claim if result {
+    @faulty_lines.has(upgrade.to.line) and not @has_repair(upgrade.to)
+  }
+
+  @has_repair(upgrade.from) and @has_bug(upgrade.to) and not @has_repair(upgrade.to)
+}
+
+// Nobody is warned off a later patch of the line that they're already on.
+pub proof fn a_patch_loses_nothing(fix: Fix, upgrade: Upgrade) {
+  require upgrade.from.line == upgrade.to.line and upgrade.from < upgrade.to
+  claim not fix.is_lost_on(upgrade)
+}
+
+pub fn lost_on(fixes: [Fix], upgrade: Upgrade) -> List<Fix> {
+  claim result == fixes.filter(fix => {
+    fix.has_repair(upgrade.from)
+      and fix.faulty_lines.has(upgrade.to.line)
+      and not fix.has_repair(upgrade.to)
+  })
+
+  fixes.filter(fix => fix.is_lost_on(upgrade))
+}

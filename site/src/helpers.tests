@@ -1,0 +1,30 @@
+// Short ways to write the values that the rules' tests use.
+import ./fixes { Fix, Module, Severity }
+import ./releases { Day, Line, Release, Upgrade, Version }
+
+pub fn version(text: Str) -> Version { Version.parse(text) else panic("that's not a version") }
+
+pub fn line(text: Str) -> Line { Line.parse(text) else panic("that's not a line") }
+
+pub fn release(text: Str, published: Day) -> Release {
+  Release { version: version(text), published }
+}
+
+pub fn upgrade(from: Str, to: Str) -> Upgrade { Upgrade { from: version(from), to: version(to) } }
+
+pub fn fix(
+  id: Int,
+  faulty: Str,
+  repaired: Str,
+  severity: Severity = :high,
+  module: Module = :tax,
+) -> Fix {
+  Fix {
+    id,
+    title: "A bug",
+    severity,
+    module,
+    faulty_lines: faulty.words().list().map(line),
+    repairs: repaired.words().list().map(version),
+  }
+}
