@@ -1,4 +1,5 @@
 // Short ways to write the values that the rules' tests use.
+import ./customers { Installation, Status }
 import ./fixes { Fix, Module, Severity }
 import ./releases { Day, Line, Release, Upgrade, Version }
 
@@ -27,4 +28,12 @@ pub fn fix(
     faulty_lines: faulty.words().list().map(line),
     repairs: repaired.words().list().map(version),
   }
+}
+
+pub fn status(since: Day, running: Str, planned: Str = "") -> Status {
+  Status { since, running: version(running), planned: Version.parse(planned) }
+}
+
+pub fn installation(modules: List<Module>, history: List<Status> = []) -> Installation {
+  Installation { site: "Production", modules, history }
 }

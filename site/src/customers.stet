@@ -1,0 +1,38 @@
+// Customers, what they have installed, and what they plan to install next.
+import ./fixes { Fix, Module }
+import ./releases { Day, Upgrade, Version }
+
+// What an installation runs from a given day on, and where it means to go next.
+pub data Status { since: Day, running: Version, planned: Version? }
+
+pub fn Status.next_upgrade(self) -> Upgrade? { Upgrade { from: @running, to: try @planned } }
+
+// `history` is in order of time.
+pub data Installation { key site: Text, modules: List<Module>, history: List<Status> }
+
+// Returns none if it hadn't been installed yet.
+pub fn Installation.status_on(self, day: Day) -> Status? {
+  claim (result is none) == @history.all(it => it.since > day)
+  claim if result is some(status) {
+    any i in 0..@history.size {
+      @history[i] == status
+        and status.since <= day
+        and every later in i + 1..@history.size { @history[later].since > day }
+    }
+  }
+
+  @history.last_where(it => it.since <= day)
+}
+
+// An installation relies on the fixes that it has in the modules that it uses.
+pub fn Installation.would_lose(self, fix: Fix, upgrade: Upgrade) -> Bool {
+  @modules.has(fix.module) and fix.is_lost_on(upgrade)
+}
+
+pub fn Installation.losses(self, fixes: [Fix], upgrade: Upgrade) -> List<Fix> {
+  claim result == fixes.filter(fix => @modules.has(fix.module) and fix.is_lost_on(upgrade))
+
+  fixes.filter(fix => @would_lose(fix, upgrade))
+}
+
+pub data Customer { key name: Text, installations: List<Installation> }
