@@ -1,0 +1,82 @@
+// How long newer lines waited for fixes that an older line already had.
+import ./filter { Filter }
+import ./fixes { Fix }
+import ./releases { Day, Line, Release, Upgrade, possible_upgrades }
+import ./vendor { Vendor }
+
+// One line's wait for one fix. `source` is the first release of an older line to have the fix, and
+// `arrival` is the first of this line, or none if it's still waiting.
+pub data Delay { key line: Line, source: Release, arrival: Release?, days: Size }
+
+pub fn Delay.is_open(self) -> Bool { @arrival is none }
+
+// Returns none if the line has nothing to wait for: it never had the bug, it isn't out yet, or no
+// older line has the fix. Releases after `day` aren't known yet, so they play no part.
+pub fn delay_for(releases: [Release], fix: Fix, line: Line, day: Day) -> Delay? {
+  spec known = releases.filter(it => it.published <= day)
+  claim (result is not none)
+    == (fix.faulty_lines.has(line)
+      and known.any(it => it.version.line == line)
+      and known.any(it => it.version.line < line and fix.has_repair(it.version)))
+  claim if result is some(delay) {
+    delay.is_open() == not known.any(it => it.version.line == line and fix.has_repair(it.version))
+  }
+
+  if not fix.faulty_lines.has(line) { return none }
+  out = releases.filter(it => it.is_out(day))
+  launch = try first_out(out, it => it.version.line == line)
+  source = try first_out(out, it => it.version.line < line and fix.has_repair(it.version))
+  arrival = first_out(out, it => it.version.line == line and fix.has_repair(it.version))
+
+  // A line can't be late before it exists, and one that had the fix first didn't wait at all.
+  start = max(source.published, launch.published)
+  end = arrival?.published else day
+  Delay { line, source, arrival, days: max(0, end - start) }
+}
+
+fn first_out(releases: [Release], is_wanted: fn(Release) -> Bool) -> Release? {
+  releases.filter(is_wanted).min_by(it => it.published)
+}
+
+// A fix, and the wait for it in each newer line. There's at least one.
+pub data FixDelays { fix: Fix, delays: List<Delay> }
+
+pub fn FixDelays.is_open(self) -> Bool { @delays.any(it => it.is_open()) }
+
+pub fn FixDelays.longest(self) -> Size { @delays.map(it => it.days).max() else 0 }
+
+// Returns the delays that pass the filter. If that picks upgrades, they're the delays of the fixes
+// that those upgrades lose, in the lines that they go to.
+pub fn delays_on(vendor: Vendor, day: Day, filter: Filter) -> List<FixDelays> {
+  picked = possible_upgrades(vendor.releases, day).filter(it => filter.admits_upgrade(it))
+  var found = List<FixDelays>()
+  for fix in vendor.fixes {
+    if not filter.admits_fix(fix) { continue }
+    delays = fix.faulty_lines.sorted()
+      .filter(line => not filter.picks_upgrades() or is_lost_into(line, fix, picked))
+      .filter_map(line => delay_for(vendor.releases, fix, line, day))
+    if not delays.is_empty() { found.push(FixDelays { fix, delays }) }
+  }
+
+  found
+}
+
+fn is_lost_into(line: Line, fix: Fix, upgrades: [Upgrade]) -> Bool {
+  upgrades.any(it => it.to.line == line and fix.is_lost_on(it))
+}
+
+// An open wait has no length yet, so it's kept out of the median.
+pub data DelaySummary { open_count: Size, longest_open: Size?, median_closed: F64? }
+
+pub fn summarize(rows: [FixDelays]) -> DelaySummary {
+  all = rows.flat_map(it => it.delays)
+  open = all.filter(it => it.is_open()).map(it => it.days)
+  closed = all.filter(it => not it.is_open()).map(it => it.days)
+  DelaySummary { open_count: open.size, longest_open: open.max(), median_closed: median(closed) }
+}
+
+fn median(numbers: [Size]) -> F64? {
+  if numbers.is_empty() { return none }
+  ordered = numbers.sorted()
+  F64(ordered[(ordered.size - 1) / 2] + ordered[ordered.size / 2]) / 2.0
+}
