@@ -3,7 +3,7 @@ import ./customers { Customer, Installation }
 import ./filter { Filter }
 import ./fixes { Fix }
 import ./releases { Day }
-import ./vendor { Vendor, has_distinct_names }
+import ./records { Vendor, has_distinct_names }
 
 // One and the same installation and fix have to pass every part of the filter. A critical loss in
 // Tax and a low one in Payroll don't add up to a critical one in Payroll.

@@ -2,7 +2,7 @@
 import ./filter { Filter }
 import ./fixes { Fix }
 import ./releases { Day, Line, Release, Upgrade, possible_upgrades }
-import ./vendor { Vendor }
+import ./records { Vendor }
 
 // One line's wait for one fix. `source` is the first release of an older line to have the fix, and
 // `arrival` is the first of this line, or none if it's still waiting.
