@@ -1,0 +1,43 @@
+// The numbers in the grid of upgrades.
+import ./affected { count_affected }
+import ./filter { Filter }
+import ./fixes { lost_on }
+import ./records { Vendor }
+import ./releases { Day, Upgrade, possible_upgrades }
+
+// `customers` is how many plan this upgrade and rely on a fix that it loses.
+pub data Cell { lost: Size, customers: Size }
+
+// Returns a cell for each upgrade that's possible on the day. The grid is where upgrades are
+// picked, so it follows only the parts of the filter that are about fixes.
+pub fn cells_on(vendor: Vendor, day: Day, filter: Filter) -> Map<Upgrade, Cell> {
+  Map.of(possible_upgrades(vendor.releases, day), it => (it, cell_for(vendor, day, filter, it)))
+}
+
+fn cell_for(vendor: Vendor, day: Day, filter: Filter, upgrade: Upgrade) -> Cell {
+  claim result.lost == vendor.fixes.count(fix => fix.is_lost_on(upgrade) and filter.admits_fix(fix))
+
+  Cell {
+    lost: lost_on(vendor.fixes, upgrade).count(fix => filter.admits_fix(fix)),
+    customers: count_affected(vendor, day, Filter { ..filter, from: upgrade.from, to: upgrade.to }),
+  }
+}
+
+// The scale is fixed, so that a color means the same on every date and under every filter.
+pub table Heat | label: Str {
+  clear        | "0"
+  faint        | "1"
+  warm         | "2–3"
+  hot          | "4–6"
+  burning      | "7–11"
+  scorching    | "12+"
+}
+
+pub table heat_of(lost: Size) -> Heat {
+  0      => :clear
+  1      => :faint
+  2..=3  => :warm
+  4..=6  => :hot
+  7..=11 => :burning
+  else   => :scorching
+}

@@ -1,0 +1,119 @@
+// The grid, with a row for each release to upgrade from and a column for each to upgrade to.
+import ./filter { Filter }
+import ./grid { Cell, Heat, cells_on, heat_of }
+import ./releases { Release, Upgrade, lines_of }
+import ./sample { vendor }
+
+// Nothing is newer than the last release, or older than the first.
+const rows: List<Release> = vendor.releases[..vendor.releases.size - 1]
+const columns: List<Release> = vendor.releases[1..]
+
+live day = sample.opening_day
+live cells = cells_on(vendor, @day, Filter {})
+
+pub view UpgradeGrid() {
+  <section class="panel" aria-labelledby="grid-title">
+    <header>
+      <h2 id="grid-title">"Fixes lost on each upgrade"</h2>
+      <p id="grid-summary">
+        "{@cells.count((_, cell) => cell.lost > 0)} of {@cells.size} possible upgrades lose a fix."
+      </p>
+    </header>
+    <div class="map">
+      <div class="scroller">
+        <table role="grid" aria-labelledby="grid-title">
+          <ColumnHeadings/>
+          for line in lines_of(rows) key line {
+            releases = rows.filter(it => it.version.line == line)
+            <tbody>
+              for i, from in releases {
+                <tr>
+                  if i == 0 {
+                    <th class="line from" scope="rowgroup" rowspan={releases.size}>
+                      <span>"From {line.label()}"</span>
+                    </th>
+                  }
+                  <PatchHeading release={from} is_row={true}/>
+                  for to in columns { <Square from={from} to={to}/> }
+                </tr>
+              }
+            </tbody>
+          }
+        </table>
+      </div>
+      <Legend/>
+    </div>
+  </section>
+}
+
+view ColumnHeadings() {
+  <thead>
+    <tr>
+      <td class="corner" colspan="2" rowspan="2"></td>
+      for line in lines_of(columns) key line {
+        <th class="line to" scope="colgroup" colspan={columns.count(it => it.version.line == line)}>
+          <span>"To {line.label()}"</span>
+        </th>
+      }
+    </tr>
+    <tr>
+      for to in columns { <PatchHeading release={to} is_row={false}/> }
+    </tr>
+  </thead>
+}
+
+view PatchHeading(release: Release, is_row: Bool) {
+  <th
+    class="patch"
+    scope={if is_row { "row" } else { "col" }}
+    class.unpublished={not release.is_out(@day)}
+    class.starts-line={not is_row and starts_line(release)}
+  >
+    ".{release.version.patch}"
+  </th>
+}
+
+fn starts_line(release: Release) -> Bool {
+  not vendor.releases.any(
+    it => it.version.line == release.version.line and it.version < release.version
+  )
+}
+
+view Square(from: Release, to: Release) {
+  upgrade = Upgrade { from: from.version, to: to.version }
+
+  <td class.starts-line={starts_line(to) and upgrade.from < upgrade.to}>
+    if @cells.get(upgrade) is some(cell) {
+      <span
+        class="square heat-{heat_of(cell.lost).name}"
+        class.has-customers={cell.customers > 0}
+        role="img"
+        aria-label={describe(upgrade, cell)}
+        data-tip={describe(upgrade, cell)}
+        data-upgrade={upgrade.label()}
+      >
+        if cell.lost > 0 { "{cell.lost}" }
+      </span>
+    } else if upgrade.from < upgrade.to {
+      <span class="square unpublished"></span>
+    }
+  </td>
+}
+
+fn describe(upgrade: Upgrade, cell: Cell) -> Text {
+  loses = "{upgrade.label()} loses {cell.lost.with_noun("fix", "fixes")}"
+  if cell.customers == 0 { return loses }
+  "{loses}, affecting {cell.customers.with_noun("customer", "customers")}"
+}
+
+view Legend() {
+  <div class="legend">
+    <div class="scale">
+      for heat in Heat.all { <span class="square heat-{heat.name}">{heat.label}</span> }
+    </div>
+    <p>
+      <span class="square heat-warm has-customers"></span>"An affected customer plans this upgrade"
+    </p>
+    <p><span class="square unpublished"></span>"Not published yet"</p>
+  </div>
+}
