@@ -30,6 +30,13 @@ main.page-width { padding-block: 1rem 2rem; }
 .panel h2 { margin: 0; font-family: var(--font-heading); font-size: 1.3rem; }
 .panel > header p { margin: 0.1rem 0 0; color: var(--muted-foreground); font-size: 0.87rem; }
 
+.pip { flex: none; display: inline-block; width: 0.6rem; height: 0.6rem; border-radius: 50%; background: var(--tone); }
+[aria-pressed="true"] > .pip { outline: 1.5px solid var(--primary-foreground); }
+.severity-critical { --tone: light-dark(#b3202f, #ff6b78); }
+.severity-high { --tone: light-dark(#ea7a2c, #ffa05c); }
+.severity-medium { --tone: light-dark(#dcb11f, #e8cd5a); }
+.severity-low { --tone: light-dark(#8d9bb0, #8d9bb0); }
+
 /* More lost fixes look darker on a light page, and brighter on a dark one. */
 .heat-clear { background: light-dark(#e7efe8, #232d29); color: var(--muted-foreground); }
 .heat-faint { background: light-dark(#fde7b3, #54401f); color: light-dark(#4a2c00, #ffeac2); }

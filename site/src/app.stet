@@ -1,4 +1,5 @@
 import widgets/tooltips
+import ./filter_view { ActiveFilters, FilterBar }
 import ./grid_view { UpgradeGrid }
 
 view Page() {
@@ -11,7 +12,11 @@ view Page() {
     </div>
   </header>
   <main class="page-width">
-    <div class="panels"><UpgradeGrid/></div>
+    <FilterBar/>
+    <div class="panels">
+      <UpgradeGrid/>
+      <div class="stack"><ActiveFilters/></div>
+    </div>
   </main>
   <tooltips.Tooltips delay={120ms}/>
 }

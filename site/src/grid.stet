@@ -3,7 +3,7 @@ import ./affected { count_affected }
 import ./filter { Filter }
 import ./fixes { lost_on }
 import ./records { Vendor }
-import ./releases { Day, Upgrade, possible_upgrades }
+import ./releases { Day, Upgrade, Version, possible_upgrades }
 
 // `customers` is how many plan this upgrade and rely on a fix that it loses.
 pub data Cell { lost: Size, customers: Size }
@@ -22,6 +22,9 @@ fn cell_for(vendor: Vendor, day: Day, filter: Filter, upgrade: Upgrade) -> Cell 
     customers: count_affected(vendor, day, Filter { ..filter, from: upgrade.from, to: upgrade.to }),
   }
 }
+
+// A square of the grid, or with one side left out, a whole row or column.
+pub data Pick { from: Version? = none, to: Version? = none }
 
 // The scale is fixed, so that a color means the same on every date and under every filter.
 pub table Heat | label: Str {

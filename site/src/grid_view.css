@@ -24,7 +24,10 @@ tbody tr:first-child > * { border-top: 1px solid var(--rule); }
 .line.from span { display: inline-block; writing-mode: vertical-rl; rotate: 180deg; vertical-align: middle; }
 .line.to { padding-bottom: 2px; }
 .patch { color: var(--muted-foreground); font-weight: 500; font-size: inherit; }
-.patch.unpublished { opacity: 0.4; }
+.patch button { display: block; width: 100%; min-height: 0; padding: 0.1rem 0; border-radius: 3px; color: inherit; font: inherit; text-align: center; }
+.patch button:hover:enabled { background: var(--selected); }
+.patch button:disabled { opacity: 0.4; }
+.patch.is-marked button:enabled { background: var(--primary); color: var(--primary-foreground); }
 
 .square {
   position: relative;
@@ -35,8 +38,13 @@ tbody tr:first-child > * { border-top: 1px solid var(--rule); }
   border-radius: 3px;
   font-weight: 600;
   line-height: 1;
-  transition: background-color 150ms;
+  transition: background-color 150ms, opacity 150ms;
 }
+
+button.square { min-height: 0; padding: 0; font-size: inherit; }
+button.square:hover { z-index: 1; outline: 2px solid var(--primary); opacity: 1; }
+button.square[aria-pressed="true"] { z-index: 1; outline: 3px solid var(--primary); outline-offset: 1px; }
+.is-dimmed { opacity: 0.45; }
 
 .square.unpublished { border: 1px dashed var(--border); }
 

@@ -1,15 +1,22 @@
 // The grid, with a row for each release to upgrade from and a column for each to upgrade to.
 import ./filter { Filter }
-import ./grid { Cell, Heat, cells_on, heat_of }
+import ./grid { Cell, Heat, Pick, cells_on, heat_of }
 import ./releases { Release, Upgrade, lines_of }
 import ./sample { vendor }
+import ./state
 
 // Nothing is newer than the last release, or older than the first.
 const rows: List<Release> = vendor.releases[..vendor.releases.size - 1]
 const columns: List<Release> = vendor.releases[1..]
 
-live day = sample.opening_day
-live cells = cells_on(vendor, @day, Filter {})
+live cells = cells_on(vendor, state.day, state.filter)
+live picked = Pick { from: state.filter.from, to: state.filter.to }
+
+// Picking the same thing again lets go of it.
+fn toggle(pick: Pick) {
+  next = if @picked == pick { Pick {} } else { pick }
+  state.set_filter(Filter { ..state.filter, from: next.from, to: next.to })
+}
 
 pub view UpgradeGrid() {
   <section class="panel" aria-labelledby="grid-title">
@@ -63,13 +70,25 @@ view ColumnHeadings() {
 }
 
 view PatchHeading(release: Release, is_row: Bool) {
+  pick = if is_row { Pick { from: release.version } } else { Pick { to: release.version } }
+  label = "Upgrades {if is_row { "from" } else { "to" }} {release.version.label()}"
+
   <th
     class="patch"
     scope={if is_row { "row" } else { "col" }}
-    class.unpublished={not release.is_out(@day)}
+    class.is-marked={(if is_row { @picked.from } else { @picked.to }) == release.version}
     class.starts-line={not is_row and starts_line(release)}
   >
-    ".{release.version.patch}"
+    <button
+      class="plain"
+      disabled={not release.is_out(state.day)}
+      aria-label={label}
+      aria-pressed={@picked == pick}
+      data-tip={label}
+      on.click={toggle(pick)}
+    >
+      ".{release.version.patch}"
+    </button>
   </th>
 }
 
@@ -81,19 +100,22 @@ fn starts_line(release: Release) -> Bool {
 
 view Square(from: Release, to: Release) {
   upgrade = Upgrade { from: from.version, to: to.version }
+  pick = Pick { from: from.version, to: to.version }
 
   <td class.starts-line={starts_line(to) and upgrade.from < upgrade.to}>
     if @cells.get(upgrade) is some(cell) {
-      <span
-        class="square heat-{heat_of(cell.lost).name}"
+      <button
+        class="plain square heat-{heat_of(cell.lost).name}"
         class.has-customers={cell.customers > 0}
-        role="img"
+        class.is-dimmed={not state.filter.admits_upgrade(upgrade)}
+        aria-pressed={@picked == pick}
         aria-label={describe(upgrade, cell)}
         data-tip={describe(upgrade, cell)}
         data-upgrade={upgrade.label()}
+        on.click={toggle(pick)}
       >
         if cell.lost > 0 { "{cell.lost}" }
-      </span>
+      </button>
     } else if upgrade.from < upgrade.to {
       <span class="square unpublished"></span>
     }

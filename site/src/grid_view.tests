@@ -1,9 +1,8 @@
 import test_tabs { css, open_tab }
 import ./model
+import ./targets { choice, square }
 
 with test_tabs
-
-fn square(upgrade: Str) -> Text { css("[data-upgrade='{upgrade}']") }
 
 test "the grid has a square for each possible upgrade, with the fixes that it loses" {
   tab = open_tab("/")
@@ -24,4 +23,33 @@ test "a square is colored by its losses, and ringed if it affects a customer" {
     == true
   expect tab.attribute(square("7.4.12 → 8.0.3"), "class")?.contains("heat-scorching") == true
   expect tab.count(css("[data-upgrade].has-customers")) == 18
+}
+
+test "a square is picked by a click, and let go by another" {
+  tab = open_tab("/")
+  tab.click(square("7.4.11 → 8.0.7"))
+  expect tab.address() == "/?from=7.4.11&to=8.0.7"
+  expect tab.attribute(square("7.4.11 → 8.0.7"), "aria-pressed") == "true"
+  expect tab.count(css("[data-upgrade].is-dimmed")) == 189
+  tab.click(square("7.4.11 → 8.0.7"))
+  expect tab.address() == "/" and tab.count(css(".is-dimmed")) == 0
+}
+
+test "a heading picks its whole row or column, unless its release isn't out" {
+  tab = open_tab("/")
+  tab.click("Upgrades from 8.1.4")
+  expect tab.texts(css("[data-upgrade]:not(.is-dimmed)")) == ["10", "5", "1"]
+  tab.click("Upgrades to 8.0.3")
+  expect tab.texts(css("[data-upgrade]:not(.is-dimmed)")) == ["", "2", "5", "8", "12", "15"]
+  expect tab.is_disabled("Upgrades to 8.0.9")
+}
+
+test "the squares count only the chosen severity and module" {
+  tab = open_tab("/")
+  tab.click(choice("Critical"))
+
+  // These are 2138, 2185, 2231 and 2259, and only the last is in Billing.
+  expect tab.texts(square("7.4.12 → 8.0.3")) == ["4"]
+  tab.click(choice("Billing"))
+  expect tab.texts(square("7.4.12 → 8.0.3")) == ["1"]
 }

@@ -1,0 +1,50 @@
+// All that a person has chosen. It lives in the page's address, so that a link or a reload shows
+// the same thing, and Back undoes a choice.
+import time
+import url
+import web
+import ./calendar { date_of }
+import ./filter { Filter }
+import ./fixes { Module, Severity }
+import ./releases { Day, Version }
+import ./sample { first_day, last_day, opening_day, vendor }
+
+pub data Choices { day: Day = opening_day, filter: Filter = Filter {} }
+
+// An address can be typed by hand, so whatever isn't in the records is ignored.
+pub fn Choices.read(address: Str) -> Choices {
+  query = Map.of(web.query_pairs(address), pair => pair)
+  Choices { day: read_day(query.get("date") else ""), filter: read_filter(query) }
+}
+
+fn read_day(text: Str) -> Day {
+  date = time.Date.parse(text) else return opening_day
+  date.day_number().clamp(first_day, last_day)
+}
+
+fn read_filter(query: Map<Text, Text>) -> Filter {
+  Filter {
+    from: read_version(query.get("from") else ""),
+    to: read_version(query.get("to") else ""),
+    severity: Severity.from_name(query.get("severity") else ""),
+    module: Module.from_name(query.get("module") else ""),
+    fix_id: vendor.fixes.first_where(fix => query.get("fix") == "{fix.id}")?.id,
+  }
+}
+
+fn read_version(text: Str) -> Version? {
+  vendor.releases.first_where(it => it.version.label() == text)?.version
+}
+
+pub fn Choices.address(self) -> Href {
+  var query = ""
+  if @day != opening_day { url.add_param(edit query, "date", "{date_of(@day)}") }
+  if @filter.from is some(from) { url.add_param(edit query, "from", from.label()) }
+  if @filter.to is some(to) { url.add_param(edit query, "to", to.label()) }
+  if @filter.severity is some(severity) { url.add_param(edit query, "severity", severity.name) }
+  if @filter.module is some(module) { url.add_param(edit query, "module", module.name) }
+  if @filter.fix_id is some(id) { url.add_param(edit query, "fix", "{id}") }
+
+  path = if query.is_empty() { "/" } else { "/?{query}" }
+  Href.on_this_site(path) else panic("the query is encoded")
+}

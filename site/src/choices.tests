@@ -1,0 +1,20 @@
+import ./calendar { day_of }
+import ./helpers { version }
+
+test "choices read back from their address" (severity: Severity?, module: Module?, days: u8) {
+  filter = Filter { from: version("7.4.10"), to: version("8.0.5"), severity, module, fix_id: 2185 }
+  chosen = Choices { day: first_day + days, filter }
+  expect Choices.read(chosen.address()) == chosen
+}
+
+test "the first screen has a bare address" { expect Choices {}.address() == "/" }
+
+test "what isn't in the records is ignored" {
+  address = "/?date=2026-02-30&from=1.2.3&to=x&severity=dire&module=&fix=1"
+  expect Choices.read(address) == Choices {}
+}
+
+test "a date outside the records moves to their nearest end" {
+  expect Choices.read("/?date=9999-12-31").day == day_of("2026-12-31")
+  expect Choices.read("/?date=0001-01-01").day == day_of("2026-04-01")
+}

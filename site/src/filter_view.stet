@@ -1,0 +1,95 @@
+// The buttons for severities and modules, and the chips that show what else has been picked.
+import icons { Icon }
+import ./affected { count_affected }
+import ./filter { Filter }
+import ./fixes { Module, Severity }
+import ./sample { vendor }
+import ./state { set_filter, toggled }
+
+pub view FilterBar() {
+  filter = state.filter
+
+  <section class="filters" aria-label="Filters">
+    <div class="choices" role="group" aria-label="Severity">
+      for severity in Severity.all {
+        <Choice
+          label={severity.label}
+          severity={severity}
+          is_on={filter.severity == severity}
+          shows={Filter { ..filter, severity }}
+          on.press={set_filter(Filter { ..filter, severity: toggled(filter.severity, severity) })}
+        />
+      }
+    </div>
+    <div class="choices" role="group" aria-label="Module">
+      for module in Module.all {
+        <Choice
+          label={module.label}
+          is_on={filter.module == module}
+          shows={Filter { ..filter, module }}
+          on.press={set_filter(Filter { ..filter, module: toggled(filter.module, module) })}
+        />
+      }
+    </div>
+  </section>
+}
+
+// The number on a button is how many customers there are under the filter that it `shows`.
+view Choice(label: Str, severity: Severity? = none, is_on: Bool, shows: Filter, on.press) {
+  live count = count_affected(vendor, state.day, shows)
+
+  <button
+    class="choice"
+    class.is-empty={@count == 0}
+    aria-pressed={is_on}
+    data-choice={label}
+    data-tip="{@count.with_noun("customer", "customers")} would lose a fix of this kind"
+    on.click={on.press()}
+  >
+    if severity is some(level) { <span class="pip severity-{level.name}"></span> }
+    "{label} "
+    <b>"{@count}"</b>
+  </button>
+}
+
+// Says in words what the lists are narrowed to, with a way out of each part.
+pub view ActiveFilters() {
+  filter = state.filter
+
+  <div class="active" id="active-filters" tabindex="-1">
+    if filter.is_empty() {
+      <p class="muted">"Click a square, a severity or a module to narrow the lists."</p>
+    }
+    if picked_upgrades(filter) is some(label) {
+      <Chip label={label} without={Filter { ..filter, from: none, to: none }}/>
+    }
+    if filter.severity is some(severity) {
+      <Chip label={severity.label} without={Filter { ..filter, severity: none }}/>
+    }
+    if filter.module is some(module) {
+      <Chip label={module.label} without={Filter { ..filter, module: none }}/>
+    }
+    if filter.fix_id is some(id) {
+      <Chip label="FIX-{id}" without={Filter { ..filter, fix_id: none }}/>
+    }
+    if not filter.is_empty() {
+      <button class="link" on.click={set_filter(Filter {})}>"Clear filters"</button>
+    }
+  </div>
+}
+
+fn picked_upgrades(filter: Filter) -> Text? {
+  match (filter.from, filter.to) {
+    (some(from), some(to)) => "{from.label()} → {to.label()}"
+    (some(from), none) => "From {from.label()}"
+    (none, some(to)) => "To {to.label()}"
+    (none, none) => none
+  }
+}
+
+view Chip(label: Str, without: Filter) {
+  <button class="picked" aria-label="Remove filter: {label}" on.click={set_filter(without)}>
+    {label}
+    <Icon name={icons.x}/>
+  </button>
+}
