@@ -25,10 +25,13 @@ main.page-width { padding-block: 1rem 2rem; }
 
 .panels { display: grid; grid-template-columns: minmax(0, 1fr) minmax(0, 1.1fr); gap: 1rem; align-items: start; }
 
-.panel { min-width: 0; padding: 1rem 1.1rem; border: 1px solid var(--border); border-radius: 12px; background: var(--card); }
+.panel { --background: var(--card); min-width: 0; padding: 1rem 1.1rem; border: 1px solid var(--border); border-radius: 12px; background: var(--card); }
 .panel > header { margin-bottom: 0.75rem; }
 .panel h2 { margin: 0; font-family: var(--font-heading); font-size: 1.3rem; }
 .panel > header p { margin: 0.1rem 0 0; color: var(--muted-foreground); font-size: 0.87rem; }
+
+.nothing { margin: 0; padding: 1.25rem; border-radius: var(--radius); background: var(--muted); color: var(--muted-foreground); text-align: center; }
+.version { font-variant-numeric: tabular-nums; white-space: nowrap; }
 
 .pip { flex: none; display: inline-block; width: 0.6rem; height: 0.6rem; border-radius: 50%; background: var(--tone); }
 [aria-pressed="true"] > .pip { outline: 1.5px solid var(--primary-foreground); }

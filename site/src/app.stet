@@ -1,5 +1,6 @@
 import widgets/tooltips
-import ./filter_view { ActiveFilters, FilterBar }
+import ./customers_view { AffectedCustomers }
+import ./filter_view { FilterBar }
 import ./grid_view { UpgradeGrid }
 
 view Page() {
@@ -15,7 +16,7 @@ view Page() {
     <FilterBar/>
     <div class="panels">
       <UpgradeGrid/>
-      <div class="stack"><ActiveFilters/></div>
+      <div class="stack"><AffectedCustomers/></div>
     </div>
   </main>
   <tooltips.Tooltips delay={120ms}/>

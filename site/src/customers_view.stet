@@ -1,0 +1,110 @@
+// The table of affected customers.
+import fields
+import extra/data_table { Column, Query }
+import extra/data_table/pagination { Pagination }
+import ./filter_view { ActiveFilters }
+import ./fixes { Severity }
+import ./report { Entry, report_on }
+import ./sample { vendor }
+import ./state
+
+const page_size = 7
+
+// What the table sorts an entry by.
+data Row { name: Text, worst: Severity, lost: Size }
+pub Row is fields.Fields
+
+live entries = report_on(vendor, state.day, state.filter)
+
+fn row_for(entry: Entry) -> Row {
+  worst = entry.lost.first() else panic("an affected customer loses a fix")
+  Row { name: entry.name, worst: worst.severity, lost: entry.lost.size }
+}
+
+fn columns() -> List<Column> {
+  [
+    data_table.column("name", "Customer"),
+    data_table.column("upgrade", "Next upgrade", has_data: false),
+    data_table.column("worst", "Worst"),
+    data_table.column("lost", "Lost"),
+    data_table.column("safe", "Earliest safe", has_data: false),
+  ]
+}
+
+pub view AffectedCustomers() {
+  var query = Query { page_size }
+  live table = data_table.table(
+    @entries.map(row_for).sorted_by(row => -row.lost),
+    row => row.name,
+    columns(),
+    @query,
+    default_sort: "worst",
+    on.query: @query = value,
+  )
+
+  task return_to_first_page {
+    restart on state.filter
+
+    @query.page = 1
+  }
+
+  <section class="panel" id="customers" aria-labelledby="customers-title">
+    <header>
+      <h2 id="customers-title">"Affected customers"</h2>
+      <ActiveFilters/>
+    </header>
+    if @entries.is_empty() {
+      <p class="nothing">{why_nobody()}</p>
+    } else {
+      <data_table.Table table={@table} label="Affected customers">
+        view cell(row, field) {
+          if @entries.first_where(it => it.name == row.name) is some(entry) {
+            <EntryCell entry={entry} row={row} field={field}/>
+          }
+        }
+      </data_table.Table>
+      <footer>
+        <p id="customer-count">
+          "{@entries.size.with_noun("customer", "customers")}, each counted once"
+        </p>
+        if @table.page_count > 1 {
+          <Pagination
+            page={@table.page_number}
+            page_count={@table.page_count}
+            on.change={@query.page = value}
+          />
+        }
+      </footer>
+    }
+  </section>
+}
+
+fn why_nobody() -> Text {
+  if state.filter.is_empty() {
+    return "Nobody's next upgrade loses a fix that they rely on."
+  }
+
+  if not state.filter.picks_upgrades() { return "Nobody's next upgrade loses a fix of this kind." }
+  "Nobody who plans such an upgrade would lose a fix of this kind that they rely on."
+}
+
+// A customer with several installations at risk gets a line for each.
+view EntryCell(entry: Entry, row: Row, field: Str) {
+  match field {
+    "name" => <span class="name">{entry.name}</span>
+    "upgrade" => for risk in entry.risks {
+      <div class="version" data-tip={risk.site}>{risk.upgrade.label()}</div>
+    }
+    "worst" => <span class="worst">
+      <span class="pip severity-{row.worst.name}"></span>{row.worst.label}
+    </span>
+    "lost" => "{row.lost}"
+    else => for risk in entry.risks {
+      if risk.recommended is some(release) {
+        <div class="version success">{release.version.label()}</div>
+      } else {
+        <div class="muted">"None yet"</div>
+      }
+    }
+  }
+}

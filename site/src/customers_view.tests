@@ -1,0 +1,57 @@
+import test_tabs { css, open_tab }
+import ./targets { choice, square }
+
+with test_tabs
+
+fn rows() -> Text { css("#customers tbody tr") }
+
+test "the customers with most at stake come first" {
+  tab = open_tab("/")
+  expect tab.texts(css("#customer-count")) == ["34 customers, each counted once"]
+  expect tab.texts(rows())[..2] == [
+    "Dunmore Timber 7.4.12 → 8.1.3 Critical 5 8.0.8",
+    "Greyfriar Press 8.0.8 → 9.0.1 Critical 5 9.0.2",
+  ]
+}
+
+test "a square leaves the customers who plan that upgrade" {
+  tab = open_tab("/")
+  tab.click(square("8.0.8 → 8.1.4"))
+  expect tab.texts(rows()) == [
+    "Amberline Foods 8.0.8 → 8.1.4 Critical 1 9.0.2",
+    "Dapple Textiles 8.0.8 → 8.1.4 Medium 1 None yet",
+  ]
+}
+
+test "a customer with three installations at risk has one row" {
+  tab = open_tab("/")
+  expect tab.texts(css("#customers tbody tr", showing: "Nettlefold")) == [
+    "Nettlefold Cycles 7.4.11 → 8.0.7 8.0.8 → 9.0.1 7.4.12 → 9.0.2 Critical 4 7.4.12 None yet 8.0.8",
+  ]
+}
+
+test "a filter changes the losses that are listed, and not the advice" {
+  tab = open_tab("/?from=8.0.8&to=9.0.1")
+  tab.click(choice("Payroll"))
+
+  // 9.0.2 repairs Bramble's payroll bug, but not the low one in Reports.
+  expect tab.texts(rows()) == [
+    "Bramble Hotels 8.0.8 → 9.0.1 Critical 1 None yet",
+    "Greyfriar Press 8.0.8 → 9.0.1 Critical 1 9.0.2",
+  ]
+}
+
+test "a new filter goes back to the first page" {
+  tab = open_tab("/")
+  tab.click("Page 2")
+  expect not tab.is_visible("Dunmore Timber")
+  tab.click(choice("Critical"))
+  expect tab.is_visible("Dunmore Timber")
+}
+
+test "an empty list says why" {
+  tab = open_tab("/?date=2026-04-01")
+  expect tab.is_visible("Nobody's next upgrade loses a fix that they rely on.")
+  tab.click(choice("Tax"))
+  expect tab.is_visible("Nobody's next upgrade loses a fix of this kind.")
+}

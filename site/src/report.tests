@@ -1,0 +1,32 @@
+import ./helpers { fix, installation, release, status, version }
+
+// Both of Acme's installations would lose the low fix, and one would lose the critical fix too.
+fn acme(filter: Filter) -> Entry {
+  sites = [
+    installation([:tax, :payroll], [status(0, "1.0.1", "2.0.0")]),
+    installation([:payroll], [status(0, "1.0.1", "2.0.0")]),
+    installation([:ledger], [status(0, "1.0.1", "2.0.0")]),
+  ]
+  vendor = Vendor {
+    releases: [release("2.0.0", 0), release("2.0.1", 0), release("2.0.2", 0)],
+    fixes: [
+      fix(1, "1.0 2.0", "1.0.1 2.0.2", severity: :low, module: :payroll),
+      fix(2, "1.0 2.0", "1.0.1 2.0.1", severity: :critical, module: :tax),
+    ],
+    customers: [Customer { name: "Acme", installations: sites }],
+  }
+
+  [entry] = report_on(vendor, 0, filter) else panic("Acme is listed once")
+  entry
+}
+
+test "an entry has the installations at risk, and each lost fix once" {
+  expect acme(Filter {}).risks.map(it => it.lost.size) == [2, 1]
+  expect acme(Filter {}).lost.map(it => it.id) == [2, 1]
+}
+
+test "a fix that the filter hides still decides the recommendation" {
+  entry = acme(Filter { severity: :critical })
+  expect entry.lost.map(it => it.id) == [2]
+  expect entry.risks.map(it => it.recommended?.version) == [some(version("2.0.2"))]
+}
