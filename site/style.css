@@ -8,7 +8,7 @@
   --radius: 8px;
   --paper: light-dark(#f5f2ec, #141517);
   --rule: light-dark(#cfc8bb, #4a4b50);
-  --night: light-dark(#14213a, #0d1526);
+  --night: #14213a;
   --on-night: #f4f1ea;
   --on-night-muted: #a9b5cc;
   --ember: #ff9466;
@@ -19,13 +19,19 @@ html, body { background: var(--paper); }
 .page-width { box-sizing: border-box; max-width: 90rem; margin-inline: auto; padding-inline: clamp(0.75rem, 2vw, 2rem); }
 main.page-width { padding-block: 1rem 2rem; }
 
-.masthead { padding-block: 1.1rem 0.75rem; background: var(--night); color: var(--on-night); }
-.masthead h1 { margin: 0; font-size: 1.75rem; letter-spacing: -0.01em; }
-.masthead p { margin: 0.15rem 0 0; color: var(--on-night-muted); font-size: 0.9rem; }
+.masthead { padding-block: 1.1rem 0.9rem; background: var(--night); color: var(--on-night); }
+.masthead > div { display: grid; grid-template-columns: minmax(0, 23rem) minmax(0, 1fr); gap: 1rem 3rem; }
+.masthead h1 { margin: 0; font-size: 1.6rem; letter-spacing: -0.01em; }
+.intro { display: grid; align-content: space-between; gap: 0.75rem; }
+.intro hgroup p { margin: 0.15rem 0 0; color: var(--on-night-muted); font-size: 0.85rem; line-height: 1.4; }
+#headline { margin: 0; line-height: 1.35; }
+#headline strong { display: block; font-family: var(--font-heading); font-size: 1.6rem; font-weight: 400; line-height: 1.1; }
+#headline b { color: var(--ember); font-size: 3.2rem; }
 
 .panels { display: grid; grid-template-columns: minmax(0, 1fr) minmax(0, 1.1fr); gap: 1rem; align-items: start; }
 
-.panel { --background: var(--card); min-width: 0; padding: 1rem 1.1rem; border: 1px solid var(--border); border-radius: 12px; background: var(--card); }
+.panel { min-width: 0; padding: 1rem 1.1rem; border: 1px solid var(--border); border-radius: 12px; background: var(--card); }
+.panel tr { --row-background: var(--card); }
 .panel > header { margin-bottom: 0.75rem; }
 .panel h2 { margin: 0; font-family: var(--font-heading); font-size: 1.3rem; }
 .panel > header p { margin: 0.1rem 0 0; color: var(--muted-foreground); font-size: 0.87rem; }
@@ -49,5 +55,5 @@ main.page-width { padding-block: 1rem 2rem; }
 .heat-scorching { background: light-dark(#8f1f30, #ffb08c); color: light-dark(#fff, #240900); }
 
 @media (max-width: 70rem) {
-  .panels { grid-template-columns: minmax(0, 1fr); }
+  .panels, .masthead > div { grid-template-columns: minmax(0, 1fr); }
 }

@@ -1,15 +1,27 @@
 import widgets/tooltips
+import ./affected { count_affected }
+import ./calendar { short_date }
 import ./customers_view { AffectedCustomers }
 import ./filter_view { FilterBar }
 import ./grid_view { UpgradeGrid }
+import ./sample { vendor }
+import ./state
+import ./timeline_view { Timeline }
 
 view Page() {
   <header class="masthead">
     <div class="page-width">
-      <h1>"Upgrades That Lose a Fix"</h1>
-      <p>
-        "Tallyhouse ERP patches four versions at once, so a newer one can be weeks behind an older one. The data is made up."
-      </p>
+      <div class="intro">
+        <hgroup>
+          <h1>"Upgrades That Lose a Fix"</h1>
+          <p>
+            "Tallyhouse, a made-up vendor, patches four versions at once. "
+            "A newer one can get a fix weeks after an older one."
+          </p>
+        </hgroup>
+        <Headline/>
+      </div>
+      <Timeline/>
     </div>
   </header>
   <main class="page-width">
@@ -20,4 +32,15 @@ view Page() {
     </div>
   </main>
   <tooltips.Tooltips delay={120ms}/>
+}
+
+view Headline() {
+  live affected = count_affected(vendor, state.day, state.filter)
+  live total = vendor.customers.count(it => it.has_installed(state.day))
+
+  <p id="headline" aria-live={if state.is_playing { "off" } else { "polite" }}>
+    <strong><b>"{@affected}"</b>" of {@total} customers"</strong>
+    " would get an old bug back on their next upgrade, as of {short_date(state.day)}"
+    if state.filter.is_empty() { "." } else { " and under these filters." }
+  </p>
 }

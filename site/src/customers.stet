@@ -36,3 +36,7 @@ pub fn Installation.losses(self, fixes: [Fix], upgrade: Upgrade) -> List<Fix> {
 }
 
 pub data Customer { key name: Text, installations: List<Installation> }
+
+pub fn Customer.has_installed(self, day: Day) -> Bool {
+  @installations.any(it => it.status_on(day) is not none)
+}

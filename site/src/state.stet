@@ -1,18 +1,46 @@
 // The page's state, which is read from its address, and the ways to change it.
 import router
-import ./affected { count_affected }
 import ./choices { Choices }
 import ./filter { Filter }
-import ./sample { vendor }
+import ./releases { Day }
+import ./sample { first_day, last_day }
+
+const time_per_day = 70ms
 
 live chosen = Choices.read(router.url)
 
 pub live day = @chosen.day
 pub live filter = @chosen.filter
 
-pub live affected_count = count_affected(vendor, @day, @filter)
+pub var is_playing = false
 
 pub fn set_filter(next: Filter) { router.step(Choices { ..@chosen, filter: next }.address()) }
+
+pub fn choose_day(next: Day) {
+  pause()
+  move_to(next)
+}
+
+// The moves of one drag, or one playing, are a single step for Back.
+fn move_to(next: Day) {
+  router.step(Choices { ..@chosen, day: next }.address(), "date")
+}
+
+pub fn pause() { @is_playing = false }
+
+pub fn toggle_playing() {
+  if not @is_playing and @day == last_day { move_to(first_day) }
+  @is_playing = not @is_playing
+}
+
+task play {
+  run while @is_playing
+
+  loop {
+    await sleep(time_per_day)
+    if @day < last_day { move_to(@day + 1) } else { pause() }
+  }
+}
 
 // Returns what a choice becomes when `pressed` is clicked. A second click clears it.
 pub fn toggled<T: Equal + Copy + Owned>(current: T?, pressed: T) -> T? {

@@ -4,3 +4,5 @@ import test_tabs { css }
 pub fn square(upgrade: Str) -> Text { css("[data-upgrade='{upgrade}']") }
 
 pub fn choice(label: Str) -> Text { css("[data-choice='{label}']") }
+
+pub fn headline() -> Text { css("#headline strong") }
