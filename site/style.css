@@ -54,6 +54,11 @@ main.page-width { padding-block: 1rem 2rem; }
 .heat-burning { background: light-dark(#cb4430, #ee7548); color: light-dark(#fff, #240900); }
 .heat-scorching { background: light-dark(#8f1f30, #ffb08c); color: light-dark(#fff, #240900); }
 
+/* The grid stays in view beside the lists that it filters, where the window can hold all of it. */
+@media (min-width: 70.01rem) and (min-height: 47rem) {
+  .panels > .panel { position: sticky; top: 0.75rem; }
+}
+
 @media (max-width: 70rem) {
   .panels, .masthead > div { grid-template-columns: minmax(0, 1fr); }
 }

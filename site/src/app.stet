@@ -2,6 +2,7 @@ import widgets/tooltips
 import ./affected { count_affected }
 import ./calendar { short_date }
 import ./customers_view { AffectedCustomers }
+import ./delays_view { Delays }
 import ./filter_view { FilterBar }
 import ./grid_view { UpgradeGrid }
 import ./sample { vendor }
@@ -28,7 +29,7 @@ view Page() {
     <FilterBar/>
     <div class="panels">
       <UpgradeGrid/>
-      <div class="stack"><AffectedCustomers/></div>
+      <div class="stack"><AffectedCustomers/><Delays/></div>
     </div>
   </main>
   <tooltips.Tooltips delay={120ms}/>

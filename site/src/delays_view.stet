@@ -1,0 +1,125 @@
+// The delays in copying fixes, as a bar for each line that had to wait.
+import locale
+import ./affected { count_affected }
+import ./calendar { short_date }
+import ./delays { Delay, FixDelays, delays_on, summarize }
+import ./filter { Filter }
+import ./fix_view { FixTitle }
+import ./fixes { Fix }
+import ./sample { last_day, vendor }
+import ./state { set_filter, toggled }
+
+const short_list_size = 6
+
+// A wait never shrinks, so the last day has the longest bar. Every date shares that scale.
+const longest_wait: Size =
+  delays_on(vendor, last_day, Filter {}).map(it => it.longest()).max() else 0
+
+// This list is where a fix is picked, so the others stay in it.
+live rows = delays_on(vendor, state.day, Filter { ..state.filter, fix_id: none })
+  .sorted_by(row => (not row.is_open(), -customers_losing(row.fix), -row.longest()))
+
+fn customers_losing(fix: Fix) -> Size {
+  count_affected(vendor, state.day, Filter { ..state.filter, fix_id: fix.id })
+}
+
+pub view Delays() {
+  var shows_all = false
+
+  <section class="panel" id="delays" aria-labelledby="delays-title">
+    <header>
+      <h2 id="delays-title">"Delays in copying fixes across"</h2>
+      <p>
+        "How long each newer version went without a fix that an older one had. Click a fix to trace it."
+      </p>
+    </header>
+    if @rows.is_empty() {
+      <p class="nothing">{why_no_delays()}</p>
+    } else {
+      <Summary/>
+      <ul>
+        for i, row in @rows key row.fix.id {
+          if @shows_all or i < short_list_size or state.filter.fix_id == row.fix.id {
+            <DelayRow row={row}/>
+          }
+        }
+      </ul>
+      if @rows.size > short_list_size {
+        <button class="ghost more" on.click={@shows_all = not @shows_all}>
+          if @shows_all { "Show fewer" } else { "Show all {@rows.size} fixes" }
+        </button>
+      }
+    }
+  </section>
+}
+
+fn why_no_delays() -> Text {
+  if state.filter.picks_upgrades() { return "No such upgrade loses a fix of this kind." }
+  if state.filter.is_empty() { return "No fix has needed copying yet." }
+  "No fix of this kind has needed copying yet."
+}
+
+view Summary() {
+  summary = summarize(@rows)
+
+  <dl>
+    <div><dt>"Copies still to come"</dt><dd>"{summary.open_count}"</dd></div>
+    <div>
+      <dt>"Longest open wait"</dt>
+      <dd>
+        if summary.longest_open is some(days) { {in_days(days)} } else { "–" }
+      </dd>
+    </div>
+    <div>
+      <dt>"Median finished wait"</dt>
+      <dd>
+        match summary.median_closed {
+          some(days) => "{locale.number(days)} {if days == 1.0 { "day" } else { "days" }}"
+          none => "–"
+        }
+      </dd>
+    </div>
+  </dl>
+}
+
+fn in_days(days: Size) -> Text { days.with_noun("day", "days") }
+
+view DelayRow(row: FixDelays) {
+  filter = state.filter
+  customers = customers_losing(row.fix)
+
+  <li data-fix={row.fix.id}>
+    <button
+      class="plain"
+      aria-pressed={filter.fix_id == row.fix.id}
+      on.click={set_filter(Filter { ..filter, fix_id: toggled(filter.fix_id, row.fix.id) })}
+    >
+      <FixTitle fix={row.fix}>
+        if customers > 0 {
+          " · " <b class="danger">{customers.with_noun("customer", "customers")}</b>
+        }
+      </FixTitle>
+      <span class="bars">
+        for delay in row.delays { <Bar delay={delay}/> }
+      </span>
+    </button>
+  </li>
+}
+
+view Bar(delay: Delay) {
+  <span class="wait" class.is-open={delay.is_open()} data-tip={describe(delay)}>
+    <span class="version">{delay.line.label()}</span>
+    <span class="track">
+      <span class="bar" style.width="{delay.days * 100 / max(1, longest_wait)}%"></span>
+    </span>
+    <span class="days">
+      if delay.is_open() { "{in_days(delay.days)} so far" } else { {in_days(delay.days)} }
+    </span>
+  </span>
+}
+
+fn describe(delay: Delay) -> Text {
+  start = "{delay.source.version.label()} had it on {short_date(delay.source.published)}"
+  arrival = delay.arrival else return "{start}, and {delay.line.label()} is still waiting"
+  "{start}, and {arrival.version.label()} on {short_date(arrival.published)}"
+}
