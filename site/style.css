@@ -8,6 +8,7 @@
   --radius: 8px;
   --paper: light-dark(#f5f2ec, #141517);
   --rule: light-dark(#cfc8bb, #4a4b50);
+  --finished-wait: light-dark(#8ea4c8, #6f88b3);
   --night: #14213a;
   --on-night: #f4f1ea;
   --on-night-muted: #a9b5cc;

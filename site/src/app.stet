@@ -1,6 +1,7 @@
 import widgets/tooltips
 import ./affected { count_affected }
 import ./calendar { short_date }
+import ./customer_view { CustomerSheet }
 import ./customers_view { AffectedCustomers }
 import ./delays_view { Delays }
 import ./filter_view { FilterBar }
@@ -32,6 +33,7 @@ view Page() {
       <div class="stack"><AffectedCustomers/><Delays/></div>
     </div>
   </main>
+  if state.customer is some(customer) { <CustomerSheet key={customer.name} customer={customer}/> }
   <tooltips.Tooltips delay={120ms}/>
 }
 

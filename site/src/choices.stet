@@ -9,12 +9,16 @@ import ./fixes { Module, Severity }
 import ./releases { Day, Version }
 import ./sample { first_day, last_day, opening_day, vendor }
 
-pub data Choices { day: Day = opening_day, filter: Filter = Filter {} }
+pub data Choices { day: Day = opening_day, filter: Filter = Filter {}, customer: Text? = none }
 
 // An address can be typed by hand, so whatever isn't in the records is ignored.
 pub fn Choices.read(address: Str) -> Choices {
   query = Map.of(web.query_pairs(address), pair => pair)
-  Choices { day: read_day(query.get("date") else ""), filter: read_filter(query) }
+  Choices {
+    day: read_day(query.get("date") else ""),
+    filter: read_filter(query),
+    customer: vendor.customers.first_where(it => query.get("customer") == it.name)?.name,
+  }
 }
 
 fn read_day(text: Str) -> Day {
@@ -44,6 +48,7 @@ pub fn Choices.address(self) -> Href {
   if @filter.severity is some(severity) { url.add_param(edit query, "severity", severity.name) }
   if @filter.module is some(module) { url.add_param(edit query, "module", module.name) }
   if @filter.fix_id is some(id) { url.add_param(edit query, "fix", "{id}") }
+  if @customer is some(name) { url.add_param(edit query, "customer", name) }
 
   path = if query.is_empty() { "/" } else { "/?{query}" }
   Href.on_this_site(path) else panic("the query is encoded")

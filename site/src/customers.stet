@@ -25,6 +25,10 @@ pub fn Installation.status_on(self, day: Day) -> Status? {
 }
 
 // An installation relies on the fixes that it has in the modules that it uses.
+pub fn Installation.relied_on(self, fixes: [Fix], running: Version) -> List<Fix> {
+  fixes.filter(fix => @modules.has(fix.module) and fix.has_repair(running))
+}
+
 pub fn Installation.would_lose(self, fix: Fix, upgrade: Upgrade) -> Bool {
   @modules.has(fix.module) and fix.is_lost_on(upgrade)
 }

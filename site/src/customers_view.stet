@@ -2,6 +2,7 @@
 import fields
 import extra/data_table { Column, Query }
 import extra/data_table/pagination { Pagination }
+import ./customer_view { CustomerFinder }
 import ./filter_view { ActiveFilters }
 import ./fixes { Severity }
 import ./report { Entry, report_on }
@@ -50,7 +51,10 @@ pub view AffectedCustomers() {
 
   <section class="panel" id="customers" aria-labelledby="customers-title">
     <header>
-      <h2 id="customers-title">"Affected customers"</h2>
+      <div class="title">
+        <h2 id="customers-title">"Affected customers"</h2>
+        <CustomerFinder/>
+      </div>
       <ActiveFilters/>
     </header>
     if @entries.is_empty() {
@@ -91,9 +95,11 @@ fn why_nobody() -> Text {
 // A customer with several installations at risk gets a line for each.
 view EntryCell(entry: Entry, row: Row, field: Str) {
   match field {
-    "name" => <span class="name">{entry.name}</span>
+    "name" => <button class="plain name row-link" on.click={state.open_customer(entry.name)}>
+      {entry.name}
+    </button>
     "upgrade" => for risk in entry.risks {
-      <div class="version" data-tip={risk.site}>{risk.upgrade.label()}</div>
+      <div class="version">{risk.upgrade.label()}</div>
     }
     "worst" => <span class="worst">
       <span class="pip severity-{row.worst.name}"></span>{row.worst.label}

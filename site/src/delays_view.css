@@ -14,7 +14,7 @@ li button[aria-pressed="true"] { background: var(--selected); }
 .wait { display: grid; grid-template-columns: 1.4rem minmax(0, 1fr) 5.6rem; align-items: center; gap: 0.4rem; font-size: 0.78rem; line-height: 1.4; }
 .version { font-weight: 600; }
 .track { border-left: 1px solid var(--rule); }
-.bar { display: block; height: 0.55rem; border-radius: 0 3px 3px 0; background: light-dark(#8ea4c8, #6f88b3); }
+.bar { display: block; height: 0.55rem; border-radius: 0 3px 3px 0; background: var(--finished-wait); }
 .days { color: var(--muted-foreground); white-space: nowrap; }
 
 .is-open .bar { border-radius: 0; background: repeating-linear-gradient(-45deg, var(--destructive) 0 3px, var(--destructive-soft) 3px 6px); }

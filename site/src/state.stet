@@ -3,7 +3,7 @@ import router
 import ./choices { Choices }
 import ./filter { Filter }
 import ./releases { Day }
-import ./sample { first_day, last_day }
+import ./sample { first_day, last_day, vendor }
 
 const time_per_day = 70ms
 
@@ -11,10 +11,20 @@ live chosen = Choices.read(router.url)
 
 pub live day = @chosen.day
 pub live filter = @chosen.filter
+pub live customer = vendor.customers.first_where(it => @chosen.customer == it.name)
 
 pub var is_playing = false
 
 pub fn set_filter(next: Filter) { router.step(Choices { ..@chosen, filter: next }.address()) }
+
+pub fn open_customer(name: Str) {
+  pause()
+  router.step(Choices { ..@chosen, customer: name }.address())
+}
+
+pub fn close_customer() {
+  router.return_to(Choices { ..@chosen, customer: none }.address())
+}
 
 pub fn choose_day(next: Day) {
   pause()

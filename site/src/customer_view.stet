@@ -1,0 +1,70 @@
+// The sheet for one customer, and the field that finds any customer by name.
+import icons { Icon }
+import text_search
+import widgets/combobox
+import widgets/dialog
+import ./affected { is_at_risk }
+import ./calendar { full_date }
+import ./customers { Customer, Installation }
+import ./filter { Filter }
+import ./installation_view { InstallationAdvice }
+import ./sample { vendor }
+import ./state
+
+fn loses_a_fix(site: Installation) -> Bool { is_at_risk(site, vendor.fixes, state.day, Filter {}) }
+
+pub view CustomerSheet(customer: Customer) {
+  <dialog.Sheet
+    side={:right}
+    class="customer"
+    aria-labelledby="customer-name"
+    on.close={state.close_customer()}
+  >
+    <header>
+      <hgroup>
+        <h2 id="customer-name">{customer.name}</h2>
+        <p>"As of {full_date(state.day)}, counting every fix, whatever the filters"</p>
+      </hgroup>
+      <button class="ghost icon" aria-label="Close" on.click={state.close_customer()}>
+        <Icon name={icons.x}/>
+      </button>
+    </header>
+    for site in customer.installations.sorted_by(it => not loses_a_fix(it)) {
+      <section data-site={site.site}>
+        <h3>
+          {site.site}
+          if loses_a_fix(site) {
+            <span class="badge danger">"Plan loses a fix"</span>
+          }
+        </h3>
+        if site.status_on(state.day) is some(status) {
+          <InstallationAdvice key={state.day} site={site} status={status}/>
+        } else {
+          <p class="nothing">"This site hadn't been installed yet."</p>
+        }
+      </section>
+    }
+  </dialog.Sheet>
+}
+
+pub view CustomerFinder() {
+  var typed = ""
+  live names =
+    vendor.customers.map(it => it.name).filter(name => text_search.contains(name, @typed))
+
+  <combobox.Combobox
+    aria-label="Find any customer"
+    placeholder="Find any customer"
+    mode={:auto_highlight}
+    no_options="No customer has that name"
+    text={@typed}
+    options={@names}
+    on.input={@typed = value}
+    on.pick={
+      @typed = ""
+      state.open_customer(value)
+    }
+  >
+    view row(name) { {name} }
+  </combobox.Combobox>
+}

@@ -1,0 +1,97 @@
+import test_tabs { css, open_tab, role, wait }
+
+with test_tabs
+
+fn in_head_office(selector: Str) -> Text { css("[data-site='Head office'] {selector}") }
+
+fn stop(version: Str) -> Text { in_head_office("[data-stop='{version}']") }
+
+test "selecting a customer shows the earliest release that keeps what they rely on" {
+  tab = open_tab("/")
+  tab.click("Dunmore Timber")
+  expect tab.texts(css("dialog h3"))[0] == "Asia Pacific Plan loses a fix"
+  expect tab.texts(css("[data-site='Asia Pacific'] .verdict")) == [
+    "Earliest safe release: 8.0.8 Published on Oct 27, it keeps every fix that they rely on. They plan to reach 8.1, where nothing is safe yet.",
+  ]
+  tab.click("Close")
+  expect tab.count(role(:dialog)) == 0 and tab.address() == "/"
+}
+
+test "each newer release says what it would lose, and a click lists those fixes" {
+  tab = open_tab("/?customer=Greyfriar+Press")
+  expect tab.texts(in_head_office(".facts"))
+    == ["Runs 8.0.8, and relies on 14 fixes in Ledger, Payroll, Tax, Inventory, and Sign-in."]
+  expect tab.texts(in_head_office(".stop")) == [
+    "8.1.0 loses 14",
+    "8.1.1 loses 12",
+    "8.1.2 loses 11",
+    "8.1.3 loses 7",
+    "8.1.4 loses 2",
+    "9.0.0 loses 8",
+    "9.0.1 loses 5 Planned",
+    "9.0.2 safe",
+  ]
+  expect tab.texts(in_head_office(".stop.is-recommended b")) == ["9.0.2"]
+  expect tab.texts(in_head_office(".losses h4")) == ["8.0.8 → 9.0.1 brings back 5 bugs"]
+  expect tab.texts(in_head_office(".losses small"))[0]
+    == "FIX-2231 · Critical · Payroll · Repaired in 9.0.2"
+
+  // 8.1.5 will have both of these, but it isn't out yet.
+  tab.click(stop("8.1.4"))
+  expect tab.texts(in_head_office(".losses small")) == [
+    "FIX-2231 · Critical · Payroll · Not yet repaired in 8.1",
+    "FIX-2276 · Medium · Inventory · Not yet repaired in 8.1",
+  ]
+  tab.click(stop("9.0.2"))
+  expect tab.texts(in_head_office(".losses")) == ["8.0.8 → 9.0.2 loses nothing that they rely on."]
+}
+
+test "a release isn't recommended, or even listed, before the day that it's published" {
+  tab = open_tab("/?customer=Dapple+Textiles&date=2026-11-30")
+  expect tab.texts(in_head_office(".verdict"))
+    == ["No safe release yet Every newer release loses a fix that they rely on, so stay on 8.0.8."]
+  expect tab.count(stop("8.1.5")) == 0
+  tab.visit("/?customer=Dapple+Textiles&date=2026-12-01")
+  expect tab.has_text(in_head_office(".verdict"), "Earliest safe release: 8.1.5")
+  expect tab.has_text(in_head_office(".verdict"), "Take it in place of the planned 8.1.4.")
+}
+
+test "each installation gets its own advice, whatever the filters" {
+  tab = open_tab("/?from=7.4.11&severity=critical")
+  tab.click("Nettlefold Cycles")
+  expect tab.texts(css(".verdict h4"))
+    == ["Earliest safe release: 7.4.12", "No safe release yet", "Earliest safe release: 8.0.8"]
+  expect tab.has_text(in_head_office(".verdict"), "To reach 8.0 as planned, go straight to 8.0.8.")
+  expect tab.count(css(".badge", text: "Plan loses a fix")) == 3
+  tab.press("escape")
+  expect tab.count(role(:dialog)) == 0 and tab.address() == "/?from=7.4.11&severity=critical"
+}
+
+test "a customer who isn't affected can be found by name" {
+  tab = open_tab("/")
+  tab.type("Find any customer", "nobody")
+  expect tab.is_visible("No customer has that name")
+  tab.type("Find any customer", "driftwood cafes")
+  tab.press("enter")
+  expect tab.texts(css("#customer-name")) == ["Driftwood Cafés"]
+  expect tab.count(css(".badge")) == 0
+  tab.back()
+  expect tab.count(role(:dialog)) == 0
+}
+
+test "a name with an ampersand survives a reload, and an unknown one opens nothing" {
+  tab = open_tab("/?from=8.1.4&to=9.0.1")
+  tab.click("Fennel & Rye")
+  tab.reload()
+  expect tab.texts(css("#customer-name")) == ["Fennel & Rye"]
+  tab.visit("/?customer=Nobody")
+  expect tab.count(role(:dialog)) == 0
+}
+
+test "opening a customer stops the playing" {
+  tab = open_tab("/")
+  tab.click("Play")
+  tab.click("Dunmore Timber")
+  wait(1s)
+  expect tab.has_text(role(:dialog), "As of Nov 6, 2026")
+}
