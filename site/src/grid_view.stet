@@ -1,6 +1,7 @@
 // The grid, with a row for each release to upgrade from and a column for each to upgrade to.
 import ./filter { Filter }
 import ./grid { Cell, Heat, Pick, cells_on, heat_of }
+import ./grid_cursor { after_key, stops_among }
 import ./releases { Release, Upgrade, lines_of }
 import ./sample { vendor }
 import ./state
@@ -11,6 +12,23 @@ const columns: List<Release> = vendor.releases[1..]
 
 live cells = cells_on(vendor, state.day, state.filter)
 live picked = Pick { from: state.filter.from, to: state.filter.to }
+
+// Tab stops once in the grid: where the focus last was, unless the date has taken that away.
+var last_focused = Pick {}
+live stops = stops_among(@cells.keys())
+live cursor = if @stops.has(@last_focused) { @last_focused } else { @stops.first() else Pick {} }
+
+fn id_of(pick: Pick) -> HtmlName {
+  "pick-{pick.from?.label() else "any"}-{pick.to?.label() else "any"}"
+}
+
+fn move_cursor(event: KeyEvent) {
+  if event.alt or event.ctrl or event.meta { return }
+  next = after_key(@stops, @cursor, event.key) else return
+  event.prevent_default()
+  @last_focused = next
+  Window.focus(id_of(next))
+}
 
 // Picking the same thing again lets go of it.
 fn toggle(pick: Pick) {
@@ -28,7 +46,7 @@ pub view UpgradeGrid() {
     </header>
     <div class="map">
       <div class="scroller">
-        <table role="grid" aria-labelledby="grid-title">
+        <table role="grid" aria-labelledby="grid-title" on.keydown={move_cursor(event)}>
           <ColumnHeadings/>
           for line in lines_of(rows) key line {
             releases = rows.filter(it => it.version.line == line)
@@ -79,16 +97,9 @@ view PatchHeading(release: Release, is_row: Bool) {
     class.is-marked={(if is_row { @picked.from } else { @picked.to }) == release.version}
     class.starts-line={not is_row and starts_line(release)}
   >
-    <button
-      class="plain"
-      disabled={not release.is_out(state.day)}
-      aria-label={label}
-      aria-pressed={@picked == pick}
-      data-tip={label}
-      on.click={toggle(pick)}
-    >
+    <PickButton pick={pick} label={label} disabled={not @stops.has(pick)}>
       ".{release.version.patch}"
-    </button>
+    </PickButton>
   </th>
 }
 
@@ -104,22 +115,36 @@ view Square(from: Release, to: Release) {
 
   <td class.starts-line={starts_line(to) and upgrade.from < upgrade.to}>
     if @cells.get(upgrade) is some(cell) {
-      <button
-        class="plain square heat-{heat_of(cell.lost).name}"
+      <PickButton
+        pick={pick}
+        label={describe(upgrade, cell)}
+        class="square heat-{heat_of(cell.lost).name}"
         class.has-customers={cell.customers > 0}
         class.is-dimmed={not state.filter.admits_upgrade(upgrade)}
-        aria-pressed={@picked == pick}
-        aria-label={describe(upgrade, cell)}
-        data-tip={describe(upgrade, cell)}
         data-upgrade={upgrade.label()}
-        on.click={toggle(pick)}
       >
         if cell.lost > 0 { "{cell.lost}" }
-      </button>
+      </PickButton>
     } else if upgrade.from < upgrade.to {
       <span class="square unpublished"></span>
     }
   </td>
+}
+
+view PickButton(pick: Pick, label: Str, children: view(), ...button) {
+  <button
+    id={id_of(pick)}
+    class="plain"
+    tabindex={if @cursor == pick { 0 } else { -1 }}
+    aria-label={label}
+    aria-pressed={@picked == pick}
+    data-tip={label}
+    on.focus={@last_focused = pick}
+    on.click={toggle(pick)}
+    ...
+  >
+    children()
+  </button>
 }
 
 fn describe(upgrade: Upgrade, cell: Cell) -> Text {

@@ -1,4 +1,4 @@
-import test_tabs { css, open_tab }
+import test_tabs { css, open_tab, role }
 import ./model
 import ./targets { choice, square }
 
@@ -52,4 +52,29 @@ test "the squares count only the chosen severity and module" {
   expect tab.texts(square("7.4.12 → 8.0.3")) == ["4"]
   tab.click(choice("Billing"))
   expect tab.texts(square("7.4.12 → 8.0.3")) == ["1"]
+}
+
+test "the arrows move among squares and headings, past releases that aren't out" {
+  tab = open_tab("/")
+  tab.press_in(square("7.4.12 → 8.0.8"), "right")
+  expect tab.is_focused(square("7.4.12 → 8.1.0"))
+  tab.press("down")
+  expect tab.is_focused(square("8.0.3 → 8.1.0"))
+  tab.press("end")
+  tab.press("right")
+  tab.press("left")
+  tab.press("enter")
+  expect tab.address() == "/?from=8.0.3&to=9.0.1"
+  tab.press("home")
+  expect tab.is_focused(role(:button, "Upgrades from 8.0.3"))
+  tab.press("up")
+  expect tab.is_focused(role(:button, "Upgrades from 7.4.12"))
+}
+
+test "the grid keeps one stop for Tab, even when the date takes its square away" {
+  tab = open_tab("/")
+  tab.focus(square("7.4.12 → 9.0.2"))
+  expect tab.count(css("[role=grid] [tabindex='0']")) == 1
+  tab.type("Timeline", "0")
+  expect tab.name_of(css("[role=grid] [tabindex='0']")) == "Upgrades to 8.0.3"
 }
