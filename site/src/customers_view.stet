@@ -1,11 +1,14 @@
 // The table of affected customers.
+import browser
 import fields
+import icons { Icon }
 import extra/data_table { Column, Query }
 import extra/data_table/pagination { Pagination }
+import ./calendar { date_of }
 import ./customer_view { CustomerFinder }
 import ./filter_view { ActiveFilters }
 import ./fixes { Severity }
-import ./report { Entry, report_on }
+import ./report { Entry, as_csv, report_on }
 import ./sample { vendor }
 import ./state
 
@@ -71,6 +74,9 @@ pub view AffectedCustomers() {
         <p id="customer-count">
           "{@entries.size.with_noun("customer", "customers")}, each counted once"
         </p>
+        <button class="ghost small" on.click={download()}>
+          <Icon name={icons.download}/>"Download CSV"
+        </button>
         if @table.page_count > 1 {
           <Pagination
             page={@table.page_number}
@@ -81,6 +87,10 @@ pub view AffectedCustomers() {
       </footer>
     }
   </section>
+}
+
+fn download() {
+  Files.download(File([as_csv(@entries)], "affected-customers-{date_of(state.day)}.csv"))
 }
 
 fn why_nobody() -> Text {

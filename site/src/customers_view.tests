@@ -1,3 +1,4 @@
+import csv
 import test_tabs { css, open_tab }
 import ./targets { choice, square }
 
@@ -54,4 +55,34 @@ test "an empty list says why" {
   expect tab.is_visible("Nobody's next upgrade loses a fix that they rely on.")
   tab.click(choice("Tax"))
   expect tab.is_visible("Nobody's next upgrade loses a fix of this kind.")
+}
+
+data Saved { customer: Text, site: Text, running: Text, planned: Text, lost: Text, safe: Text }
+
+Saved is csv.Csv {
+  customer as "Customer"
+  site as "Site"
+  running as "Running"
+  planned as "Planned"
+  lost as "Fixes lost"
+  safe as "Earliest safe release"
+}
+
+test "the download has every page of the list, under the same filters" {
+  tab = open_tab("/")
+  tab.click("Download CSV")
+  tab.click(choice("Tax"))
+  tab.click("Download CSV")
+  [everyone, tax] = tab.downloads() else panic("there were two downloads")
+  expect everyone.name == "affected-customers-2026-11-06.csv"
+
+  // One of the 34 customers has two installations at risk, and another has three.
+  expect csv.decode<Saved>(everyone.text(), ',').size == 37
+  saved = csv.decode<Saved>(tax.text(), ',')
+  expect saved.map(it => "{it.customer}/{it.site}/{it.running}/{it.planned}/{it.lost}/{it.safe}")
+    == [
+      "Brightwater Marine/Head office/7.4.12/8.0.6/FIX-2224/8.0.7",
+      "Pennyroyal Teas/Head office/8.1.3/9.0.0/FIX-2152/8.1.4",
+      "Redfern Logistics/Head office/7.4.12/9.0.0/FIX-2152/8.0.8",
+    ]
 }

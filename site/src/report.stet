@@ -1,4 +1,5 @@
 // The list of affected customers, with what each one would lose and where it could go instead.
+import csv
 import ./advice { earliest_safe }
 import ./affected { affected_customers, is_at_risk }
 import ./customers { Customer, Installation }
@@ -46,3 +47,24 @@ fn risk_for(vendor: Vendor, site: Installation, day: Day, filter: Filter) -> Ris
 }
 
 pub fn worst_first(fixes: [Fix]) -> List<Fix> { fixes.sorted_by(fix => Int(fix.severity)) }
+
+// A spreadsheet has a row for each installation, since that's what gets upgraded.
+pub fn as_csv(entries: [Entry]) -> Text {
+  var sheet = csv.Writer.for_people(',')
+  sheet.write_row(["Customer", "Site", "Running", "Planned", "Fixes lost", "Earliest safe release"])
+  for entry in entries {
+    for risk in entry.risks {
+      sheet.write_row([
+        entry.name,
+        risk.site,
+        risk.upgrade.from.label(),
+        risk.upgrade.to.label(),
+        worst_first(risk.lost).map(it => it.label()).join(" "),
+        risk.recommended?.version.label() else "None yet",
+      ])
+    }
+  }
+
+  // Excel needs this mark to read the file as UTF-8.
+  "\u{feff}{sheet.take_text()}"
+}
