@@ -6,19 +6,20 @@
   --font-size: 15px;
   --font-heading: "Iowan Old Style", Charter, Georgia, "Liberation Serif", serif;
   --radius: 8px;
-  --paper: light-dark(#f5f2ec, #141517);
-  --rule: light-dark(#cfc8bb, #4a4b50);
+  --paper: light-dark(#f5f2ec, #12100e);
+  --rule: light-dark(#cfc8bb, #514b44);
   --finished-wait: light-dark(#8ea4c8, #6f88b3);
   --night: #14213a;
   --on-night: #f4f1ea;
   --on-night-muted: #a9b5cc;
   --ember: #ff9466;
+  --columns: minmax(0, 1fr) minmax(0, 1.1fr);
 }
 
 html, body { background: var(--paper); }
 
 .page-width { box-sizing: border-box; max-width: 90rem; margin-inline: auto; padding-inline: clamp(0.75rem, 2vw, 2rem); }
-main.page-width { padding-block: 1rem 2rem; }
+main.page-width { padding-block: 0.8rem 2rem; }
 
 .masthead { padding-block: 1.1rem 0.9rem; background: var(--night); color: var(--on-night); }
 .masthead > div { display: grid; grid-template-columns: minmax(0, 23rem) minmax(0, 1fr); gap: 1rem 3rem; }
@@ -29,7 +30,7 @@ main.page-width { padding-block: 1rem 2rem; }
 #headline strong { display: block; font-family: var(--font-heading); font-size: 1.6rem; font-weight: 400; line-height: 1.1; }
 #headline b { color: var(--ember); font-size: 3.2rem; }
 
-.panels { display: grid; grid-template-columns: minmax(0, 1fr) minmax(0, 1.1fr); gap: 1rem; align-items: start; }
+.panels { display: grid; grid-template-columns: var(--columns); gap: 1rem; align-items: start; }
 
 .panel { min-width: 0; padding: 1rem 1.1rem; border: 1px solid var(--border); border-radius: 12px; background: var(--card); }
 .panel tr { --row-background: var(--card); }
@@ -61,5 +62,10 @@ main.page-width { padding-block: 1rem 2rem; }
 }
 
 @media (max-width: 70rem) {
-  .panels, .masthead > div { grid-template-columns: minmax(0, 1fr); }
+  :root { --columns: minmax(0, 1fr); }
+  .masthead > div { grid-template-columns: minmax(0, 1fr); }
+}
+
+@media (max-width: 40rem) {
+  .panel { padding-inline: 0.75rem; }
 }

@@ -51,3 +51,10 @@ pub fn count_affected(vendor: Vendor, day: Day, filter: Filter) -> Size {
 
   vendor.customers.count(it => is_affected(it, vendor.fixes, day, filter))
 }
+
+// Whether anyone plans an upgrade that the filter picks, safe or not.
+pub fn is_planned(vendor: Vendor, day: Day, filter: Filter) -> Bool {
+  vendor.customers.any(customer => customer.installations.any(site => {
+    site.status_on(day)?.next_upgrade() is some(upgrade) and filter.admits_upgrade(upgrade)
+  }))
+}

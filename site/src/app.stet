@@ -43,7 +43,8 @@ view Headline() {
 
   <p id="headline" aria-live={if state.is_playing { "off" } else { "polite" }}>
     <strong><b>"{@affected}"</b>" of {@total} customers"</strong>
-    " would get an old bug back on their next upgrade, as of {short_date(state.day)}"
-    if state.filter.is_empty() { "." } else { " and under these filters." }
+    " would get an old bug back on their next upgrade, going by their plans on "
+    {short_date(state.day)}
+    if state.filter.is_empty() { "." } else { " and your filters." }
   </p>
 }

@@ -4,6 +4,7 @@ import fields
 import icons { Icon }
 import extra/data_table { Column, Query }
 import extra/data_table/pagination { Pagination }
+import ./affected { is_planned }
 import ./calendar { date_of }
 import ./customer_view { CustomerFinder }
 import ./filter_view { ActiveFilters }
@@ -56,7 +57,7 @@ pub view AffectedCustomers() {
     <header>
       <div class="title">
         <h2 id="customers-title">"Affected customers"</h2>
-        <CustomerFinder/>
+        <div><CustomerFinder/></div>
       </div>
       <ActiveFilters/>
     </header>
@@ -94,12 +95,18 @@ fn download() {
 }
 
 fn why_nobody() -> Text {
-  if state.filter.is_empty() {
+  filter = state.filter
+  if filter.first_unpublished(vendor.releases, state.day) is some(version) {
+    return "{version.label()} isn't published yet on this date."
+  }
+
+  if filter.is_empty() {
     return "Nobody's next upgrade loses a fix that they rely on."
   }
 
-  if not state.filter.picks_upgrades() { return "Nobody's next upgrade loses a fix of this kind." }
-  "Nobody who plans such an upgrade would lose a fix of this kind that they rely on."
+  if not filter.picks_upgrades() { return "Nobody's next upgrade loses a fix of this kind." }
+  if not is_planned(vendor, state.day, filter) { return "Nobody is planning such an upgrade." }
+  "Nobody who plans such an upgrade relies on a lost fix that passes the filters."
 }
 
 // A customer with several installations at risk gets a line for each.

@@ -55,6 +55,14 @@ test "an empty list says why" {
   expect tab.is_visible("Nobody's next upgrade loses a fix that they rely on.")
   tab.click(choice("Tax"))
   expect tab.is_visible("Nobody's next upgrade loses a fix of this kind.")
+  tab.visit("/?from=7.4.12&to=8.0.3")
+  expect tab.is_visible("Nobody is planning such an upgrade.")
+  tab.visit("/?from=7.4.11&to=8.0.7&module=tax")
+  expect tab.is_visible(
+    "Nobody who plans such an upgrade relies on a lost fix that passes the filters."
+  )
+  tab.visit("/?from=7.4.12&to=8.0.9")
+  expect tab.is_visible("8.0.9 isn't published yet on this date.")
 }
 
 data Saved { customer: Text, site: Text, running: Text, planned: Text, lost: Text, safe: Text }

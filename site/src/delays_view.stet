@@ -54,7 +54,10 @@ pub view Delays() {
 }
 
 fn why_no_delays() -> Text {
-  if state.filter.picks_upgrades() { return "No such upgrade loses a fix of this kind." }
+  if state.filter.picks_upgrades() {
+    return "No lost fix passes the filters, so there's no delay to show."
+  }
+
   if state.filter.is_empty() { return "No fix has needed copying yet." }
   "No fix of this kind has needed copying yet."
 }

@@ -35,7 +35,7 @@ test "a square leaves the fixes that it loses, and their waits in its destinatio
     == ["8.1 73 days so far", "8.1 10 days so far", "8.1 10 days so far"]
   expect tab.texts(css("#delays dd")) == ["3", "73 days", "–"]
   tab.click(square("7.4.12 → 8.0.8"))
-  expect tab.is_visible("No such upgrade loses a fix of this kind.")
+  expect tab.is_visible("No lost fix passes the filters, so there's no delay to show.")
 }
 
 test "a module and a severity narrow the delays and their summary" {

@@ -1,6 +1,6 @@
 // What a person has narrowed the dashboard to. A part that's none lets everything through.
 import ./fixes { Fix, Module, Severity }
-import ./releases { Upgrade, Version }
+import ./releases { Day, Release, Upgrade, Version }
 
 pub data Filter {
   from: Version? = none,
@@ -13,6 +13,12 @@ pub data Filter {
 pub fn Filter.is_empty(self) -> Bool { self == Filter {} }
 
 pub fn Filter.picks_upgrades(self) -> Bool { @from is not none or @to is not none }
+
+// A pick outlasts a change of date, so it can name a release that isn't out yet.
+pub fn Filter.first_unpublished(self, releases: [Release], day: Day) -> Version? {
+  picked = releases.filter(it => @from == it.version or @to == it.version)
+  picked.first_where(it => not it.is_out(day))?.version
+}
 
 pub fn Filter.admits_upgrade(self, upgrade: Upgrade) -> Bool {
   (@from is none or @from == upgrade.from) and (@to is none or @to == upgrade.to)

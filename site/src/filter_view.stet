@@ -11,6 +11,7 @@ pub view FilterBar() {
 
   <section class="filters" aria-label="Filters">
     <div class="choices" role="group" aria-label="Severity">
+      <small>"Affected customers by severity"</small>
       for severity in Severity.all {
         <Choice
           label={severity.label}
@@ -22,6 +23,7 @@ pub view FilterBar() {
       }
     </div>
     <div class="choices" role="group" aria-label="Module">
+      <small>"Affected customers by module"</small>
       for module in Module.all {
         <Choice
           label={module.label}

@@ -3,7 +3,7 @@
 
 table {
   width: 100%;
-  min-width: 33rem;
+  min-width: 27.5rem;
   table-layout: fixed;
   border-collapse: separate;
   border-spacing: 0;
@@ -34,6 +34,7 @@ tbody tr:first-child > * { border-top: 1px solid var(--rule); }
   display: grid;
   place-items: center;
   width: 100%;
+  max-height: 1.5rem;
   aspect-ratio: 1;
   border-radius: 3px;
   font-weight: 600;
@@ -44,27 +45,38 @@ tbody tr:first-child > * { border-top: 1px solid var(--rule); }
 button.square { min-height: 0; padding: 0; font-size: inherit; }
 button.square:hover { z-index: 1; outline: 2px solid var(--primary); opacity: 1; }
 button.square[aria-pressed="true"] { z-index: 1; outline: 3px solid var(--primary); outline-offset: 1px; }
-.is-dimmed { opacity: 0.45; }
+.is-dimmed { opacity: 0.55; }
 
-.square.unpublished { border: 1px dashed var(--border); }
+.square.unpublished { border: 1px dashed color-mix(in srgb, var(--rule) 70%, transparent); }
 
 .has-customers { box-shadow: inset 0 0 0 2px var(--foreground); font-weight: 800; }
 
 .legend {
   position: absolute;
-  top: 67%;
+  top: 66.5%;
   left: 4.5rem;
   display: grid;
   gap: 0.3rem;
   color: var(--muted-foreground);
   font-size: 0.75rem;
+  pointer-events: none;
 }
 
 .legend p { display: flex; align-items: center; gap: 0.4rem; margin: 0; }
 .legend p .square { width: 1rem; }
-.scale { display: flex; gap: 2px; }
+.legend #picked-square { color: var(--primary-text); font-weight: 650; }
+.scale { display: flex; align-items: center; gap: 2px; }
+.scale .caption { margin-left: 0.3rem; }
 .scale .square { width: 2rem; height: 1.2rem; aspect-ratio: auto; font-size: 0.68rem; }
 
 @media (max-width: 40rem) {
   .legend { position: static; padding: 0.75rem 0 0; }
+
+  /* The losses are all on the right, so the grid starts scrolled that way, under its row headings. */
+  .scroller { direction: rtl; }
+  table { direction: ltr; font-size: 0.64rem; }
+  .corner, tbody th { position: sticky; left: 0; z-index: 2; background: var(--card); }
+  .corner { width: 2.8rem; }
+  tbody .patch { left: 1.4rem; }
+  .has-customers { box-shadow: inset 0 0 0 1.5px var(--foreground); }
 }

@@ -157,10 +157,17 @@ view Legend() {
   <div class="legend">
     <div class="scale">
       for heat in Heat.all { <span class="square heat-{heat.name}">{heat.label}</span> }
+      <span class="caption">"fixes lost"</span>
     </div>
     <p>
       <span class="square heat-warm has-customers"></span>"An affected customer plans this upgrade"
     </p>
     <p><span class="square unpublished"></span>"Not published yet"</p>
+    if @picked.from is some(from) and @picked.to is some(to) {
+      upgrade = Upgrade { from, to }
+
+      // A finger gets no tooltip, so the picked square is described here too.
+      if @cells.get(upgrade) is some(cell) { <p id="picked-square">{describe(upgrade, cell)}</p> }
+    }
   </div>
 }

@@ -21,3 +21,8 @@ h4 { margin: 0; font-size: 0.95rem; }
 
 ul { display: grid; gap: 0.5rem; margin: 0.5rem 0 0; padding: 0; list-style: none; }
 li { margin: 0; }
+
+@media (max-width: 40rem) {
+  .stop { width: 3.5rem; }
+  .verdict h4 { font-size: 1.2rem; }
+}
