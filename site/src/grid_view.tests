@@ -10,7 +10,7 @@ test "the grid has a square for each possible upgrade, with the fixes that it lo
   // 20 releases are out on the opening day, which makes 20 × 19 / 2 pairs.
   expect tab.count(css("[data-upgrade]")) == 190
   expect tab.texts(css("#grid-summary")) == ["70 of 190 possible upgrades lose a fix."]
-  expect tab.texts(css("[data-upgrade]")) == model.squares(sample.opening_day)
+  expect tab.texts(css("[data-upgrade]")) == model.Question { day: sample.opening_day }.squares()
   expect tab.texts(square("7.4.12 → 8.0.3")) == ["15"]
   expect tab.count(square("7.4.12 → 8.0.9")) == 0
 }
