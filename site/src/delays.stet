@@ -34,6 +34,12 @@ pub fn delay_for(releases: [Release], fix: Fix, line: Line, day: Day) -> Delay? 
   Delay { line, source, arrival, days: max(0, end - start) }
 }
 
+// A lost fix never goes unexplained: the destination's line always has a delay for it.
+pub proof fn a_lost_fix_has_a_delay(releases: [Release], fix: Fix, upgrade: Upgrade, day: Day) {
+  require possible_upgrades(releases, day).has(upgrade) and fix.is_lost_on(upgrade)
+  claim delay_for(releases, fix, upgrade.to.line, day) is not none
+}
+
 fn first_out(releases: [Release], is_wanted: fn(Release) -> Bool) -> Release? {
   releases.filter(is_wanted).min_by(it => it.published)
 }

@@ -11,6 +11,11 @@ pub data Cell { lost: Size, customers: Size }
 // Returns a cell for each upgrade that's possible on the day. The grid is where upgrades are
 // picked, so it follows only the parts of the filter that are about fixes.
 pub fn cells_on(vendor: Vendor, day: Day, filter: Filter) -> Map<Upgrade, Cell> {
+  claim every upgrade, cell in result { cell == cell_for(vendor, day, filter, upgrade) }
+  claim every upgrade: Upgrade {
+    result.has(upgrade) == possible_upgrades(vendor.releases, day).has(upgrade)
+  }
+
   Map.of(possible_upgrades(vendor.releases, day), it => (it, cell_for(vendor, day, filter, it)))
 }
 

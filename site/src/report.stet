@@ -19,6 +19,15 @@ pub fn report_on(vendor: Vendor, day: Day, filter: Filter) -> List<Entry> {
   claim result.size == affected.size
   claim every i in 0..result.size { result[i].name == affected[i].name }
 
+  // Whatever the filter, nobody is sent backward, or to a release that isn't out.
+  claim every entry in result {
+    every risk in entry.risks {
+      if risk.recommended is some(release) {
+        risk.upgrade.from < release.version and release.published <= day
+      }
+    }
+  }
+
   affected_customers(vendor, day, filter).map(it => entry_for(vendor, it, day, filter))
 }
 
