@@ -94,3 +94,17 @@ test "the download has every page of the list, under the same filters" {
       "Redfern Logistics/Head office/7.4.12/9.0.0/FIX-2152/8.0.8",
     ]
 }
+
+test "the last page stays filled when the date shortens the list" {
+  tab = open_tab("/")
+  tab.click("Page 5")
+  tab.type("Timeline", "70")
+  expect tab.texts(css("#customer-count")) == ["10 customers, each counted once"]
+  expect tab.count(rows()) == 3
+}
+
+test "a heading sorts the whole list" {
+  tab = open_tab("/")
+  tab.click(css("#customers th button", text: "Customer"))
+  expect tab.texts(css("#customers .name"))[..2] == ["Amberline Foods", "Bellwether Mills"]
+}
