@@ -44,9 +44,6 @@ pub fn earliest_safe(
   releases
     .filter(it => within is none or within == it.version.line)
     .filter(it => running < it.version and it.is_out(day))
-    .filter(it => not fixes.any(fix => site.would_lose(fix, Upgrade {
-      from: running,
-      to: it.version,
-    })))
+    .filter(it => site.is_safe_on(fixes, Upgrade { from: running, to: it.version }))
     .min_by(it => it.version)
 }

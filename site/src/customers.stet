@@ -33,6 +33,10 @@ pub fn Installation.would_lose(self, fix: Fix, upgrade: Upgrade) -> Bool {
   @modules.has(fix.module) and fix.is_lost_on(upgrade)
 }
 
+pub fn Installation.is_safe_on(self, fixes: [Fix], upgrade: Upgrade) -> Bool {
+  not fixes.any(fix => @would_lose(fix, upgrade))
+}
+
 pub fn Installation.losses(self, fixes: [Fix], upgrade: Upgrade) -> List<Fix> {
   claim result == fixes.filter(fix => @modules.has(fix.module) and fix.is_lost_on(upgrade))
 

@@ -51,7 +51,8 @@ test "clicking a fix traces it through the grid and the customers" {
   tab = open_tab("/")
   tab.click(fix_row(2276))
   expect tab.texts(headline()) == ["5 of 60 customers"]
-  expect tab.texts(css("#grid-summary")) == ["7 of 190 possible upgrades lose a fix."]
+  expect tab.texts(css("#grid-summary"))
+    == ["7 of 190 possible upgrades lose a fix that passes the filters."]
   expect tab.count(css("#delays li")) == 6
   tab.click(fix_row(2276))
   expect tab.texts(headline()) == ["34 of 60 customers"]

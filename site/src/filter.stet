@@ -12,6 +12,8 @@ pub data Filter {
 
 pub fn Filter.is_empty(self) -> Bool { self == Filter {} }
 
+pub fn Filter.picks_fixes(self) -> Bool { not Filter { ..self, from: none, to: none }.is_empty() }
+
 pub fn Filter.picks_upgrades(self) -> Bool { @from is not none or @to is not none }
 
 // A pick outlasts a change of date, so it can name a release that isn't out yet.

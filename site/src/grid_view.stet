@@ -41,7 +41,8 @@ pub view UpgradeGrid() {
     <header>
       <h2 id="grid-title">"Fixes lost on each upgrade"</h2>
       <p id="grid-summary">
-        "{@cells.count((_, cell) => cell.lost > 0)} of {@cells.size} possible upgrades lose a fix."
+        "{@cells.count((_, cell) => cell.lost > 0)} of {@cells.size} possible upgrades lose a fix"
+        if state.filter.picks_fixes() { " that passes the filters." } else { "." }
       </p>
     </header>
     <div class="map">

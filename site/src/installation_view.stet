@@ -75,7 +75,7 @@ view Verdict(site: Installation, status: Status, safe: Release?) {
 // The earliest safe release may be in an older line than the one that the customer wants.
 fn about_the_plan(site: Installation, status: Status, safe: Release) -> Text {
   upgrade = status.next_upgrade() else return "They have no upgrade planned."
-  if site.losses(vendor.fixes, upgrade).is_empty() {
+  if site.is_safe_on(vendor.fixes, upgrade) {
     return "Their planned upgrade to {upgrade.to.label()} is safe."
   }
 
