@@ -26,6 +26,8 @@ test "a fix has a bar for each newer line, to scale" {
   expect tab.attribute(css("[data-fix='2231'] .is-open .bar"), "style")?.contains("74%") == true
   expect tab.attribute(css("[data-fix='2231'] .is-open"), "data-tip")
     == "7.4.11 had it on Aug 25, and 8.1 is still waiting"
+  expect tab.attribute(css("[data-fix='2231'] .wait:first-child"), "data-tip")
+    == "7.4.11 had it on Aug 25, and 8.0.8 on Oct 27"
 }
 
 test "a square leaves the fixes that it loses, and their waits in its destination" {
@@ -34,6 +36,7 @@ test "a square leaves the fixes that it loses, and their waits in its destinatio
   expect tab.texts(css("#delays .wait"))
     == ["8.1 73 days so far", "8.1 10 days so far", "8.1 10 days so far"]
   expect tab.texts(css("#delays dd")) == ["3", "73 days", "–"]
+  expect tab.texts(css("#delays .danger")) == ["1 customer", "1 customer"]
   tab.click(square("7.4.12 → 8.0.8"))
   expect tab.is_visible("No lost fix passes the filters, so there's no delay to show.")
 }

@@ -39,3 +39,11 @@ test "a reload keeps the filters, and Back undoes the last one" {
   tab.back()
   expect tab.texts(css(".picked")) == ["Tax"]
 }
+
+test "a chip removes only its own part of the filter" {
+  labels: List<Text> = ["From 7.4.11", "Critical", "Payroll", "FIX-2231"]
+  removed = labels[each(0..4)]
+  tab = open_tab("/?from=7.4.11&severity=critical&module=payroll&fix=2231")
+  tab.click("Remove filter: {removed}")
+  expect tab.texts(css(".picked")) == labels.filter(it => it != removed)
+}

@@ -31,6 +31,8 @@ test "a square is picked by a click, and let go by another" {
   expect tab.address() == "/?from=7.4.11&to=8.0.7"
   expect tab.attribute(square("7.4.11 → 8.0.7"), "aria-pressed") == "true"
   expect tab.count(css("[data-upgrade].is-dimmed")) == 189
+  expect tab.name_of(css("tbody .is-marked button")) == "Upgrades from 7.4.11"
+  expect tab.name_of(css("thead .is-marked button")) == "Upgrades to 8.0.7"
   expect tab.texts(css("#picked-square")) == ["7.4.11 → 8.0.7 loses 1 fix, affecting 3 customers"]
   tab.click(square("7.4.11 → 8.0.7"))
   expect tab.address() == "/" and tab.count(css(".is-dimmed")) == 0

@@ -67,11 +67,14 @@ test "a press on the chart goes to the day that's drawn there" {
   tab.pointer_down()
   tab.pointer_up()
   expect tab.value("As of") == "2026-07-07"
+  expect (tab.bounding_box(css(".future")).x - marker.x - marker.width / 2.0).abs() < 1.0
 }
 
 test "the chart draws the customers who pass the filter" {
   tab = open_tab("/")
+  unfiltered = tab.attribute(css(".area"), "d")
   tab.click(choice("Sign-in"))
+  expect tab.attribute(css(".everyone"), "d") == unfiltered
   expect tab.attribute(css(".edge"), "d")
     == "M0 100H0V100H57V98H62V95H69V92H78V89H83V86H86V89H90V86H97V95H143V98H153V95H158V98H160V95H167V98H169V95H174V98H184V95H190V100H209V98H211V92H214V89H216V83H223V89H225V86H228V83H229V80H230V86H235V89H240V86H246V92H255V95H261V98H270V100H274"
 }
