@@ -27,6 +27,12 @@ pub fn Filter.admits_upgrade(self, upgrade: Upgrade) -> Bool {
 }
 
 pub fn Filter.admits_fix(self, fix: Fix) -> Bool {
+  // A fix is hidden just when it differs from something that was chosen.
+  spec wrong_severity = @severity is some(chosen) and chosen != fix.severity
+  spec wrong_module = @module is some(chosen) and chosen != fix.module
+  spec wrong_fix = @fix_id is some(chosen) and chosen != fix.id
+  claim result != (wrong_severity or wrong_module or wrong_fix)
+
   (@severity is none or @severity == fix.severity)
     and (@module is none or @module == fix.module)
     and (@fix_id is none or @fix_id == fix.id)
