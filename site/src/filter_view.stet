@@ -60,7 +60,9 @@ pub view ActiveFilters() {
 
   <div class="active" id="active-filters" tabindex="-1">
     if filter.is_empty() {
-      <p class="muted">"Click a square, a severity or a module to narrow the lists."</p>
+      <p class="muted">
+        "Click a square, severity or module to narrow the lists, or a name for advice."
+      </p>
     }
     if picked_upgrades(filter) is some(label) {
       <Chip label={label} without={Filter { ..filter, from: none, to: none }}/>
