@@ -1,6 +1,7 @@
 // Which release to recommend to an installation.
-import ./customers { Installation }
+import ./customers { Installation, Status }
 import ./fixes { Fix }
+import ./records { Vendor }
 import ./releases { Day, Line, Release, Upgrade, Version }
 
 // This is written from the customer's side, and shares nothing with the rule for a lost fix but
@@ -46,4 +47,92 @@ pub fn earliest_safe(
     .filter(it => running < it.version and it.is_out(day))
     .filter(it => site.is_safe_on(fixes, Upgrade { from: running, to: it.version }))
     .min_by(it => it.version)
+}
+
+// Rule 2 in full, for the claims of each function that hands a recommendation to the page.
+// `within` is the line to look in, or none for all of them.
+pub spec fn is_right_recommendation(
+  answer: Release?,
+  vendor: Vendor,
+  site: Installation,
+  running: Version,
+  day: Day,
+  within: Line?,
+) -> Bool {
+  would_do = vendor.releases.filter(it => {
+    running < it.version
+      and it.published <= day
+      and (within is none or within == it.version.line)
+      and keeps_everything(vendor.fixes, site, running, it.version)
+  })
+
+  match answer {
+    some(found) => would_do.has(found) and would_do.all(it => found.version <= it.version)
+    none => would_do.is_empty()
+  }
+}
+
+// What to say of the upgrade that an installation plans. The last three are for a plan that loses
+// a fix: the recommended release is in the planned line, or another is, or nothing there is safe.
+pub type PlanAdvice =
+  | unplanned
+  | safe(planned: Version)
+  | take_recommended(planned: Version)
+  | go_straight_to(Release)
+  | nothing_safe_in(Line)
+
+pub data Advice { newer: List<Release>, recommended: Release?, plan: PlanAdvice }
+
+// Returns all that a customer's sheet advises for one installation. It takes no filter.
+pub fn advice_for(vendor: Vendor, site: Installation, status: Status, day: Day) -> Advice {
+  spec running = status.running
+  claim result.newer == vendor.releases.filter(it => running < it.version and it.published <= day)
+  claim is_right_recommendation(result.recommended, vendor, site, running, day, none)
+
+  claim (result.plan is :unplanned) == (status.planned is none)
+  claim if status.planned is some(planned) {
+    (result.plan is :safe(_)) == keeps_everything(vendor.fixes, site, running, planned)
+  }
+
+  claim if status.planned is some(planned) {
+    match result.plan {
+      :unplanned => false
+      :safe(named) => named == planned
+      :take_recommended(named) =>
+        named == planned and result.recommended?.version.line == planned.line
+      :go_straight_to(release) => result.recommended != release
+        and is_right_recommendation(release, vendor, site, running, day, planned.line)
+      :nothing_safe_in(line) =>
+        line == planned.line and is_right_recommendation(none, vendor, site, running, day, line)
+    }
+  }
+
+  // Nobody is told to stay put while they're also told of somewhere safe to go.
+  claim if result.plan is :go_straight_to(_) { result.recommended is not none }
+
+  recommended = earliest_safe(vendor.releases, vendor.fixes, site, status.running, day)
+  Advice {
+    newer: vendor.releases.filter(it => status.running < it.version and it.is_out(day)),
+    recommended,
+    plan: advice_on_plan(vendor, site, status, day, recommended),
+  }
+}
+
+// The earliest safe release may be in an older line than the one that the customer wants.
+fn advice_on_plan(
+  vendor: Vendor,
+  site: Installation,
+  status: Status,
+  day: Day,
+  recommended: Release?,
+) -> PlanAdvice {
+  upgrade = status.next_upgrade() else return :unplanned
+  if site.is_safe_on(vendor.fixes, upgrade) { return :safe(upgrade.to) }
+
+  line = upgrade.to.line
+  if recommended?.version.line == line { return :take_recommended(upgrade.to) }
+  match earliest_safe(vendor.releases, vendor.fixes, site, upgrade.from, day, within: line) {
+    some(found) => :go_straight_to(found)
+    none => :nothing_safe_in(line)
+  }
 }

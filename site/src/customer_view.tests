@@ -56,6 +56,35 @@ test "a release isn't recommended, or even listed, before the day that it's publ
   expect tab.has_text(in_head_office(".verdict"), "Take it in place of the planned 8.1.4.")
 }
 
+test "nor is it named as the way to the version that they plan to reach" {
+  tab = open_tab("/?customer=Amberline+Foods&date=2026-11-30")
+  expect tab.texts(in_head_office(".verdict p")) == [
+    "Published on Nov 3, it keeps every fix that they rely on. They plan to reach 8.1, where nothing is safe yet.",
+  ]
+
+  // On the next day 8.1.5 comes out, and it's lower than 9.0.2.
+  tab.visit("/?customer=Amberline+Foods&date=2026-12-01")
+  expect tab.texts(in_head_office(".verdict h4")) == ["Earliest safe release: 8.1.5"]
+}
+
+test "a plan that's safe is called safe, and a site with no plan is said to have none" {
+  tab = open_tab("/?customer=Bluecap+Dairy")
+  expect tab.texts(in_head_office(".verdict")) == [
+    "Earliest safe release: 8.0.8 Published on Oct 27, it keeps every fix that they rely on. Their planned upgrade to 8.0.8 is safe.",
+  ]
+  tab.visit("/?customer=Birchwood+Schools")
+  expect tab.texts(in_head_office(".verdict")) == [
+    "Earliest safe release: 8.0.8 Published on Oct 27, it keeps every fix that they rely on. They have no upgrade planned.",
+  ]
+}
+
+test "a fix that the filters hide still rules a release out" {
+  // 8.1.3 keeps their fixes in Tax, and loses seven others.
+  tab = open_tab("/?customer=Greyfriar+Press&module=tax")
+  expect tab.texts(in_head_office(".verdict h4")) == ["Earliest safe release: 9.0.2"]
+  expect tab.texts(stop("8.1.3")) == ["8.1.3 loses 7"]
+}
+
 test "each installation gets its own advice, whatever the filters" {
   tab = open_tab("/?from=7.4.11&severity=critical")
   tab.click("Nettlefold Cycles")
