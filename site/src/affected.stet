@@ -7,25 +7,29 @@ import ./records { Vendor, has_distinct_names }
 
 // One and the same installation and fix have to pass every part of the filter. A critical loss in
 // Tax and a low one in Payroll don't add up to a critical one in Payroll.
+pub spec fn comes_back(fix: Fix, site: Installation, day: Day, filter: Filter) -> Bool {
+  site.status_on(day) is some(status)
+    and status.planned is some(planned)
+    and (filter.from is none or filter.from == status.running)
+    and (filter.to is none or filter.to == planned)
+    and (filter.severity is none or filter.severity == fix.severity)
+    and (filter.module is none or filter.module == fix.module)
+    and (filter.fix_id is none or filter.fix_id == fix.id)
+    and site.modules.has(fix.module)
+    and fix.has_repair(status.running)
+    and fix.faulty_lines.has(planned.line)
+    and not fix.has_repair(planned)
+}
+
 spec fn gets_a_bug_back(customer: Customer, fixes: [Fix], day: Day, filter: Filter) -> Bool {
   any site in customer.installations {
-    site.status_on(day) is some(status)
-      and status.planned is some(planned)
-      and (filter.from is none or filter.from == status.running)
-      and (filter.to is none or filter.to == planned)
-      and any fix in fixes {
-        (filter.severity is none or filter.severity == fix.severity)
-          and (filter.module is none or filter.module == fix.module)
-          and (filter.fix_id is none or filter.fix_id == fix.id)
-          and site.modules.has(fix.module)
-          and fix.has_repair(status.running)
-          and fix.faulty_lines.has(planned.line)
-          and not fix.has_repair(planned)
-      }
+    any fix in fixes { comes_back(fix, site, day, filter) }
   }
 }
 
 pub fn is_at_risk(site: Installation, fixes: [Fix], day: Day, filter: Filter) -> Bool {
+  claim result == fixes.any(fix => comes_back(fix, site, day, filter))
+
   status = site.status_on(day) else return false
   upgrade = status.next_upgrade() else return false
   filter.admits_upgrade(upgrade)

@@ -1,7 +1,7 @@
 // The list of affected customers, with what each one would lose and where it could go instead.
 import csv
-import ./advice { earliest_safe }
-import ./affected { affected_customers, is_at_risk }
+import ./advice { earliest_safe, is_right_recommendation }
+import ./affected { affected_customers, comes_back, is_at_risk }
 import ./customers { Customer, Installation }
 import ./filter { Filter }
 import ./fixes { Fix }
@@ -14,10 +14,66 @@ pub data Risk { key site: Text, upgrade: Upgrade, lost: List<Fix>, recommended: 
 // `lost` has each fix once, even if several installations would lose it, with the worst first.
 pub data Entry { key name: Text, risks: List<Risk>, lost: List<Fix> }
 
+spec fn is_right_risk(
+  risk: Risk,
+  vendor: Vendor,
+  site: Installation,
+  day: Day,
+  filter: Filter,
+) -> Bool {
+  site.status_on(day) is some(status)
+    and risk.site == site.site
+    and risk.upgrade.from == status.running
+    and status.planned == risk.upgrade.to
+    and risk.lost == vendor.fixes.filter(fix => comes_back(fix, site, day, filter))
+    and is_right_recommendation(risk.recommended, vendor, site, status.running, day, none)
+}
+
+// An entry has a line for each installation at risk, in order, and for no other.
+spec fn has_right_risks(
+  entry: Entry,
+  vendor: Vendor,
+  customer: Customer,
+  day: Day,
+  filter: Filter,
+) -> Bool {
+  at_risk = customer.installations.filter(site => {
+    vendor.fixes.any(fix => comes_back(fix, site, day, filter))
+  })
+
+  entry.risks.size == at_risk.size and every i in 0..at_risk.size {
+    is_right_risk(entry.risks[i], vendor, at_risk[i], day, filter)
+  }
+}
+
+// An entry has each fix that any of the installations would lose, once, with the worst first.
+spec fn has_right_losses(
+  entry: Entry,
+  vendor: Vendor,
+  customer: Customer,
+  day: Day,
+  filter: Filter,
+) -> Bool {
+  lost = vendor.fixes.filter(fix => {
+    customer.installations.any(site => comes_back(fix, site, day, filter))
+  })
+
+  is_permutation(entry.lost, lost) and every i in 1..entry.lost.size {
+    Int(entry.lost[i - 1].severity) <= Int(entry.lost[i].severity)
+  }
+}
+
 pub fn report_on(vendor: Vendor, day: Day, filter: Filter) -> List<Entry> {
   spec affected = affected_customers(vendor, day, filter)
   claim result.size == affected.size
   claim every i in 0..result.size { result[i].name == affected[i].name }
+  claim every i in 0..result.size { has_right_risks(result[i], vendor, affected[i], day, filter) }
+  claim every i in 0..result.size {
+    has_right_losses(result[i], vendor, affected[i], day, filter)
+  }
+
+  // The table shows each entry's worst fix, so there has to be one.
+  claim every entry in result { not entry.risks.is_empty() and not entry.lost.is_empty() }
 
   // Whatever the filter, nobody is sent backward, or to a release that isn't out.
   claim every entry in result {
@@ -32,12 +88,26 @@ pub fn report_on(vendor: Vendor, day: Day, filter: Filter) -> List<Entry> {
 }
 
 fn entry_for(vendor: Vendor, customer: Customer, day: Day, filter: Filter) -> Entry {
+  claim has_right_risks(result, vendor, customer, day, filter)
+  claim has_right_losses(result, vendor, customer, day, filter)
+
   risks = customer.installations.filter_map(site => risk_for(vendor, site, day, filter))
-  lost = vendor.fixes.filter(fix => risks.any(risk => risk.lost.any(it => it.id == fix.id)))
+  lost = vendor.fixes.filter(fix => risks.any(risk => risk.lost.has(fix)))
+  prove every fix in vendor.fixes {
+    risks.any(risk => risk.lost.has(fix))
+      == customer.installations.any(site => comes_back(fix, site, day, filter))
+  }
+
+  prove lost == vendor.fixes.filter(
+    fix => customer.installations.any(site => comes_back(fix, site, day, filter))
+  )
   Entry { name: customer.name, risks, lost: worst_first(lost) }
 }
 
 fn risk_for(vendor: Vendor, site: Installation, day: Day, filter: Filter) -> Risk? {
+  claim (result is not none) == vendor.fixes.any(fix => comes_back(fix, site, day, filter))
+  claim if result is some(risk) { is_right_risk(risk, vendor, site, day, filter) }
+
   // A filter hides fixes from the list, but never from the advice.
   claim if result is some(risk) {
     site.status_on(day) is some(status)
@@ -50,7 +120,7 @@ fn risk_for(vendor: Vendor, site: Installation, day: Day, filter: Filter) -> Ris
   Risk {
     site: site.site,
     upgrade,
-    lost: site.losses(vendor.fixes, upgrade).filter(fix => filter.admits_fix(fix)),
+    lost: vendor.fixes.filter(fix => filter.admits_fix(fix) and site.would_lose(fix, upgrade)),
     recommended: earliest_safe(vendor.releases, vendor.fixes, site, upgrade.from, day),
   }
 }

@@ -30,3 +30,15 @@ test "a fix that the filter hides still decides the recommendation" {
   expect entry.lost.map(it => it.id) == [2]
   expect entry.risks.map(it => it.recommended?.version) == [some(version("2.0.2"))]
 }
+
+test "a fix isn't listed for sharing its number with one that's lost" {
+  lost = fix(1, "1.0 2.0", "1.0.1")
+  site = installation([:tax], [status(0, "1.0.1", "2.0.0")])
+  vendor = Vendor {
+    releases: [],
+    fixes: [lost, fix(1, "1.0", "1.0.1", severity: :critical)],
+    customers: [Customer { name: "Acme", installations: [site] }],
+  }
+
+  expect report_on(vendor, 0, Filter {}).map(it => it.lost) == [[lost]]
+}
