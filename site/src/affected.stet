@@ -21,7 +21,7 @@ pub spec fn comes_back(fix: Fix, site: Installation, day: Day, filter: Filter) -
     and not fix.has_repair(planned)
 }
 
-spec fn gets_a_bug_back(customer: Customer, fixes: [Fix], day: Day, filter: Filter) -> Bool {
+pub spec fn gets_a_bug_back(customer: Customer, fixes: [Fix], day: Day, filter: Filter) -> Bool {
   any site in customer.installations {
     any fix in fixes { comes_back(fix, site, day, filter) }
   }

@@ -1,5 +1,5 @@
 // The numbers in the grid of upgrades.
-import ./affected { count_affected }
+import ./affected { count_affected, gets_a_bug_back }
 import ./filter { Filter }
 import ./fixes { lost_on }
 import ./records { Vendor }
@@ -7,6 +7,26 @@ import ./releases { Day, Upgrade, Version, possible_upgrades }
 
 // `customers` is how many plan this upgrade and rely on a fix that it loses.
 pub data Cell { lost: Size, customers: Size }
+
+spec fn is_right_cell(
+  cell: Cell,
+  vendor: Vendor,
+  day: Day,
+  filter: Filter,
+  upgrade: Upgrade,
+) -> Bool {
+  once_clicked = Filter {
+    from: upgrade.from,
+    to: upgrade.to,
+    severity: filter.severity,
+    module: filter.module,
+    fix_id: filter.fix_id,
+  }
+
+  cell.lost == lost_on(vendor.fixes, upgrade).count(fix => filter.admits_fix(fix))
+    and cell.customers
+      == vendor.customers.count(it => gets_a_bug_back(it, vendor.fixes, day, once_clicked))
+}
 
 // Returns a cell for each upgrade that's possible on the day. The grid is where upgrades are
 // picked, so it follows only the parts of the filter that are about fixes.
@@ -16,11 +36,17 @@ pub fn cells_on(vendor: Vendor, day: Day, filter: Filter) -> Map<Upgrade, Cell> 
     result.has(upgrade) == possible_upgrades(vendor.releases, day).has(upgrade)
   }
 
+  claim every upgrade, cell in result { is_right_cell(cell, vendor, day, filter, upgrade) }
+
+  // No square is ringed for a customer unless it also shows a lost fix.
+  claim every _, cell in result { cell.customers == 0 or cell.lost > 0 }
+
   Map.of(possible_upgrades(vendor.releases, day), it => (it, cell_for(vendor, day, filter, it)))
 }
 
 fn cell_for(vendor: Vendor, day: Day, filter: Filter, upgrade: Upgrade) -> Cell {
   claim result.lost == vendor.fixes.count(fix => fix.is_lost_on(upgrade) and filter.admits_fix(fix))
+  claim is_right_cell(result, vendor, day, filter, upgrade)
 
   Cell {
     lost: lost_on(vendor.fixes, upgrade).count(fix => filter.admits_fix(fix)),

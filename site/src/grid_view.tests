@@ -25,6 +25,15 @@ test "a square is colored by its losses, and ringed if it affects a customer" {
   expect tab.count(css("[data-upgrade].has-customers")) == 18
 }
 
+test "the rings and their customers follow the filters" {
+  tab = open_tab("/?module=tax")
+  expect tab.count(css("[data-upgrade].has-customers")) == 3
+  expect tab.name_of(square("7.4.12 → 8.0.6")) == "7.4.12 → 8.0.6 loses 1 fix, affecting 1 customer"
+
+  // With no filter this one is ringed, for a fix in Payroll.
+  expect tab.name_of(square("7.4.11 → 8.0.7")) == "7.4.11 → 8.0.7 loses 0 fixes"
+}
+
 test "a square is picked by a click, and let go by another" {
   tab = open_tab("/")
   tab.click(square("7.4.11 → 8.0.7"))

@@ -10,6 +10,9 @@ pub const chart_height = 100
 
 // Returns how many customers are affected on each day, from the first to the last.
 pub fn daily_counts(vendor: Vendor, filter: Filter, first: Day, last: Day) -> List<Size> {
+  claim result.size == max(0, last - first + 1)
+  claim every i, count in result { count == count_affected(vendor, first + i, filter) }
+
   var counts = List<Size>()
   for day in first..=last { counts.push(count_affected(vendor, day, filter)) }
 
