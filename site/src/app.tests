@@ -1,7 +1,9 @@
 import test_tabs { BrowserTab, css, open_tab }
 import ./calendar { day_of }
+import ./helpers { version }
 import ./model { Question }
-import ./targets { choice, square }
+import ./sample { opening_day }
+import ./targets { choice, headline, square }
 
 with test_tabs
 
@@ -15,12 +17,33 @@ fn rows_on_every_page(tab: BrowserTab) -> List<Text> {
 }
 
 fn expect_agreement(tab: BrowserTab, question: Question) {
-  rows = question.customer_rows()
-  expect tab.texts(css("[data-upgrade]")) == question.squares()
-  expect tab.texts(css("#headline b")) == ["{rows.size}"]
-  expect rows_on_every_page(tab) == rows
+  expect tab.texts(headline()) == [question.headline()]
+  expect tab.texts(css("[data-choice] b")) == question.button_counts()
+  expect_same_grid(tab, question)
+  expect_same_customers(tab, question)
+
   if tab.count(css("#delays .more")) > 0 { tab.click(css("#delays .more")) }
-  expect tab.texts(css("#delays .wait")).sorted() == question.waits()
+  expect (tab.texts(css("#delays li")).sorted(), tab.texts(css("#delays dd"))) == question.delays()
+}
+
+fn expect_same_grid(tab: BrowserTab, question: Question) {
+  expect tab.texts(css("[data-upgrade]")) == question.squares()
+  expect tab.texts(css("[data-upgrade]:not(.is-dimmed)")) == question.picked_squares()
+  rings = question.rings()
+  expect tab.count(css("[data-upgrade].has-customers")) == rings.size
+  for (upgrade, tip) in rings {
+    expect tab.attribute(css("[data-upgrade='{upgrade}'].has-customers"), "data-tip") == tip
+  }
+}
+
+fn expect_same_customers(tab: BrowserTab, question: Question) {
+  rows = question.customer_rows()
+  expect rows_on_every_page(tab) == rows
+  if rows.is_empty() { return }
+  expect tab.texts(css("#customer-count"))
+    == ["{rows.size.with_noun("customer", "customers")}, each counted once"]
+  tab.click("Download CSV")
+  expect tab.downloads()[0].text().lines()[1..].map(row => Text(row)) == question.csv_rows()
 }
 
 // Among these are the records' ends, 9.0's launch, and the days on each side of a release.
@@ -44,6 +67,67 @@ test "they agree with it under a severity, a module or both" {
   if question.severity is some(severity) { tab.click(choice(severity.label)) }
   if question.module is some(module) { tab.click(choice(module.label)) }
   expect_agreement(tab, question)
+}
+
+// The last square is one that customers plan and that loses nothing.
+test "they agree with it under a picked square" {
+  set_time_limit(120s)
+
+  (from, to) =
+    each(("7.4.11", "8.0.7"), ("8.0.8", "9.0.1"), ("7.4.12", "8.0.3"), ("7.4.12", "8.0.8"))
+  tab = open_tab("/")
+  tab.click(square("{from} → {to}"))
+  expect_agreement(tab, Question { day: opening_day, from: version(from), to: version(to) })
+}
+
+test "they agree with it under a picked row" {
+  set_time_limit(120s)
+
+  from = each("7.4.12", "8.0.8", "9.0.1")
+  tab = open_tab("/")
+  tab.click("Upgrades from {from}")
+  expect_agreement(tab, Question { day: opening_day, from: version(from) })
+}
+
+test "they agree with it under a picked column" {
+  set_time_limit(120s)
+
+  to = each("8.0.7", "8.1.4", "9.0.2")
+  tab = open_tab("/")
+  tab.click("Upgrades to {to}")
+  expect_agreement(tab, Question { day: opening_day, to: version(to) })
+}
+
+test "they agree with it under a picked fix" {
+  set_time_limit(120s)
+
+  id = each(2231, 2259, 2288)
+  tab = open_tab("/")
+  tab.click(css("[data-fix='{id}'] button"))
+  expect_agreement(tab, Question { day: opening_day, fix_id: id })
+}
+
+// In the last two, the fix is outside the module, and the picked release isn't out yet.
+test "they agree with it when picks and filters are combined" {
+  set_time_limit(120s)
+
+  today = Question { day: opening_day }
+  (query, question) = each(
+    (
+      "from=7.4.12&severity=critical",
+      Question { ..today, from: version("7.4.12"), severity: :critical },
+    ),
+    ("to=9.0.1&module=payroll", Question { ..today, to: version("9.0.1"), module: :payroll }),
+    (
+      "from=8.0.8&to=9.0.1&fix=2276",
+      Question { ..today, from: version("8.0.8"), to: version("9.0.1"), fix_id: 2276 },
+    ),
+    ("to=8.1.5&date=2026-12-10", Question { day: day_of("2026-12-10"), to: version("8.1.5") }),
+    ("fix=2231&module=tax", Question { ..today, fix_id: 2231, module: :tax }),
+    ("to=8.1.5", Question { ..today, to: version("8.1.5") }),
+  )
+
+  expect_agreement(open_tab("/?{query}"), question)
 }
 
 test "clicking and typing at random never breaks the page" {

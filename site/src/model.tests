@@ -5,12 +5,24 @@ import ./fixes { Fix, Module, Severity }
 import ./releases { Day, Line, Version }
 import ./sample { vendor }
 
-pub data Question { day: Day, severity: Severity? = none, module: Module? = none }
+pub data Question {
+  day: Day,
+  from: Version? = none,
+  to: Version? = none,
+  severity: Severity? = none,
+  module: Module? = none,
+  fix_id: Int? = none,
+}
 
 fn Question.fixes(self) -> List<Fix> {
   vendor.fixes
     .filter(fix => (@severity else fix.severity) == fix.severity)
     .filter(fix => (@module else fix.module) == fix.module)
+    .filter(fix => (@fix_id else fix.id) == fix.id)
+}
+
+fn Question.picks(self, from: Version, to: Version) -> Bool {
+  (@from else from) == from and (@to else to) == to
 }
 
 fn line_rank(line: Line) -> Int { Int(line.major) * 100 + line.minor }
@@ -33,41 +45,114 @@ fn lost(fixes: [Fix], from: Version, to: Version) -> List<Fix> {
   fixes.filter(fix => is_repaired(fix, from) and is_broken(fix, to))
 }
 
+fn Question.upgrades(self) -> List<(Version, Version)> {
+  out = published(@day)
+  var pairs = List<(Version, Version)>()
+  for i, from in out {
+    for to in out[i + 1..] { pairs.push((from, to)) }
+  }
+
+  pairs
+}
+
+fn Question.square(self, from: Version, to: Version) -> Text {
+  count = lost(@fixes(), from, to).size
+  if count == 0 { "" } else { "{count}" }
+}
+
 // What the grid's squares say, row by row.
 pub fn Question.squares(self) -> List<Text> {
-  var texts = List<Text>()
-  for i, from in published(@day) {
-    for to in published(@day)[i + 1..] {
-      count = lost(@fixes(), from, to).size
-      texts.push(if count == 0 { "" } else { "{count}" })
+  @upgrades().map(((from, to)) => @square(from, to))
+}
+
+// The same, for those that aren't dimmed.
+pub fn Question.picked_squares(self) -> List<Text> {
+  @upgrades().filter(((from, to)) => @picks(from, to)).map(((from, to)) => @square(from, to))
+}
+
+// The upgrade of each ringed square, and what its tooltip says.
+pub fn Question.rings(self) -> List<(Text, Text)> {
+  all = Question { ..self, from: none, to: none }.exposures()
+  var rings = List<(Text, Text)>()
+  for (from, to) in @upgrades() {
+    count = count_names(all.filter(it => it.status.running == from and it.planned == to))
+    if count == 0 { continue }
+    upgrade = "{from.label()} → {to.label()}"
+    fixes = lost(@fixes(), from, to).size.with_noun("fix", "fixes")
+    customers = count.with_noun("customer", "customers")
+    rings.push((upgrade, "{upgrade} loses {fixes}, affecting {customers}"))
+  }
+
+  rings
+}
+
+// An installation whose plan loses fixes that pass the filters.
+data Exposure { name: Text, site: Installation, status: Status, planned: Version, lost: List<Fix> }
+
+fn Question.status_of(self, site: Installation) -> Status? {
+  site.history.filter(it => it.since <= @day).last()
+}
+
+fn Question.exposures(self) -> List<Exposure> {
+  fixes = @fixes()
+  var found = List<Exposure>()
+  for customer in vendor.customers {
+    for site in customer.installations {
+      status = @status_of(site) else continue
+      planned = status.planned else continue
+      here = lost(fixes, status.running, planned).filter(fix => site.modules.has(fix.module))
+      if @picks(status.running, planned) and not here.is_empty() {
+        found.push(Exposure { name: customer.name, site, status, planned, lost: here })
+      }
     }
   }
 
-  texts
+  found
+}
+
+fn count_names(exposures: [Exposure]) -> Size { Set.of(exposures.map(it => it.name)).size }
+
+fn Question.affected(self) -> Size { count_names(@exposures()) }
+
+pub fn Question.headline(self) -> Text {
+  total = vendor.customers.count(it => it.installations.any(site => @status_of(site) is not none))
+  "{@affected()} of {total} customers"
+}
+
+// The numbers on the buttons for each severity, and then for each module.
+pub fn Question.button_counts(self) -> List<Text> {
+  Severity.all.map(severity => "{Question { ..self, severity }.affected()}")
+    + Module.all.map(module => "{Question { ..self, module }.affected()}")
 }
 
 // What the rows of the table of customers say, in alphabetical order.
 pub fn Question.customer_rows(self) -> List<Text> {
+  all = @exposures()
   var rows = List<Text>()
   for customer in vendor.customers {
-    var upgrades = "", advice = "", all_lost = List<Fix>()
-    for site in customer.installations {
-      status = site.history.filter(it => it.since <= @day).last() else continue
-      planned = status.planned else continue
-      here = lost(@fixes(), status.running, planned).filter(fix => site.modules.has(fix.module))
-      if here.is_empty() { continue }
-      upgrades.add(" {status.running.label()} → {planned.label()}")
-      advice.add(" {@recommendation(site, status)}")
-      all_lost.extend(here)
-    }
-
-    worst =
-      Severity.all.first_where(level => all_lost.any(it => it.severity == level)) else continue
+    own = all.filter(it => it.name == customer.name)
+    all_lost = own.flat_map(it => it.lost)
+    worst = worst_first(all_lost).first()?.severity else continue
+    upgrades = own.map(it => "{it.status.running.label()} → {it.planned.label()}").join(" ")
+    advice = own.map(it => @recommendation(it.site, it.status)).join(" ")
     count = Set.of(all_lost.map(it => it.id)).size
-    rows.push("{customer.name}{upgrades} {worst.label} {count}{advice}")
+    rows.push("{customer.name} {upgrades} {worst.label} {count} {advice}")
   }
 
   rows.sorted()
+}
+
+// The rows of the download, below its headings.
+pub fn Question.csv_rows(self) -> List<Text> {
+  @exposures().map(it => {
+    ids = worst_first(it.lost).map(fix => "FIX-{fix.id}").join(" ")
+    upgrade = "{it.status.running.label()},{it.planned.label()}"
+    "{it.name},{it.site.site},{upgrade},{ids},{@recommendation(it.site, it.status)}"
+  })
+}
+
+fn worst_first(fixes: [Fix]) -> List<Fix> {
+  Severity.all.flat_map(level => fixes.filter(it => it.severity == level))
 }
 
 fn Question.recommendation(self, site: Installation, status: Status) -> Text {
@@ -81,21 +166,63 @@ fn Question.recommendation(self, site: Installation, status: Status) -> Text {
   "None yet"
 }
 
-// What the bars of the delays say, in alphabetical order. Each wait is counted a day at a time.
-pub fn Question.waits(self) -> List<Text> {
+data Wait { fix: Fix, line: Line, days: Size, is_open: Bool }
+
+// Each wait is counted a day at a time. Picking a fix leaves the others in the list.
+fn Question.waits(self) -> List<Wait> {
   past_year = List.filled_by(365, i => published(@day - 1 - i))
   today = published(@day)
-  var texts = List<Text>()
-  for fix in @fixes() {
+  picked = @upgrades().filter(((from, to)) => @picks(from, to))
+  var waits = List<Wait>()
+  for fix in Question { ..self, fix_id: none }.fixes() {
     for line in fix.faulty_lines {
       if not is_due(fix, line, today) { continue }
+      is_behind_a_loss = picked.any(((from, to)) => to.line == line and lost([fix], from, to).size > 0)
+      if (@from is not none or @to is not none) and not is_behind_a_loss { continue }
       days = past_year.count(out => is_due(fix, line, out) and is_missing(fix, line, out))
-      ending = if is_missing(fix, line, today) { " so far" } else { "" }
-      texts.push("{line.label()} {days.with_noun("day", "days")}{ending}")
+      waits.push(Wait { fix, line, days, is_open: is_missing(fix, line, today) })
     }
   }
 
-  texts.sorted()
+  waits
+}
+
+// What the delays say: each fix's row, in alphabetical order, and the three figures above them.
+pub fn Question.delays(self) -> (List<Text>, List<Text>) {
+  waits = @waits()
+  var rows = List<Text>()
+  for fix in vendor.fixes {
+    bars = waits.filter(it => it.fix.id == fix.id).map(it => {
+      "{it.line.label()} {in_days(it.days)}{if it.is_open { " so far" } else { "" }}"
+    })
+
+    if bars.is_empty() { continue }
+    count = Question { ..self, fix_id: fix.id }.affected()
+    hurt = if count == 0 { "" } else { " · {count.with_noun("customer", "customers")}" }
+    rows.push("{title_of(fix)}{hurt} {bars.join(" ")}")
+  }
+
+  (rows.sorted(), if waits.is_empty() { [] } else { figures_for(waits) })
+}
+
+fn figures_for(waits: [Wait]) -> List<Text> {
+  open = waits.filter(it => it.is_open).map(it => it.days)
+  var middle = waits.filter(it => not it.is_open).map(it => it.days).sorted()
+  while middle.size > 2 { middle = middle[1..middle.size - 1] }
+  median = match middle {
+    [days] => in_days(days)
+    [low, high] if (low + high) % 2 == 0 => in_days((low + high) / 2)
+    [low, high] => "{(low + high) / 2}.5 days"
+    else => "–"
+  }
+
+  ["{open.size}", open.max().map(in_days) else "–", median]
+}
+
+fn in_days(days: Int) -> Text { days.with_noun("day", "days") }
+
+fn title_of(fix: Fix) -> Text {
+  "{fix.title} FIX-{fix.id} · {fix.severity.label} · {fix.module.label}"
 }
 
 fn is_due(fix: Fix, line: Line, out: [Version]) -> Bool {
