@@ -1,4 +1,7 @@
 import test_tabs { css, open_tab, role, wait }
+import url
+import ./calendar { day_of }
+import ./model { Question }
 
 with test_tabs
 
@@ -130,4 +133,30 @@ test "a site with nowhere to go, or that isn't there yet, says so" {
   expect tab.is_visible("This is the newest release.")
   tab.visit("/?customer=Calloway+Freight&date=2026-04-01")
   expect tab.is_visible("This site hadn't been installed yet.")
+}
+
+fn expect_agreement(customer: Customer, date: Str, filters: Str) {
+  var query = "date={date}{filters}"
+  url.add_param(edit query, "customer", customer.name)
+  tab = open_tab("/?{query}")
+  sections = Question { day: day_of(date) }.sheet(customer)
+  expect tab.texts(css("[data-site]")) == sections.map(it => it.text)
+  for section in sections {
+    within = "[data-site='{section.site}']"
+    expect tab.texts(css("{within} .is-recommended b")) == section.marked
+    expect tab.count(css("{within} .verdict.is-safe")) == section.marked.size
+  }
+
+  tab.close()
+}
+
+// The lists' lengths share no factor, so that the customers meet them in different pairs.
+test "every customer's sheet agrees with a plain model, whatever the filters" {
+  set_time_limit(120s)
+
+  // Among these are the records' ends, and the days on each side of three releases.
+  dates = ["04-01", "07-20", "07-21", "11-02", "11-03", "11-30", "12-01", "12-31"]
+  filters = ["", "&module=tax", "&severity=low", "&fix=2231", "&from=7.4.12&to=8.0.3"]
+  i = each(0..vendor.customers.size)
+  expect_agreement(vendor.customers[i], "2026-{dates[i % dates.size]}", filters[i % filters.size])
 }

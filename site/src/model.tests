@@ -1,6 +1,7 @@
 // A slow and plain reading of the spec, which page tests compare the page with. It reads the
 // sample's records, and calls none of the rules.
-import ./customers { Installation, Status }
+import time
+import ./customers { Customer, Installation, Status }
 import ./fixes { Fix, Module, Severity }
 import ./releases { Day, Line, Version }
 import ./sample { vendor }
@@ -155,15 +156,110 @@ fn worst_first(fixes: [Fix]) -> List<Fix> {
   Severity.all.flat_map(level => fixes.filter(it => it.severity == level))
 }
 
+fn used_by(site: Installation) -> List<Fix> {
+  vendor.fixes.filter(fix => site.modules.has(fix.module))
+}
+
+fn Question.newer(self, status: Status) -> List<Version> {
+  published(@day).filter(to => rank(to) > rank(status.running))
+}
+
+fn Question.safe_releases(self, site: Installation, status: Status) -> List<Version> {
+  @newer(status).filter(to => lost(used_by(site), status.running, to).is_empty())
+}
+
 fn Question.recommendation(self, site: Installation, status: Status) -> Text {
-  used = vendor.fixes.filter(fix => site.modules.has(fix.module))
-  for to in published(@day) {
-    if rank(to) > rank(status.running) and lost(used, status.running, to).is_empty() {
-      return to.label()
+  @safe_releases(site, status).first()?.label() else "None yet"
+}
+
+// All that a customer's sheet says of one site, and the releases that it marks as recommended.
+pub data Section { site: Text, text: Text, marked: List<Text> = [] }
+
+// The sheet depends on the day alone. Sites whose plans lose a fix come first.
+pub fn Question.sheet(self, customer: Customer) -> List<Section> {
+  var at_risk = List<Section>(), others = List<Section>()
+  for site in customer.installations {
+    status = @status_of(site) else {
+      others.push(Section { site: site.site, text: "{site.site} This site hadn't been installed yet." })
+      continue
     }
+
+    marked = @safe_releases(site, status).first().map(it => it.label())
+    is_at_risk = status.planned is some(to) and lost(used_by(site), status.running, to).size > 0
+    badge = if is_at_risk { " Plan loses a fix" } else { "" }
+    section = Section {
+      site: site.site,
+      text: "{site.site}{badge} {facts(site, status)} {@advice(site, status)}",
+      marked: if marked is some(label) { [label] } else { [] },
+    }
+
+    if is_at_risk { at_risk.push(section) } else { others.push(section) }
   }
 
-  "None yet"
+  at_risk + others
+}
+
+fn facts(site: Installation, status: Status) -> Text {
+  relied = used_by(site).count(fix => is_repaired(fix, status.running)).with_noun("fix", "fixes")
+  modules = in_words(site.modules.map(it => Text(it.label)))
+  "Runs {status.running.label()}, and relies on {relied} in {modules}."
+}
+
+fn Question.advice(self, site: Installation, status: Status) -> Text {
+  if @newer(status).is_empty() { return "This is the newest release." }
+
+  var parts: List<Text> = [@verdict(site, status)]
+  parts.push("Fixes lost on each newer release. Click one to see which.")
+  for to in @newer(status) {
+    count = lost(used_by(site), status.running, to).size
+    parts.push(if count == 0 { "{to.label()} safe" } else { "{to.label()} loses {count}" })
+    if status.planned == to { parts.push("Planned") }
+  }
+
+  if (status.planned else @safe_releases(site, status).first()) is some(to) {
+    parts.push(@losses(site, status.running, to))
+  }
+
+  parts.join(" ")
+}
+
+fn Question.verdict(self, site: Installation, status: Status) -> Text {
+  safe = @safe_releases(site, status)
+  best = safe.first() else {
+    reason = "Every newer release loses a fix that they rely on"
+    return "No safe release yet {reason}, so stay on {status.running.label()}."
+  }
+
+  release = vendor.releases.first_where(it => it.version == best) else panic("it's published")
+  keeps = "Published on {short_date(release.published)}, it keeps every fix that they rely on."
+  "Earliest safe release: {best.label()} {keeps} {about_plan(status.planned, safe)}"
+}
+
+fn about_plan(plan: Version?, safe: [Version]) -> Text {
+  planned = plan else return "They have no upgrade planned."
+  if safe.has(planned) { return "Their planned upgrade to {planned.label()} is safe." }
+  line = planned.line.label()
+  match safe.find_where(it => it.line == planned.line) {
+    some(0) => "Take it in place of the planned {planned.label()}."
+    some(i) => "To reach {line} as planned, go straight to {safe[i].label()}."
+    none => "They plan to reach {line}, where nothing is safe yet."
+  }
+}
+
+fn Question.losses(self, site: Installation, from: Version, to: Version) -> Text {
+  upgrade = "{from.label()} → {to.label()}"
+  fixes = worst_first(lost(used_by(site), from, to))
+  if fixes.is_empty() { return "{upgrade} loses nothing that they rely on." }
+
+  var text = "{upgrade} brings back {fixes.size.with_noun("bug", "bugs")}"
+  for fix in fixes {
+    text.add(match published(@day).first_where(it => it.line == to.line and is_repaired(fix, it)) {
+      some(repair) => " {title_of(fix)} · Repaired in {repair.label()}"
+      none => " {title_of(fix)} · Not yet repaired in {to.line.label()}"
+    })
+  }
+
+  text
 }
 
 data Wait { fix: Fix, line: Line, days: Size, is_open: Bool }
@@ -232,4 +328,15 @@ fn is_due(fix: Fix, line: Line, out: [Version]) -> Bool {
 
 fn is_missing(fix: Fix, line: Line, out: [Version]) -> Bool {
   not out.any(it => it.line == line and is_repaired(fix, it))
+}
+
+fn in_words(items: [Text]) -> Text {
+  if items.size <= 2 { return items.join(" and ") }
+  "{items[..items.size - 1].join(", ")}, and {items[items.size - 1]}"
+}
+
+fn short_date(day: Day) -> Text {
+  date = time.Date.from_day_number(day)
+  months = "Jan Feb Mar Apr May Jun Jul Aug Sep Oct Nov Dec".words().list()
+  "{months[date.month - 1]} {date.day}"
 }
