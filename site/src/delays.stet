@@ -10,6 +10,17 @@ pub data Delay { key line: Line, source: Release, arrival: Release?, days: Size 
 
 pub fn Delay.is_open(self) -> Bool { @arrival is none }
 
+// On this day the line is out, and lacks a fix that an older line has.
+spec fn is_waiting(releases: [Release], fix: Fix, line: Line, day: Day) -> Bool {
+  releases.any(it => it.published <= day and it.version.line == line)
+    and releases.any(
+      it => it.published <= day and it.version.line < line and fix.has_repair(it.version)
+    )
+    and not releases.any(
+      it => it.published <= day and it.version.line == line and fix.has_repair(it.version)
+    )
+}
+
 // Returns none if the line has nothing to wait for: it never had the bug, it isn't out yet, or no
 // older line has the fix. Releases after `day` aren't known yet, so they play no part.
 pub fn delay_for(releases: [Release], fix: Fix, line: Line, day: Day) -> Delay? {
@@ -22,6 +33,19 @@ pub fn delay_for(releases: [Release], fix: Fix, line: Line, day: Day) -> Delay? 
     delay.is_open() == not known.any(it => it.version.line == line and fix.has_repair(it.version))
   }
 
+  // The days that are counted are just those before today on which the line was waiting.
+  claim if result is some(delay) {
+    ended = delay.arrival?.published else day
+    every past: Day {
+      (past < day and is_waiting(releases, fix, line, past)) == (ended - delay.days <= past < ended)
+    }
+  }
+
+  // The sheet says "Repaired in" this release, which is as good as recommending it.
+  claim if result?.arrival is some(release) {
+    known.has(release) and release.version.line == line and fix.has_repair(release.version)
+  }
+
   if not fix.faulty_lines.has(line) { return none }
   out = releases.filter(it => it.is_out(day))
   launch = try first_out(out, it => it.version.line == line)
@@ -31,6 +55,12 @@ pub fn delay_for(releases: [Release], fix: Fix, line: Line, day: Day) -> Delay? 
   // A line can't be late before it exists, and one that had the fix first didn't wait at all.
   start = max(source.published, launch.published)
   end = arrival?.published else day
+  prove every past: Day {
+    if past < day {
+      is_waiting(releases, fix, line, past) == (start <= past < end)
+    }
+  }
+
   Delay { line, source, arrival, days: max(0, end - start) }
 }
 
@@ -51,9 +81,36 @@ pub fn FixDelays.is_open(self) -> Bool { @delays.any(it => it.is_open()) }
 
 pub fn FixDelays.longest(self) -> Size { @delays.map(it => it.days).max() else 0 }
 
+spec fn passes(vendor: Vendor, fix: Fix, line: Line, day: Day, filter: Filter) -> Bool {
+  is_picked = possible_upgrades(vendor.releases, day).any(it => {
+    (filter.from is none or filter.from == it.from)
+      and (filter.to is none or filter.to == it.to)
+      and it.to.line == line
+      and fix.is_lost_on(it)
+  })
+
+  filter.admits_fix(fix) and (is_picked or (filter.from is none and filter.to is none))
+}
+
 // Returns the delays that pass the filter. If that picks upgrades, they're the delays of the fixes
 // that those upgrades lose, in the lines that they go to.
 pub fn delays_on(vendor: Vendor, day: Day, filter: Filter) -> List<FixDelays> {
+  claim every row in result {
+    vendor.fixes.has(row.fix) and not row.delays.is_empty() and every delay in row.delays {
+      delay_for(vendor.releases, row.fix, delay.line, day) == delay
+        and passes(vendor, row.fix, delay.line, day, filter)
+    }
+  }
+
+  claim every fix in vendor.fixes {
+    every line in fix.faulty_lines {
+      if delay_for(vendor.releases, fix, line, day) is some(delay)
+          and passes(vendor, fix, line, day, filter) {
+        result.any(row => row.fix == fix and row.delays.has(delay))
+      }
+    }
+  }
+
   picked = possible_upgrades(vendor.releases, day).filter(it => filter.admits_upgrade(it))
   var found = List<FixDelays>()
   for fix in vendor.fixes {

@@ -62,9 +62,7 @@ fn Question.square(self, from: Version, to: Version) -> Text {
 }
 
 // What the grid's squares say, row by row.
-pub fn Question.squares(self) -> List<Text> {
-  @upgrades().map(((from, to)) => @square(from, to))
-}
+pub fn Question.squares(self) -> List<Text> { @upgrades().map(((from, to)) => @square(from, to)) }
 
 // The same, for those that aren't dimmed.
 pub fn Question.picked_squares(self) -> List<Text> {
@@ -180,7 +178,11 @@ pub fn Question.sheet(self, customer: Customer) -> List<Section> {
   var at_risk = List<Section>(), others = List<Section>()
   for site in customer.installations {
     status = @status_of(site) else {
-      others.push(Section { site: site.site, text: "{site.site} This site hadn't been installed yet." })
+      others.push(Section {
+        site: site.site,
+        text: "{site.site} This site hadn't been installed yet.",
+      })
+
       continue
     }
 
@@ -273,7 +275,8 @@ fn Question.waits(self) -> List<Wait> {
   for fix in Question { ..self, fix_id: none }.fixes() {
     for line in fix.faulty_lines {
       if not is_due(fix, line, today) { continue }
-      is_behind_a_loss = picked.any(((from, to)) => to.line == line and lost([fix], from, to).size > 0)
+      is_behind_a_loss =
+        picked.any(((from, to)) => to.line == line and lost([fix], from, to).size > 0)
       if (@from is not none or @to is not none) and not is_behind_a_loss { continue }
       days = past_year.count(out => is_due(fix, line, out) and is_missing(fix, line, out))
       waits.push(Wait { fix, line, days, is_open: is_missing(fix, line, today) })
