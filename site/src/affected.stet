@@ -58,6 +58,15 @@ pub fn count_affected(vendor: Vendor, day: Day, filter: Filter) -> Size {
 
 // Whether anyone plans an upgrade that the filter picks, safe or not.
 pub fn is_planned(vendor: Vendor, day: Day, filter: Filter) -> Bool {
+  claim result == any customer in vendor.customers {
+    any site in customer.installations {
+      site.status_on(day) is some(status)
+        and status.planned is some(planned)
+        and (filter.from is none or filter.from == status.running)
+        and (filter.to is none or filter.to == planned)
+    }
+  }
+
   vendor.customers.any(customer => customer.installations.any(site => {
     site.status_on(day)?.next_upgrade() is some(upgrade) and filter.admits_upgrade(upgrade)
   }))

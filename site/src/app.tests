@@ -1,9 +1,11 @@
 import test_tabs { BrowserTab, css, open_tab }
 import ./calendar { day_of }
+import ./grid { Heat, heat_of }
 import ./helpers { version }
 import ./model { Question }
-import ./sample { opening_day }
+import ./sample { first_day, last_day, opening_day }
 import ./targets { choice, headline, square }
+import ./timeline { step_path }
 
 with test_tabs
 
@@ -27,8 +29,14 @@ fn expect_agreement(tab: BrowserTab, question: Question) {
 }
 
 fn expect_same_grid(tab: BrowserTab, question: Question) {
-  expect tab.texts(css("[data-upgrade]")) == question.squares()
+  squares = question.squares()
+  expect tab.texts(css("[data-upgrade]")) == squares
   expect tab.texts(css("[data-upgrade]:not(.is-dimmed)")) == question.picked_squares()
+  for heat in Heat.all {
+    expect tab.texts(css("[data-upgrade].heat-{heat.name}"))
+      == squares.filter(text => heat_of(text.parse_digits(10) else 0) == heat)
+  }
+
   rings = question.rings()
   expect tab.count(css("[data-upgrade].has-customers")) == rings.size
   for (upgrade, tip) in rings {
@@ -128,6 +136,30 @@ test "they agree with it when picks and filters are combined" {
   )
 
   expect_agreement(open_tab("/?{query}"), question)
+}
+
+fn counts_by_day(question: Question) -> List<Size> {
+  List.filled_by(
+    last_day - first_day + 1,
+    i => Question { ..question, day: first_day + i }.affected(),
+  )
+}
+
+test "the timeline's chart agrees with it on every day, under a row, a column or a fix" {
+  set_time_limit(120s)
+
+  everyone = Question { day: first_day }
+  peak = counts_by_day(everyone).max() else panic("the records have days")
+  (query, question) = each(
+    ("", everyone),
+    ("from=8.0.8", Question { ..everyone, from: version("8.0.8") }),
+    ("to=9.0.1", Question { ..everyone, to: version("9.0.1") }),
+    ("fix=2231", Question { ..everyone, fix_id: 2231 }),
+  )
+
+  tab = open_tab("/?{query}")
+  expect tab.texts(css(".chart .top")) == ["{peak}"]
+  expect tab.attribute(css(".edge"), "d") == step_path(counts_by_day(question), peak)
 }
 
 test "clicking and typing at random never breaks the page" {

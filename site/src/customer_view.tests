@@ -88,6 +88,28 @@ test "a fix that the filters hide still rules a release out" {
   expect tab.texts(stop("8.1.3")) == ["8.1.3 loses 7"]
 }
 
+test "a site is flagged from the very day that its plan loses a fix" {
+  // They install 8.0.8 on Nov 3, and it has a fix to overtime that their planned 8.1.4 lacks.
+  tab = open_tab("/?customer=Amberline+Foods&date=2026-11-02")
+  expect tab.texts(css("dialog h3")) == ["Head office"]
+  tab.visit("/?customer=Amberline+Foods&date=2026-11-03")
+  expect tab.texts(css("dialog h3")) == ["Head office Plan loses a fix"]
+}
+
+test "each newer release is colored by its losses, and the one that's listed is pressed" {
+  pressed = in_head_office(".stop[aria-pressed=true] b")
+  tab = open_tab("/?customer=Greyfriar+Press")
+  expect tab.texts(in_head_office(".stop.heat-clear b")) == ["9.0.2"]
+  expect tab.texts(in_head_office(".stop.heat-scorching b")) == ["8.1.0", "8.1.1"]
+  expect tab.texts(pressed) == ["9.0.1"]
+  tab.click(stop("8.1.4"))
+  expect tab.texts(pressed) == ["8.1.4"]
+
+  // With no plan, it's the recommended one.
+  tab.visit("/?customer=Birchwood+Schools")
+  expect tab.texts(pressed) == ["8.0.8"]
+}
+
 test "each installation gets its own advice, whatever the filters" {
   tab = open_tab("/?from=7.4.11&severity=critical")
   tab.click("Nettlefold Cycles")

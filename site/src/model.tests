@@ -111,7 +111,7 @@ fn Question.exposures(self) -> List<Exposure> {
 
 fn count_names(exposures: [Exposure]) -> Size { Set.of(exposures.map(it => it.name)).size }
 
-fn Question.affected(self) -> Size { count_names(@exposures()) }
+pub fn Question.affected(self) -> Size { count_names(@exposures()) }
 
 pub fn Question.headline(self) -> Text {
   total = vendor.customers.count(it => it.installations.any(site => @status_of(site) is not none))
