@@ -78,3 +78,12 @@ test "the chart draws the customers who pass the filter" {
   expect tab.attribute(css(".edge"), "d")
     == "M0 100H0V100H57V98H62V95H69V92H78V89H83V86H86V89H90V86H97V95H143V98H153V95H158V98H160V95H167V98H169V95H174V98H184V95H190V100H209V98H211V92H214V89H216V83H223V89H225V86H228V83H229V80H230V86H235V89H240V86H246V92H255V95H261V98H270V100H274"
 }
+
+test "Back stops the playing, and returns to the date that it began on" {
+  tab = open_tab("/?date=2026-06-10")
+  tab.click("Play")
+  wait(500ms)
+  tab.back()
+  wait(500ms)
+  expect tab.address() == "/?date=2026-06-10" and tab.is_visible("Play")
+}
