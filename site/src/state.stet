@@ -52,6 +52,13 @@ task play {
   }
 }
 
+// Otherwise the next tick would undo Back, or change the date under a sheet that Forward opened.
+task pause_at_back_or_forward {
+  restart on router.url, router.arrival
+
+  if router.arrival is :back_forward { pause() }
+}
+
 // Returns what a choice becomes when `pressed` is clicked. A second click clears it.
 pub fn toggled<T: Equal + Copy + Owned>(current: T?, pressed: T) -> T? {
   if current == pressed { none } else { pressed }

@@ -86,4 +86,7 @@ test "Back stops the playing, and returns to the date that it began on" {
   tab.back()
   wait(500ms)
   expect tab.address() == "/?date=2026-06-10" and tab.is_visible("Play")
+  tab.click("Play")
+  wait(250ms)
+  expect tab.address() == "/?date=2026-06-13"
 }
