@@ -69,3 +69,9 @@ test "the list opens to every fix, and a picked one stays when it closes" {
   tab.click("Show fewer")
   expect tab.count(css("#delays li")) == 7 and tab.is_visible(fix_row(2104))
 }
+
+test "the keyboard can find out when each line got a fix" {
+  tab = open_tab("/")
+  tab.press_in(fix_row(2231), "enter")
+  expect tab.has_text(css("#delays"), "7.4.11 had it on Aug 25, and 8.0.8 on Oct 27")
+}
