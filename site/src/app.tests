@@ -177,3 +177,19 @@ test "the page fits a phone, and the grid opens on its losses" {
   tab.click("Nettlefold Cycles")
   expect not tab.overflows_horizontally(css("dialog"))
 }
+
+// A tooltip shows at the focus as well as the pointer, but only a control can take the focus.
+test "whatever a tooltip says, the keyboard can find out too" {
+  set_time_limit(120s)
+
+  tab = open_tab(each("/", "/?date=2026-12-31&module=sign_in"))
+  expect tab.count(css("[data-tip]:not(button)")) == tab.count(css("[data-fix] .wait"))
+  for i in 1..=tab.count(css("[data-fix]")) {
+    row = "[data-fix]:nth-child({i})"
+    tab.press_in(css("{row} button"), "enter")
+    for bar in 1..=tab.count(css("{row} .wait")) {
+      tip = tab.attribute(css("{row} .wait:nth-child({bar})"), "data-tip") else panic("it has one")
+      expect tab.has_text(css(row), tip)
+    }
+  }
+}
