@@ -10,6 +10,7 @@ li + li { border-top: 1px solid var(--border); }
 li button { display: grid; grid-template-columns: minmax(0, 1.3fr) minmax(0, 1fr); align-items: center; gap: 0.35rem 1rem; width: 100%; padding: 0.5rem; border-radius: 6px; text-align: start; white-space: normal; }
 li button:hover { background: var(--muted); }
 li button[aria-pressed="true"] { background: var(--selected); }
+.dates { margin: 0.25rem 0.5rem 0.25rem 1.6rem; color: var(--muted-foreground); font-size: 0.78rem; line-height: 1.3; }
 
 .wait { display: grid; grid-template-columns: 1.4rem minmax(0, 1fr) 5.6rem; align-items: center; gap: 0.4rem; font-size: 0.78rem; line-height: 1.4; }
 .version { font-weight: 600; }

@@ -106,6 +106,11 @@ view DelayRow(row: FixDelays) {
         for delay in row.delays { <Bar delay={delay}/> }
       </span>
     </button>
+
+    // A keyboard or a finger can't reach a bar's tooltip, so the picked fix has them written out.
+    if filter.fix_id == row.fix.id {
+      for delay in row.delays { <p class="dates">"{describe(delay)}."</p> }
+    }
   </li>
 }
 

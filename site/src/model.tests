@@ -298,10 +298,27 @@ pub fn Question.delays(self) -> (List<Text>, List<Text>) {
     if bars.is_empty() { continue }
     count = Question { ..self, fix_id: fix.id }.affected()
     hurt = if count == 0 { "" } else { " · {count.with_noun("customer", "customers")}" }
-    rows.push("{title_of(fix)}{hurt} {bars.join(" ")}")
+    dates = waits
+      .filter(it => it.fix.id == fix.id and @fix_id == fix.id)
+      .map(it => " {@dates_of(it)}.")
+    rows.push("{title_of(fix)}{hurt} {bars.join(" ")}{dates.join("")}")
   }
 
   (rows.sorted(), if waits.is_empty() { [] } else { figures_for(waits) })
+}
+
+// What's written under the picked fix for one of its waits.
+fn Question.dates_of(self, wait: Wait) -> Text {
+  repaired = vendor.releases
+    .filter(it => it.published <= @day and is_repaired(wait.fix, it.version))
+    .sorted_by(it => it.published)
+  source = repaired.first_where(it => line_rank(it.version.line) < line_rank(wait.line))
+    else panic("an older line has it")
+  start = "{source.version.label()} had it on {short_date(source.published)}"
+  match repaired.first_where(it => it.version.line == wait.line) {
+    some(arrival) => "{start}, and {arrival.version.label()} on {short_date(arrival.published)}"
+    none => "{start}, and {wait.line.label()} is still waiting"
+  }
 }
 
 fn figures_for(waits: [Wait]) -> List<Text> {
