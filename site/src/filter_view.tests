@@ -1,4 +1,4 @@
-import test_tabs { css, open_tab }
+import test_tabs { css, open_tab, role, wait }
 import ./targets { choice, square }
 
 with test_tabs
@@ -46,4 +46,13 @@ test "a chip removes only its own part of the filter" {
   tab = open_tab("/?from=7.4.11&severity=critical&module=payroll&fix=2231")
   tab.click("Remove filter: {removed}")
   expect tab.texts(css(".picked")) == labels.filter(it => it != removed)
+}
+
+test "a button's tooltip doesn't keep its count once that has changed" {
+  tab = open_tab("/?date=2026-04-14")
+  tab.click("Play")
+  tab.hover(choice("High"))
+  wait(700ms)
+  expect tab.texts(choice("High")) != ["High 0"]
+  expect not tab.texts(role(:tooltip)).has("0 customers would lose a fix of this kind")
 }
