@@ -1,4 +1,4 @@
-import test_tabs { BrowserTab, css, open_tab }
+import test_tabs { BrowserTab, css, open_tab, role, wait }
 import ./calendar { day_of }
 import ./grid { Heat, heat_of }
 import ./helpers { version }
@@ -192,4 +192,33 @@ test "whatever a tooltip says, the keyboard can find out too" {
       expect tab.has_text(css(row), tip)
     }
   }
+}
+
+fn expect_no_stale_tooltip(tab: BrowserTab, target: Str, change: fn()) {
+  tab.hover(target)
+  wait(130ms)
+  before = tab.attribute(target, "data-tip") else panic("it has a tooltip")
+  change()
+  expect tab.attribute(target, "data-tip") != before
+  expect tab.texts(role(:tooltip)).all(it => tab.attribute(target, "data-tip") == it)
+}
+
+test "no tooltip goes out of date when the date changes under it" {
+  set_time_limit(120s)
+
+  target =
+    each(choice("Critical"), square("8.0.8 → 9.0.1"), css("[data-fix='2231'] .wait:last-child"))
+  tab = open_tab("/?date=2026-10-29")
+  tab.click("Play")
+  expect_no_stale_tooltip(tab, target, () => wait(500ms))
+}
+
+test "no tooltip goes out of date when a filter changes under it" {
+  target = each(choice("Critical"), square("8.0.8 → 9.0.1"))
+  tab = open_tab("/")
+  tab.click(choice("Payroll"))
+  expect_no_stale_tooltip(tab, target, () => {
+    expect tab.count(role(:tooltip)) == 1
+    tab.back()
+  })
 }
