@@ -34,7 +34,9 @@ view Page() {
     </div>
   </main>
   if state.customer is some(customer) { <CustomerSheet key={customer.name} customer={customer}/> }
-  <tooltips.Tooltips delay={120ms}/>
+
+  // An open tooltip keeps its words, so the key closes it whenever they may have changed.
+  <tooltips.Tooltips key={(state.day, state.filter)} delay={120ms}/>
 }
 
 view Headline() {
