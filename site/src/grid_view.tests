@@ -90,3 +90,12 @@ test "the grid keeps one stop for Tab, even when the date takes its square away"
   tab.type("Timeline", "0")
   expect tab.name_of(css("[role=grid] [tabindex='0']")) == "Upgrades to 8.0.3"
 }
+
+test "in a narrow window, the arrows don't take the focus under the row headings" {
+  tab = open_tab("/")
+  tab.resize(360, 800)
+  tab.press_in(square("7.4.12 → 8.0.5"), "left")
+  tab.press("left")
+  heading = tab.bounding_box("Upgrades from 7.4.12")
+  expect tab.bounding_box(square("7.4.12 → 8.0.3")).x >= heading.x + heading.width
+}
