@@ -99,3 +99,22 @@ test "in a narrow window, the arrows don't take the focus under the row headings
   heading = tab.bounding_box("Upgrades from 7.4.12")
   expect tab.bounding_box(square("7.4.12 → 8.0.3")).x >= heading.x + heading.width
 }
+
+test "at any width, each square that the arrows reach is in full view" {
+  set_time_limit(120s)
+
+  width = each(320, 390, 480, 700)
+  tab = open_tab("/?date=2026-12-31")
+  tab.resize(width, 800)
+  tab.focus(square("7.4.7 → 9.0.3"))
+  frame = tab.bounding_box(css(".scroller"))
+  for key in ["left", "right"] {
+    for _ in 1..tab.count(css("[data-upgrade^='7.4.7 ']")) {
+      tab.press(key)
+      focused = tab.bounding_box(css("[data-upgrade]:focus"))
+      heading = tab.bounding_box("Upgrades from 7.4.7")
+      expect heading.x + heading.width <= focused.x
+      expect focused.x + focused.width <= frame.x + frame.width
+    }
+  }
+}
