@@ -79,4 +79,7 @@ button.square[aria-pressed="true"] { z-index: 1; outline: 3px solid var(--primar
   .corner { width: 2.8rem; }
   tbody .patch { left: 1.4rem; }
   .has-customers { box-shadow: inset 0 0 0 1.5px var(--foreground); }
+
+  /* A browser doesn't scroll to a focused square that's partly in view, so each side allows for one. */
+  .scroller { scroll-padding-left: 4.3rem; scroll-padding-right: 1.5rem; }
 }

@@ -107,12 +107,12 @@ test "at any width, each square that the arrows reach is in full view" {
   tab = open_tab("/?date=2026-12-31")
   tab.resize(width, 800)
   tab.focus(square("7.4.7 → 9.0.3"))
+  heading = tab.bounding_box("Upgrades from 7.4.7")
   frame = tab.bounding_box(css(".scroller"))
   for key in ["left", "right"] {
     for _ in 1..tab.count(css("[data-upgrade^='7.4.7 ']")) {
       tab.press(key)
       focused = tab.bounding_box(css("[data-upgrade]:focus"))
-      heading = tab.bounding_box("Upgrades from 7.4.7")
       expect heading.x + heading.width <= focused.x
       expect focused.x + focused.width <= frame.x + frame.width
     }
