@@ -1,4 +1,4 @@
-import ./helpers { version }
+import ./releases { Version }
 
 fn is_out(wanted: Version, day: Day) -> Bool {
   vendor.releases.any(it => it.version == wanted and it.published <= day)
@@ -35,22 +35,4 @@ test "a customer's sites have different names" {
   for customer in vendor.customers {
     expect Set.of(customer.installations.map(it => it.site)).size == customer.installations.size
   }
-}
-
-test "an installation follows its habits" {
-  row = InstallationRow {
-    customer: "Acme",
-    site: "Head office",
-    modules: "tax",
-    line: "7.4",
-    patch_lag: 10,
-    planned_line: "9.0",
-    testing_lag: 3,
-  }
-
-  site = Installation { site: row.site, modules: [], history: history_of(row, vendor.releases) }
-  expect site.status_on(day_of("2026-07-16"))?.running == version("7.4.9")
-  expect site.status_on(day_of("2026-07-17"))?.running == version("7.4.10")
-  expect site.status_on(day_of("2026-07-23"))?.planned is none
-  expect site.status_on(day_of("2026-07-24"))?.planned == version("9.0.0")
 }

@@ -1,0 +1,64 @@
+import ./calendar { day_of }
+import ./helpers { version }
+import ./sample { vendor }
+
+const releases_file = """
+  version,published
+  1.0.0,2026-01-01
+  1.0.1,2026-02-01
+  2.0.0,2026-01-15
+  2.0.1,2026-03-01
+  3.0.0,2026-02-15
+  """
+
+const fixes_file = """
+  id,severity,module,title,faulty_lines,repairs
+  1,high,tax,A wrong rate,1.0 2.0 3.0,1.0.1 2.0.1
+  2,low,payroll,A late payslip,2.0 3.0,2.0.1
+  """
+
+const installations_file = """
+  customer,site,modules,line,patch_lag,planned_line,testing_lag
+  Café Acme,Shop,tax,1.0,0,2.0,0
+  Café Acme,Depot,tax payroll,1.0,5,3.0,5
+  Birch,Office,payroll,2.0,0,,0
+  """
+
+// Reads the three files above, with a slip in whichever has the text `right`.
+fn read_with(right: Str, wrong: Str) -> Vendor {
+  files = [releases_file, fixes_file, installations_file]
+  expect files.count(it => it.contains(right)) == 1
+  read_vendor(
+    releases_file.replace(right, wrong),
+    fixes_file.replace(right, wrong),
+    installations_file.replace(right, wrong),
+  )
+}
+
+test "sound records are read, with a customer's sites together" {
+  read = read_vendor(releases_file, fixes_file, installations_file)
+  expect (read.releases.size, read.fixes.size) == (5, 2)
+  expect read.customers.map(it => "{it.name} {it.installations.size}") == ["Café Acme 2", "Birch 1"]
+}
+
+test "a word that can't be read is refused by name" {
+  expect read_with("tax payroll", "tax payrol") fails Mistake { what: "payrol isn't a module" }
+}
+
+test "an installation follows its habits" {
+  row = InstallationRow {
+    customer: "Acme",
+    site: "Head office",
+    modules: "tax",
+    line: "7.4",
+    patch_lag: 10,
+    planned_line: "9.0",
+    testing_lag: 3,
+  }
+
+  site = Installation { site: row.site, modules: [], history: history_of(row, vendor.releases) }
+  expect site.status_on(day_of("2026-07-16"))?.running == version("7.4.9")
+  expect site.status_on(day_of("2026-07-17"))?.running == version("7.4.10")
+  expect site.status_on(day_of("2026-07-23"))?.planned is none
+  expect site.status_on(day_of("2026-07-24"))?.planned == version("9.0.0")
+}
