@@ -45,6 +45,10 @@ test "a word that can't be read is refused by name" {
   expect read_with("tax payroll", "tax payrol") fails Mistake { what: "payrol isn't a module" }
 }
 
+test "a plan to go backward, or to stay in the same version, is refused" {
+  expect read_with("2.0,0,,0", "2.0,0,{each("1.0", "2.0")},0") fails Mistake { .. }
+}
+
 test "an installation follows its habits" {
   row = InstallationRow {
     customer: "Acme",
