@@ -107,6 +107,13 @@ pub fn advice_for(vendor: Vendor, site: Installation, status: Status, day: Day) 
     }
   }
 
+  // Calling a plan safe is as good as recommending it, so it's never older or unpublished either.
+  spec is_on_record =
+    vendor.customers.any(it => it.installations.has(site)) and site.status_on(day) == status
+  claim if is_on_record and result.plan is :safe(planned) {
+    running < planned and vendor.releases.any(it => it.version == planned and it.published <= day)
+  }
+
   // Nobody is told to stay put while they're also told of somewhere safe to go.
   claim if result.plan is :go_straight_to(_) { result.recommended is not none }
 

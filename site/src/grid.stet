@@ -41,6 +41,13 @@ pub fn cells_on(vendor: Vendor, day: Day, filter: Filter) -> Map<Upgrade, Cell> 
   // No square is ringed for a customer unless it also shows a lost fix.
   claim every _, cell in result { cell.customers == 0 or cell.lost > 0 }
 
+  // Nobody is counted as affected by an upgrade that has no square to find them by.
+  claim every customer in vendor.customers {
+    every site in customer.installations {
+      if site.status_on(day)?.next_upgrade() is some(upgrade) { result.has(upgrade) }
+    }
+  }
+
   Map.of(possible_upgrades(vendor.releases, day), it => (it, cell_for(vendor, day, filter, it)))
 }
 

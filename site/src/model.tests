@@ -298,9 +298,8 @@ pub fn Question.delays(self) -> (List<Text>, List<Text>) {
     if bars.is_empty() { continue }
     count = Question { ..self, fix_id: fix.id }.affected()
     hurt = if count == 0 { "" } else { " · {count.with_noun("customer", "customers")}" }
-    dates = waits
-      .filter(it => it.fix.id == fix.id and @fix_id == fix.id)
-      .map(it => " {@dates_of(it)}.")
+    dates =
+      waits.filter(it => it.fix.id == fix.id and @fix_id == fix.id).map(it => " {@dates_of(it)}.")
     rows.push("{title_of(fix)}{hurt} {bars.join(" ")}{dates.join("")}")
   }
 
