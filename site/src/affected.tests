@@ -1,10 +1,10 @@
-import ./helpers { fix, installation, status, version }
+import ./helpers { fix, installation, release, status, version }
 
 // Acme has two installations at risk, Birch doesn't use the modules that are fixed, Cove has no
 // plan until day 20, and Dune is going to a release that has both fixes.
 fn small_vendor() -> Vendor {
   Vendor {
-    releases: [],
+    releases: ["1.0.1", "1.0.2", "2.0.0", "2.0.1", "2.0.2"].map(it => release(it, 0)),
     fixes: [
       fix(1, "1.0 2.0", "1.0.1 2.0.2", severity: :critical, module: :tax),
       fix(2, "1.0 2.0", "1.0.1 2.0.1", severity: :low, module: :payroll),

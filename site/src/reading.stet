@@ -79,8 +79,14 @@ fn read_customers(rows: [InstallationRow], releases: [Release]) -> List<Customer
 }
 
 fn history_of(row: InstallationRow, releases: [Release]) -> List<Status> {
-  own = releases.filter(it => it.version.line == read_line(row.line))
-  wanted = releases.filter(it => it.version.line == row.planned_line.map(read_line))
+  line = read_line(row.line)
+  planned_line = row.planned_line.map(read_line)
+  if planned_line is some(planned) and planned <= line {
+    refuse("{row.customer} plans to go to {planned.label()}, which isn't newer than {row.line}")
+  }
+
+  own = releases.filter(it => it.version.line == line)
+  wanted = releases.filter(it => it.version.line == planned_line)
   first = own.min_by(it => it.published) else refuse("{row.line} has no releases")
 
   var changes: List<Day> = [first.published]

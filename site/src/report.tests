@@ -8,7 +8,7 @@ fn acme(filter: Filter) -> Entry {
     installation([:ledger], [status(0, "1.0.1", "2.0.0")]),
   ]
   vendor = Vendor {
-    releases: [release("2.0.0", 0), release("2.0.1", 0), release("2.0.2", 0)],
+    releases: [release("1.0.1", 0), release("2.0.0", 0), release("2.0.1", 0), release("2.0.2", 0)],
     fixes: [
       fix(1, "1.0 2.0", "1.0.1 2.0.2", severity: :low, module: :payroll),
       fix(2, "1.0 2.0", "1.0.1 2.0.1", severity: :critical, module: :tax),
@@ -35,7 +35,7 @@ test "a fix isn't listed for sharing its number with one that's lost" {
   lost = fix(1, "1.0 2.0", "1.0.1")
   site = installation([:tax], [status(0, "1.0.1", "2.0.0")])
   vendor = Vendor {
-    releases: [],
+    releases: [release("1.0.1", 0), release("2.0.0", 0)],
     fixes: [lost, fix(1, "1.0", "1.0.1", severity: :critical)],
     customers: [Customer { name: "Acme", installations: [site] }],
   }
