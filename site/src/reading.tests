@@ -49,6 +49,18 @@ test "a plan to go backward, or to stay in the same version, is refused" {
   expect read_with("2.0,0,,0", "2.0,0,{each("1.0", "2.0")},0") fails Mistake { .. }
 }
 
+test "a plan for a version that doesn't exist is refused" {
+  expect read_with("1.0,0,2.0,0", "1.0,0,2.2,0") fails Mistake { .. }
+}
+
+test "a bug in a version that doesn't exist is refused" {
+  expect read_with("payslip,2.0 3.0", "payslip,2.0 3.1") fails Mistake { .. }
+}
+
+test "a site with no modules is refused" {
+  expect read_with("Shop,tax", "Shop,") fails Mistake { .. }
+}
+
 test "an installation follows its habits" {
   row = InstallationRow {
     customer: "Acme",
