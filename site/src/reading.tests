@@ -1,3 +1,4 @@
+import csv
 import ./calendar { day_of }
 import ./helpers { version }
 import ./sample { vendor }
@@ -59,6 +60,54 @@ test "a bug in a version that doesn't exist is refused" {
 
 test "a site with no modules is refused" {
   expect read_with("Shop,tax", "Shop,") fails Mistake { .. }
+}
+
+// Returns the file with each change that `slips` makes to one cell, given its column's name.
+fn with_each_slip(file: Str, slips: fn(Str, Str) -> List<Text>) -> List<Text> {
+  rows = csv.rows(file, ',')
+  var files = List<Text>()
+  for row in 1..rows.size {
+    for column, name in rows[0] {
+      for slip in slips(name, rows[row][column]) {
+        var changed = copy rows
+        changed[row][column] = slip
+        files.push(changed.map(it => it.join(",")).join("\n"))
+      }
+    }
+  }
+
+  files
+}
+
+// Returns how many slips were tried.
+fn expect_each_refused(slips: fn(Str, Str) -> List<Text>) -> Size {
+  bad_fixes = with_each_slip(fixes_file, slips)
+  for file in bad_fixes {
+    expect read_vendor(releases_file, file, installations_file) fails _
+  }
+
+  bad_sites = with_each_slip(installations_file, slips)
+  for file in bad_sites { expect read_vendor(releases_file, fixes_file, file) fails _ }
+
+  bad_fixes.size + bad_sites.size
+}
+
+test "wherever a version or a release is named, it has to be one that's on record" {
+  tried = expect_each_refused((_, cell) => {
+    named = cell.words().list().filter(it => it.has('.'))
+    named.map(it => cell.replace(it, "{it}9"))
+  })
+
+  expect tried == 13
+}
+
+test "no cell may be blank, but for a plan or a fix's repairs" {
+  blank = each("", " ")
+  tried = expect_each_refused((column, _) => {
+    if column is "planned_line" | "repairs" { [] } else { [blank] }
+  })
+
+  expect tried == 28
 }
 
 test "an installation follows its habits" {
