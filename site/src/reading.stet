@@ -1,10 +1,11 @@
 // Reads a vendor's records from three CSV files, and refuses those that have a mistake.
 import csv
 import time
+import unicode
 import ./customers { Customer, Installation, Status }
 import ./fixes { Fix, Module, Severity }
 import ./records { Vendor }
-import ./releases { Day, Line, Release, Version }
+import ./releases { Day, Line, Release, Version, lines_of }
 
 pub data Mistake { what: Text }
 
@@ -45,32 +46,36 @@ pub fn read_vendor(releases_file: Str, fixes_file: Str, installations_file: Str)
   releases = csv.decode<ReleaseRow>(releases_file, ',').map(read_release)
   Vendor {
     releases: releases.sorted_by(it => it.version),
-    fixes: csv.decode<FixRow>(fixes_file, ',').map(read_fix),
+    fixes: csv.decode<FixRow>(fixes_file, ',').map(row => read_fix(row, releases)),
     customers: read_customers(csv.decode<InstallationRow>(installations_file, ','), releases),
   }
 }
 
 fn read_release(row: ReleaseRow) -> Release {
-  Release { version: read_version(row.version), published: row.published.day_number() }
+  version = Version.parse(row.version) else refuse("{row.version} isn't a version")
+  Release { version, published: row.published.day_number() }
 }
 
-fn read_fix(row: FixRow) -> Fix {
+fn read_fix(row: FixRow, releases: [Release]) -> Fix {
+  lines = required(row.faulty_lines, "the faulty lines of fix {row.id}")
   Fix {
     id: row.id,
-    title: row.title,
+    title: required(row.title, "the title of fix {row.id}"),
     severity: row.severity,
     module: row.module,
-    faulty_lines: row.faulty_lines.words().list().map(read_line),
-    repairs: row.repairs.words().list().map(read_version),
+    faulty_lines: lines.words().list().map(it => find_line(it, releases)),
+    repairs: row.repairs.words().list().map(it => find_version(it, releases)),
   }
 }
 
 fn read_customers(rows: [InstallationRow], releases: [Release]) -> List<Customer> {
   var installations = Map<Text, List<Installation>>()
   for row in rows {
-    installations.get_or_insert(row.customer, []).push(Installation {
-      site: row.site,
-      modules: row.modules.words().list().map(read_module),
+    name = required(row.customer, "the customer at {row.site}")
+    modules = required(row.modules, "the modules of {name}")
+    installations.get_or_insert(name, []).push(Installation {
+      site: required(row.site, "a site of {name}"),
+      modules: modules.words().list().map(read_module),
       history: history_of(row, releases),
     })
   }
@@ -79,15 +84,15 @@ fn read_customers(rows: [InstallationRow], releases: [Release]) -> List<Customer
 }
 
 fn history_of(row: InstallationRow, releases: [Release]) -> List<Status> {
-  line = read_line(row.line)
-  planned_line = row.planned_line.map(read_line)
+  line = find_line(row.line, releases)
+  planned_line = row.planned_line.map(it => find_line(it, releases))
   if planned_line is some(planned) and planned <= line {
     refuse("{row.customer} plans to go to {planned.label()}, which isn't newer than {row.line}")
   }
 
   own = releases.filter(it => it.version.line == line)
   wanted = releases.filter(it => it.version.line == planned_line)
-  first = own.min_by(it => it.published) else refuse("{row.line} has no releases")
+  first = own.min_by(it => it.published) else panic("a line that was found has a release")
 
   var changes: List<Day> = [first.published]
   for release in own { changes.push(release.published + row.patch_lag) }
@@ -104,10 +109,21 @@ fn latest(releases: [Release], day: Day) -> Version? {
   releases.filter(it => it.is_out(day)).map(it => it.version).max()
 }
 
-fn read_line(text: Str) -> Line { Line.parse(text) else refuse("{text} isn't a line") }
+// A version that matched nothing would read as no plan, no bug or no repair, so it's looked up.
+fn find_line(text: Str, releases: [Release]) -> Line {
+  lines_of(releases).first_where(it => it.label() == text) else refuse("{text} has no releases")
+}
 
-fn read_version(text: Str) -> Version { Version.parse(text) else refuse("{text} isn't a version") }
+fn find_version(text: Str, releases: [Release]) -> Version {
+  releases.first_where(it => it.version.label() == text)?.version
+    else refuse("{text} isn't a release")
+}
 
 fn read_module(text: Str) -> Module { Module.from_name(text) else refuse("{text} isn't a module") }
+
+fn required(cell: Str, what: Str) -> Text {
+  if unicode.trim(cell).is_empty() { refuse("{what} can't be blank") }
+  cell
+}
 
 fn refuse(what: Str) -> never { fail Mistake { what } }
