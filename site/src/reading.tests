@@ -62,6 +62,12 @@ test "a site with no modules is refused" {
   expect read_with("Shop,tax", "Shop,") fails Mistake { .. }
 }
 
+test "a customer is one customer, however the rows write the name" {
+  spelling = each("café acme", "Café Acme ", "Cafe\u{301} Acme")
+  read = read_with("Café Acme,Depot", "{spelling},Depot")
+  expect read.customers.map(it => "{it.name} {it.installations.size}") == ["Café Acme 2", "Birch 1"]
+}
+
 // Returns the file with each change that `slips` makes to one cell, given its column's name.
 fn with_each_slip(file: Str, slips: fn(Str, Str) -> List<Text>) -> List<Text> {
   rows = csv.rows(file, ',')
