@@ -51,5 +51,6 @@ test "one fix has to match both the severity and the module" {
 
 test "two records with one name aren't distinct" {
   expect has_distinct_names([customer("Acme", []), customer("Birch", [])])
+  expect not has_distinct_names([customer("Acme", []), customer(" ACME", [])])
   expect not has_distinct_names([customer("Acme", []), customer("Birch", []), customer("Acme", [])])
 }

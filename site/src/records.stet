@@ -1,4 +1,5 @@
 // All that the vendor knows.
+import unicode
 import ./customers { Customer, Status }
 import ./fixes { Fix }
 import ./releases { Day, Release, Version }
@@ -10,15 +11,18 @@ pub data Vendor { releases: List<Release>, fixes: List<Fix>, customers: List<Cus
 
 pub fn has_distinct_names(customers: [Customer]) -> Bool {
   claim result == every later in 0..customers.size {
-    every earlier in 0..later { customers[earlier].name != customers[later].name }
+    every earlier in 0..later { plain_name(customers[earlier].name) != plain_name(customers[later].name) }
   }
 
   for later, customer in customers {
-    if customers[..later].any(it => it.name == customer.name) { return false }
+    if customers[..later].any(it => plain_name(it.name) == plain_name(customer.name)) { return false }
   }
 
   true
 }
+
+// `unicode.name_key` would match accents too, but a constant's `where` can't call it.
+fn plain_name(name: Str) -> Text { unicode.lower(unicode.trim(name)) }
 
 // Each installation runs a published release, and any plan of its is for a newer, published one.
 fn has_possible_plans(customers: [Customer], releases: [Release]) -> Bool {
