@@ -68,19 +68,22 @@ fn read_fix(row: FixRow, releases: [Release]) -> Fix {
   }
 }
 
+// A customer goes by the first of its rows' spellings.
 fn read_customers(rows: [InstallationRow], releases: [Release]) -> List<Customer> {
-  var installations = Map<Text, List<Installation>>()
+  var customers = Map<Text, Customer>()
   for row in rows {
     name = required(row.customer, "the customer at {row.site}")
     modules = required(row.modules, "the modules of {name}")
-    installations.get_or_insert(name, []).push(Installation {
+    edit customer =
+      customers.get_or_insert(unicode.name_key(name), Customer { name, installations: [] })
+    customer.installations.push(Installation {
       site: required(row.site, "a site of {name}"),
       modules: modules.words().list().map(read_module),
       history: history_of(row, releases),
     })
   }
 
-  installations.map((name, sites) => Customer { name, installations: sites })
+  customers.values()
 }
 
 fn history_of(row: InstallationRow, releases: [Release]) -> List<Status> {
@@ -122,8 +125,9 @@ fn find_version(text: Str, releases: [Release]) -> Version {
 fn read_module(text: Str) -> Module { Module.from_name(text) else refuse("{text} isn't a module") }
 
 fn required(cell: Str, what: Str) -> Text {
-  if unicode.trim(cell).is_empty() { refuse("{what} can't be blank") }
-  cell
+  text = unicode.trim(cell)
+  if text.is_empty() { refuse("{what} can't be blank") }
+  text
 }
 
 fn refuse(what: Str) -> never { fail Mistake { what } }
