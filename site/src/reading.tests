@@ -68,6 +68,18 @@ test "a customer is one customer, however the rows write the name" {
   expect read.customers.map(it => "{it.name} {it.installations.size}") == ["Café Acme 2", "Birch 1"]
 }
 
+test "a release can't have two dates" {
+  expect read_with("3.0.0,2026-02-15", "3.0.0,2026-02-15\n2.0.1,2026-01-20") fails Mistake { .. }
+}
+
+test "a patch can't come out before the one that it follows" {
+  expect read_with("2.0.1,2026-03-01", "2.0.1,2026-01-14") fails Mistake { .. }
+}
+
+test "a repair can't be in a version that's said to lack the bug" {
+  expect read_with("payslip,2.0 3.0", "payslip,3.0") fails Mistake { .. }
+}
+
 // Returns the file with each change that `slips` makes to one cell, given its column's name.
 fn with_each_slip(file: Str, slips: fn(Str, Str) -> List<Text>) -> List<Text> {
   rows = csv.rows(file, ',')
