@@ -21,6 +21,11 @@ pub fn Installation.status_on(self, day: Day) -> Status? {
     }
   }
 
+  // Nobody is judged by a release or a plan that they had already moved on from.
+  claim if result is some(status) {
+    every other in @history { other.since <= status.since or day < other.since }
+  }
+
   @history.last_where(it => it.since <= day)
 }
 

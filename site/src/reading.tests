@@ -128,6 +128,22 @@ test "no cell may be blank, but for a plan or a fix's repairs" {
   expect tried == 28
 }
 
+test "no row of any file may be given twice" {
+  files: List<Text> = [releases_file, fixes_file, installations_file]
+  for row in files.flat_map(file => file.lines()[1..].map(it => Text(it))) {
+    expect read_with(row, "{row}\n{row}") fails Mistake { .. }
+  }
+}
+
+test "no list may name anything twice" {
+  tried = expect_each_refused((column, cell) => {
+    is_list = column is "faulty_lines" | "repairs" | "modules"
+    if is_list { cell.words().list().map(it => "{cell} {it}") } else { [] }
+  })
+
+  expect tried == 12
+}
+
 test "an installation follows its habits" {
   row = InstallationRow {
     customer: "Acme",
