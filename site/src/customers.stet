@@ -7,8 +7,20 @@ pub data Status { since: Day, running: Version, planned: Version? }
 
 pub fn Status.next_upgrade(self) -> Upgrade? { Upgrade { from: @running, to: try @planned } }
 
-// `history` is in order of time.
 pub data Installation { key site: Text, modules: List<Module>, history: List<Status> }
+  where is_in_order(history)
+
+fn is_in_order(history: [Status]) -> Bool {
+  claim result == every later in 0..history.size {
+    every earlier in 0..later { history[earlier].since <= history[later].since }
+  }
+
+  for later, status in history {
+    if history[..later].any(it => status.since < it.since) { return false }
+  }
+
+  true
+}
 
 // Returns none if it hadn't been installed yet.
 pub fn Installation.status_on(self, day: Day) -> Status? {

@@ -43,12 +43,25 @@ data InstallationRow {
 InstallationRow is csv.Csv
 
 pub fn read_vendor(releases_file: Str, fixes_file: Str, installations_file: Str) -> Vendor {
-  releases = csv.decode<ReleaseRow>(releases_file, ',').map(read_release)
-  Vendor {
-    releases: releases.sorted_by(it => it.version),
-    fixes: csv.decode<FixRow>(fixes_file, ',').map(row => read_fix(row, releases)),
-    customers: read_customers(csv.decode<InstallationRow>(installations_file, ','), releases),
+  releases = read_releases(csv.decode<ReleaseRow>(releases_file, ','))
+  fixes = csv.decode<FixRow>(fixes_file, ',').map(row => read_fix(row, releases))
+  refuse_repeats(fixes.map(it => it.label()), "the fixes")
+  customers = read_customers(csv.decode<InstallationRow>(installations_file, ','), releases)
+  Vendor { releases, fixes, customers }
+}
+
+// Returns the releases in order of version.
+fn read_releases(rows: [ReleaseRow]) -> List<Release> {
+  releases = rows.map(read_release).sorted_by(it => it.version)
+  refuse_repeats(releases.map(it => it.version.label()), "the releases")
+  for i in 1..releases.size {
+    (before, after) = (releases[i - 1], releases[i])
+    if before.version.line == after.version.line and after.published < before.published {
+      refuse("{after.version.label()} can't come out before {before.version.label()}")
+    }
   }
+
+  releases
 }
 
 fn read_release(row: ReleaseRow) -> Release {
@@ -58,14 +71,20 @@ fn read_release(row: ReleaseRow) -> Release {
 
 fn read_fix(row: FixRow, releases: [Release]) -> Fix {
   lines = required(row.faulty_lines, "the faulty lines of fix {row.id}")
-  Fix {
+  fix = Fix {
     id: row.id,
     title: required(row.title, "the title of fix {row.id}"),
     severity: row.severity,
     module: row.module,
-    faulty_lines: lines.words().list().map(it => find_line(it, releases)),
-    repairs: row.repairs.words().list().map(it => find_version(it, releases)),
+    faulty_lines: words_in(lines).map(it => find_line(it, releases)),
+    repairs: words_in(row.repairs).map(it => find_version(it, releases)),
   }
+
+  if fix.repairs.first_where(it => not fix.has_bug(it)) is some(repair) {
+    refuse("fix {row.id} has a repair in {repair.label()}, whose line isn't listed as faulty")
+  }
+
+  fix
 }
 
 // A customer goes by the first of its rows' spellings.
@@ -78,9 +97,11 @@ fn read_customers(rows: [InstallationRow], releases: [Release]) -> List<Customer
       customers.get_or_insert(unicode.name_key(name), Customer { name, installations: [] })
     customer.installations.push(Installation {
       site: required(row.site, "a site of {name}"),
-      modules: modules.words().list().map(read_module),
+      modules: words_in(modules).map(read_module),
       history: history_of(row, releases),
     })
+
+    refuse_repeats(customer.installations.map(it => it.site), "the sites of {name}")
   }
 
   customers.values()
@@ -123,6 +144,19 @@ fn find_version(text: Str, releases: [Release]) -> Version {
 }
 
 fn read_module(text: Str) -> Module { Module.from_name(text) else refuse("{text} isn't a module") }
+
+fn words_in(cell: Str) -> List<Text> {
+  words = cell.words().list().map(it => Text(it))
+  refuse_repeats(words, "\"{cell}\"")
+  words
+}
+
+fn refuse_repeats(names: [Text], list: Str) {
+  var seen = Set<Text>()
+  for name in names {
+    if not seen.add(unicode.name_key(name)) { refuse("{name} comes twice in {list}") }
+  }
+}
 
 fn required(cell: Str, what: Str) -> Text {
   text = unicode.trim(cell)
