@@ -43,6 +43,15 @@ pub fn Installation.status_on(self, day: Day) -> Status? {
 
 // An installation relies on the fixes that it has in the modules that it uses.
 pub fn Installation.relied_on(self, fixes: [Fix], running: Version) -> List<Fix> {
+  // Whatever an upgrade could lose is among the fixes that are relied on.
+  claim every to: Version {
+    every fix in @losses(fixes, Upgrade { from: running, to }) { result.has(fix) }
+  }
+
+  claim every fix in result {
+    fixes.has(fix) and @modules.has(fix.module) and fix.has_repair(running)
+  }
+
   fixes.filter(fix => @modules.has(fix.module) and fix.has_repair(running))
 }
 

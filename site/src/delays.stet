@@ -46,6 +46,24 @@ pub fn delay_for(releases: [Release], fix: Fix, line: Line, day: Day) -> Delay? 
     known.has(release) and release.version.line == line and fix.has_repair(release.version)
   }
 
+  // The two releases that the page names were the first to have the fix, there and here.
+  claim if result is some(delay) {
+    known.has(delay.source)
+      and delay.source.version.line < line
+      and fix.has_repair(delay.source.version)
+  }
+
+  claim if result is some(delay) {
+    every other in known {
+      if fix.has_repair(other.version) {
+        (if other.version.line < line { delay.source.published <= other.published })
+          and (if other.version.line == line {
+            delay.arrival is some(first) and first.published <= other.published
+          })
+      }
+    }
+  }
+
   if not fix.faulty_lines.has(line) { return none }
   out = releases.filter(it => it.is_out(day))
   launch = try first_out(out, it => it.version.line == line)
@@ -108,6 +126,17 @@ pub fn delays_on(vendor: Vendor, day: Day, filter: Filter) -> List<FixDelays> {
           and passes(vendor, fix, line, day, filter) {
         result.any(row => row.fix == fix and row.delays.has(delay))
       }
+    }
+  }
+
+  // A wait that was listed twice would count twice in the summary.
+  claim every fix in vendor.fixes {
+    result.count(row => row.fix == fix) <= vendor.fixes.count(it => it == fix)
+  }
+
+  tested claim every row in result {
+    every line in row.fix.faulty_lines {
+      row.delays.count(it => it.line == line) <= row.fix.faulty_lines.count(it => it == line)
     }
   }
 

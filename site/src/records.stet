@@ -11,11 +11,15 @@ pub data Vendor { releases: List<Release>, fixes: List<Fix>, customers: List<Cus
 
 pub fn has_distinct_names(customers: [Customer]) -> Bool {
   claim result == every later in 0..customers.size {
-    every earlier in 0..later { plain_name(customers[earlier].name) != plain_name(customers[later].name) }
+    every earlier in 0..later {
+      plain_name(customers[earlier].name) != plain_name(customers[later].name)
+    }
   }
 
   for later, customer in customers {
-    if customers[..later].any(it => plain_name(it.name) == plain_name(customer.name)) { return false }
+    if customers[..later].any(it => plain_name(it.name) == plain_name(customer.name)) {
+      return false
+    }
   }
 
   true
