@@ -97,7 +97,9 @@ pub data FixDelays { fix: Fix, delays: List<Delay> }
 
 pub fn FixDelays.is_open(self) -> Bool { @delays.any(it => it.is_open()) }
 
-pub fn FixDelays.longest(self) -> Size { @delays.map(it => it.days).max() else 0 }
+pub fn FixDelays.longest(self) -> Size {
+  @delays.map(it => it.days).max() else panic("a row has a delay")
+}
 
 spec fn passes(vendor: Vendor, fix: Fix, line: Line, day: Day, filter: Filter) -> Bool {
   is_picked = possible_upgrades(vendor.releases, day).any(it => {

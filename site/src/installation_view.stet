@@ -123,7 +123,8 @@ view Losses(site: Installation, upgrade: Upgrade) {
 }
 
 fn where_repaired(fix: Fix, to: Version) -> Text {
-  match delay_for(vendor.releases, fix, to.line, state.day)?.arrival {
+  delay = delay_for(vendor.releases, fix, to.line, state.day) else panic("a lost fix has a delay")
+  match delay.arrival {
     some(release) => "Repaired in {release.version.label()}"
     none => "Not yet repaired in {to.line.label()}"
   }
