@@ -157,6 +157,38 @@ test "a site with nowhere to go, or that isn't there yet, says so" {
   expect tab.is_visible("This site hadn't been installed yet.")
 }
 
+// A site's warning only counts if it comes right under the verdict.
+fn warning_at(site: Str) -> Text { css("[data-site='{site}'] .verdict + .warning") }
+
+test "a patch that would spoil a safe plan gets a warning, whatever is filtered or clicked" {
+  warning = [
+    "Take 8.1.4 or 9.0.1, but not one after the other. 8.1.4 → 9.0.1 brings back 2 bugs.",
+    "An invitation link works after it's revoked FIX-2297 · Critical · Sign-in",
+    "Single sign-on drops a user's second role FIX-2270 · High · Sign-in",
+    "From 8.1.4, the earliest safe release in 9.0 is 9.0.2.",
+  ].join(" ")
+  tab = open_tab("/?customer=Bluecap+Dairy{each("", "&severity=low&module=ledger")}")
+  expect tab.texts(css("[data-site='Retail'] .verdict")) == [
+    "Earliest safe release: 8.1.4 Published on Oct 13, it keeps every fix that they rely on. Their planned upgrade to 9.0.1 is safe.",
+  ]
+  expect tab.texts(warning_at("Retail")) == [warning]
+  expect tab.count(in_head_office(".warning")) == 0
+  tab.click(css("[data-site='Retail'] [data-stop='9.0.2']"))
+  expect tab.texts(warning_at("Retail")) == [warning]
+}
+
+test "a patch that would spoil the release to go straight to gets one too" {
+  warning = [
+    "Take 8.1.4 or 9.0.1, but not one after the other. 8.1.4 → 9.0.1 brings back 2 bugs.",
+    "A canceled transfer never returns its stock FIX-2218 · High · Inventory",
+    "Revaluation uses the previous day's rate FIX-2245 · High · Ledger",
+    "From 8.1.4, the earliest safe release in 9.0 is 9.0.2.",
+  ].join(" ")
+  tab = open_tab("/?customer=Pennyroyal+Teas")
+  expect tab.has_text(in_head_office(".verdict"), "go straight to 9.0.1.")
+  expect tab.texts(warning_at("Head office")) == [warning]
+}
+
 fn expect_agreement(customer: Customer, date: Str, filters: Str) {
   var query = "date={date}{filters}"
   url.add_param(edit query, "customer", customer.name)
