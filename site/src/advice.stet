@@ -81,7 +81,43 @@ pub type PlanAdvice =
   | go_straight_to(Release)
   | nothing_safe_in(Line)
 
-pub data Advice { newer: List<Release>, recommended: Release?, plan: PlanAdvice }
+// The recommended release and a later one are each safe, but the `upgrade` from one to the other
+// loses fixes. `onward` is where someone who takes the first can go instead, in the same line.
+pub data Warning { upgrade: Upgrade, lost: List<Fix>, onward: Release? }
+
+// What someone who takes `first` and then `later` has to be told.
+spec fn is_right_warning(
+  answer: Warning?,
+  vendor: Vendor,
+  site: Installation,
+  first: Version,
+  later: Version,
+  day: Day,
+) -> Bool {
+  warning = answer else return keeps_everything(vendor.fixes, site, first, later)
+  lost = vendor.fixes.filter(fix => {
+    site.modules.has(fix.module)
+      and fix.has_repair(first)
+      and fix.faulty_lines.has(later.line)
+      and not fix.has_repair(later)
+  })
+
+  not lost.is_empty()
+    and warning.upgrade == Upgrade { from: first, to: later }
+    and is_permutation(warning.lost, lost)
+    and is_worst_first_then_by_number(warning.lost)
+    and is_right_recommendation(warning.onward, vendor, site, first, day, later.line)
+}
+
+spec fn is_worst_first_then_by_number(fixes: [Fix]) -> Bool {
+  every i in 1..fixes.size {
+    (before, after) = (fixes[i - 1], fixes[i])
+    Int(before.severity) < Int(after.severity)
+      or (before.severity == after.severity and before.id <= after.id)
+  }
+}
+
+pub data Advice { newer: List<Release>, recommended: Release?, plan: PlanAdvice, warning: Warning? }
 
 // Returns all that a customer's sheet advises for one installation. It takes no filter.
 pub fn advice_for(vendor: Vendor, site: Installation, status: Status, day: Day) -> Advice {
@@ -117,11 +153,32 @@ pub fn advice_for(vendor: Vendor, site: Installation, status: Status, day: Day) 
   // Nobody is told to stay put while they're also told of somewhere safe to go.
   claim if result.plan is :go_straight_to(_) { result.recommended is not none }
 
+  // Whoever is advised of two releases is warned exactly when taking both would lose a fix.
+  claim match (result.recommended, result.plan) {
+    (some(first), :safe(later)) =>
+      is_right_warning(result.warning, vendor, site, first.version, later, day)
+    (some(first), :go_straight_to(later)) =>
+      is_right_warning(result.warning, vendor, site, first.version, later.version, day)
+    else => result.warning is none
+  }
+
+  // The whole planned line is newer than the recommendation, so looking only at newer releases for
+  // the onward one passes over none.
+  claim if is_on_record and result.warning is some(warning) {
+    warning.upgrade.from.line < warning.upgrade.to.line
+  }
+
+  // Going on as a warning says doesn't cost them a fix that they have today, either.
+  claim if result.warning?.onward is some(onward) {
+    running < onward.version and keeps_everything(vendor.fixes, site, running, onward.version)
+  }
+
   recommended = earliest_safe(vendor.releases, vendor.fixes, site, status.running, day)
   Advice {
     newer: vendor.releases.filter(it => status.running < it.version and it.is_out(day)),
     recommended,
     plan: advice_on_plan(vendor, site, status, day, recommended),
+    warning: none,
   }
 }
 

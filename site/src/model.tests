@@ -211,6 +211,7 @@ fn Question.advice(self, site: Installation, status: Status) -> Text {
   if @newer(status).is_empty() { return "This is the newest release." }
 
   var parts: List<Text> = [@verdict(site, status)]
+  if @warning(site, status) is some(warning) { parts.push(warning) }
   parts.push("Fixes lost on each newer release. Click one to see which.")
   for to in @newer(status) {
     count = lost(used_by(site), status.running, to).size
@@ -246,6 +247,32 @@ fn about_plan(plan: Version?, safe: [Version]) -> Text {
     some(i) => "To reach {line} as planned, go straight to {safe[i].label()}."
     none => "They plan to reach {line}, where nothing is safe yet."
   }
+}
+
+fn Question.warning(self, site: Installation, status: Status) -> Text? {
+  safe = @safe_releases(site, status)
+  (first, planned) = (try safe.first(), try status.planned)
+  later = if safe.has(planned) {
+    planned
+  } else {
+    try safe.first_where(it => it.line == planned.line)
+  }
+
+  fixes = worst_first(lost(used_by(site), first, later).sorted_by(it => it.id))
+  if fixes.is_empty() { return none }
+
+  (from, to, line) = (first.label(), later.label(), planned.line.label())
+  onward = published(@day)
+    .first_where(it => it.line == planned.line and lost(used_by(site), first, it).is_empty())
+  [
+    "Take {from} or {to}, but not one after the other.",
+    "{from} → {to} brings back {fixes.size.with_noun("bug", "bugs")}.",
+    fixes.map(title_of).join(" "),
+    match onward {
+      some(version) => "From {from}, the earliest safe release in {line} is {version.label()}."
+      none => "From {from}, nothing in {line} is safe yet."
+    },
+  ].join(" ")
 }
 
 fn Question.losses(self, site: Installation, from: Version, to: Version) -> Text {
