@@ -81,6 +81,15 @@ pub type PlanAdvice =
   | go_straight_to(Release)
   | nothing_safe_in(Line)
 
+// The release that this advises besides the recommended one.
+fn PlanAdvice.later_release(self) -> Version? {
+  match self {
+    :safe(planned) => planned
+    :go_straight_to(release) => release.version
+    :unplanned | :take_recommended(_) | :nothing_safe_in(_) => none
+  }
+}
+
 // The recommended release and a later one are each safe, but the `upgrade` from one to the other
 // loses fixes. `onward` is where someone who takes the first can go instead, in the same line.
 pub data Warning { upgrade: Upgrade, lost: List<Fix>, onward: Release? }
@@ -164,8 +173,8 @@ pub fn advice_for(vendor: Vendor, site: Installation, status: Status, day: Day) 
 
   // The whole planned line is newer than the recommendation, so looking only at newer releases for
   // the onward one passes over none.
-  claim if is_on_record and result.warning is some(warning) {
-    warning.upgrade.from.line < warning.upgrade.to.line
+  claim if is_on_record and result.warning?.upgrade is some(upgrade) {
+    upgrade.from.line < upgrade.to.line
   }
 
   // Going on as a warning says doesn't cost them a fix that they have today, either.
@@ -174,11 +183,18 @@ pub fn advice_for(vendor: Vendor, site: Installation, status: Status, day: Day) 
   }
 
   recommended = earliest_safe(vendor.releases, vendor.fixes, site, status.running, day)
+  plan = advice_on_plan(vendor, site, status, day, recommended)
+  warning = if recommended is some(first) and plan.later_release() is some(later) {
+    warning_for(vendor, site, Upgrade { from: first.version, to: later }, day)
+  } else {
+    none
+  }
+
   Advice {
     newer: vendor.releases.filter(it => status.running < it.version and it.is_out(day)),
     recommended,
-    plan: advice_on_plan(vendor, site, status, day, recommended),
-    warning: none,
+    plan,
+    warning,
   }
 }
 
@@ -198,5 +214,26 @@ fn advice_on_plan(
   match earliest_safe(vendor.releases, vendor.fixes, site, upgrade.from, day, within: line) {
     some(found) => :go_straight_to(found)
     none => :nothing_safe_in(line)
+  }
+}
+
+// The recommendation and the plan were each judged from the release that's running, but the
+// recommended one may add fixes that the later one lacks.
+fn warning_for(vendor: Vendor, site: Installation, upgrade: Upgrade, day: Day) -> Warning? {
+  claim is_right_warning(result, vendor, site, upgrade.from, upgrade.to, day)
+
+  // The onward release is a later patch than the one that's warned of, so it has all its repairs.
+  claim if result?.onward is some(onward) {
+    onward.version.line == upgrade.to.line and upgrade.to.patch < onward.version.patch
+  }
+
+  lost = site.losses(vendor.fixes, upgrade)
+  if lost.is_empty() { return none }
+
+  line = upgrade.to.line
+  Warning {
+    upgrade,
+    lost: lost.sorted_by(fix => (Int(fix.severity), fix.id)),
+    onward: earliest_safe(vendor.releases, vendor.fixes, site, upgrade.from, day, within: line),
   }
 }

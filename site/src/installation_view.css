@@ -7,6 +7,10 @@ h4 { margin: 0; font-size: 0.95rem; }
 .verdict h4 { color: inherit; font-family: var(--font-heading); font-size: 1.35rem; }
 .verdict p { grid-column: 2; margin: 0; color: var(--foreground); font-size: 0.92rem; }
 
+.warning { display: grid; grid-template-columns: auto minmax(0, 1fr); gap: 0.5rem 0.6rem; padding: 0.8rem 1rem; border: 1px solid var(--warning); border-radius: 10px; background: var(--warning-soft); color: var(--warning); font-size: 1.25rem; }
+.warning p, .warning ul { grid-column: 2; margin: 0; color: var(--foreground); font-size: 0.92rem; }
+.warning strong { display: block; color: var(--warning); font-size: 1.05rem; }
+
 .road { display: grid; gap: 0.6rem; }
 .hint { margin: 0; color: var(--muted-foreground); font-size: 0.82rem; }
 .stretch { display: flex; flex-wrap: wrap; gap: 0.6rem 0.35rem; }

@@ -1,7 +1,7 @@
 // One installation's advice, with every newer release to compare. The filters play no part here.
 import icons { Icon }
 import locale
-import ./advice { Advice, PlanAdvice, advice_for }
+import ./advice { Advice, PlanAdvice, Warning, advice_for }
 import ./calendar { short_date }
 import ./customers { Installation, Status }
 import ./delays { delay_for }
@@ -29,6 +29,7 @@ pub view InstallationAdvice(site: Installation, status: Status) {
     <p class="nothing">"This is the newest release."</p>
   } else {
     <Verdict running={running} advice={advice}/>
+    if advice.warning is some(warning) { <NotBoth warning={warning}/> }
     <div class="road" role="group" aria-label="Newer releases">
       <p class="hint">"Fixes lost on each newer release. Click one to see which."</p>
       for line in lines_of(advice.newer) key line {
@@ -80,6 +81,29 @@ fn about_the_plan(plan: PlanAdvice) -> Text {
     }
     :nothing_safe_in(line) => "They plan to reach {line.label()}, where nothing is safe yet."
   }
+}
+
+view NotBoth(warning: Warning) {
+  upgrade = warning.upgrade
+  (first, line) = (upgrade.from.label(), upgrade.to.line.label())
+
+  <div class="warning">
+    <Icon name={icons.triangle_alert}/>
+    <p>
+      <strong>"Take {first} or {upgrade.to.label()}, but not one after the other."</strong>
+      " {upgrade.label()} brings back {warning.lost.size.with_noun("bug", "bugs")}."
+    </p>
+    <ul>
+      for fix in warning.lost { <li><FixTitle fix={fix}/></li> }
+    </ul>
+    <p>
+      if warning.onward is some(onward) {
+        "From {first}, the earliest safe release in {line} is {onward.version.label()}."
+      } else {
+        "From {first}, nothing in {line} is safe yet."
+      }
+    </p>
+  </div>
 }
 
 view Stop(
