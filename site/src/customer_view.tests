@@ -1,7 +1,9 @@
-import test_tabs { css, open_tab, role, wait }
+import test_tabs { BrowserTab, css, open_tab, role, wait }
 import url
 import ./calendar { day_of }
 import ./model { Question }
+import ./sample { opening_day }
+import ./targets { headline }
 
 with test_tabs
 
@@ -187,6 +189,89 @@ test "a patch that would spoil the release to go straight to gets one too" {
   tab = open_tab("/?customer=Pennyroyal+Teas")
   expect tab.has_text(in_head_office(".verdict"), "go straight to 9.0.1.")
   expect tab.texts(warning_at("Head office")) == [warning]
+}
+
+// A warning's sentences, with the small print of its fixes between them.
+fn warning_lines(tab: BrowserTab, site: Str) -> List<Text> {
+  tab.texts(css("[data-site='{site}'] .warning :is(p, small)"))
+}
+
+test "a warning names an onward release from the day that it's published" {
+  (date, ending) = each(
+    ("11-02", "From 8.1.4, nothing in 9.0 is safe yet."),
+    ("11-03", "From 8.1.4, the earliest safe release in 9.0 is 9.0.2."),
+  )
+  expect warning_lines(open_tab("/?customer=Bluecap+Dairy&date=2026-{date}"), "Retail") == [
+    "Take 8.1.4 or 9.0.1, but not one after the other. 8.1.4 → 9.0.1 brings back 2 bugs.",
+    "FIX-2297 · Critical · Sign-in",
+    "FIX-2270 · High · Sign-in",
+    ending,
+  ]
+}
+
+test "each installation gets its own warning, or none" {
+  tab = open_tab("/?customer=Larkspur+Farms")
+  expect warning_lines(tab, "Americas") == [
+    "Take 8.0.8 or 9.0.2, but not one after the other. 8.0.8 → 9.0.2 brings back 2 bugs.",
+    "FIX-2259 · Critical · Billing",
+    "FIX-2288 · Low · Reports",
+    "From 8.0.8, nothing in 9.0 is safe yet.",
+  ]
+  expect warning_lines(tab, "Europe") == [
+    "Take 8.1.3 or 9.0.0, but not one after the other. 8.1.3 → 9.0.0 brings back 2 bugs.",
+    "FIX-2203 · Medium · Payroll",
+    "FIX-2210 · Low · Sign-in",
+    "From 8.1.3, the earliest safe release in 9.0 is 9.0.1.",
+  ]
+  expect tab.has_text(in_head_office(".verdict"), "Their planned upgrade to 8.0.8 is safe.")
+  expect warning_lines(tab, "Head office").is_empty()
+}
+
+// The grid says that 8.0.8 → 9.0.2 loses two fixes, which are in Billing and Reports.
+test "a warning counts only the installation's own modules" {
+  tab = open_tab("/?customer=Brightwater+Marine")
+  expect warning_lines(tab, "Europe") == [
+    "Take 8.0.8 or 9.0.2, but not one after the other. 8.0.8 → 9.0.2 brings back 1 bug.",
+    "FIX-2288 · Low · Reports",
+    "From 8.0.8, nothing in 9.0 is safe yet.",
+  ]
+  tab.visit("/?customer=Cinder+Peak+Mining")
+  expect tab.texts(css("[data-site='Europe'] .verdict")) == [
+    "Earliest safe release: 8.0.8 Published on Oct 27, it keeps every fix that they rely on. Their planned upgrade to 9.0.2 is safe.",
+  ]
+  expect warning_lines(tab, "Europe").is_empty()
+}
+
+test "there's no warning without a later release" {
+  (customer, site, verdict) = each(
+    ("Nettlefold+Cycles", "Retail", "They plan to reach 9.0, where nothing is safe yet."),
+    ("Nettlefold+Cycles", "Europe", "No safe release yet"),
+    ("Cinder+Peak+Mining", "Head office", "They have no upgrade planned."),
+  )
+  tab = open_tab("/?customer={customer}")
+  expect tab.has_text(css("[data-site='{site}'] .verdict"), verdict)
+  expect warning_lines(tab, site).is_empty()
+}
+
+test "on the opening day 24 of the 95 installations have a warning, and the headline stays" {
+  set_time_limit(120s)
+
+  tab = open_tab("/")
+  var sites = 0, verdicts = List<Text>()
+  for customer in vendor.customers {
+    tab.type("Find any customer", customer.name)
+    tab.press("enter")
+    sections = tab.texts(css("[data-site]"))
+    expect sections == Question { day: opening_day }.sheet(customer).map(it => it.text)
+    sites += sections.size
+    verdicts.extend(tab.texts(css(".verdict:has(+ .warning)")))
+    tab.click("Close")
+  }
+
+  expect (verdicts.size, sites) == (24, 95)
+  expect verdicts.count(it => it.contains("Their planned upgrade")) == 20
+  expect verdicts.count(it => it.contains("go straight to")) == 4
+  expect tab.texts(headline()) == ["34 of 60 customers"]
 }
 
 fn expect_agreement(customer: Customer, date: Str, filters: Str) {
