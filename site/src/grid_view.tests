@@ -1,4 +1,4 @@
-import test_tabs { css, open_tab, role }
+import test_tabs { BoundingBox, css, open_tab, role }
 import ./model
 import ./targets { choice, square }
 
@@ -117,4 +117,16 @@ test "at any width, each square that the arrows reach is in full view" {
       expect focused.x + focused.width <= frame.x + frame.width
     }
   }
+}
+
+// Boxes that are less than a pixel apart look as if they touch.
+fn touches(a: BoundingBox, b: BoundingBox) -> Bool {
+  grown = BoundingBox { x: a.x - 1.0, y: a.y - 1.0, width: a.width + 2.0, height: a.height + 2.0 }
+  grown.overlaps(b)
+}
+
+test "the legend's caption doesn't run onto the grid in a window 1130 px wide" {
+  tab = open_tab("/")
+  tab.resize(1130, 900)
+  expect not touches(tab.bounding_box(css(".caption")), tab.bounding_box(square("8.1.1 → 8.1.2")))
 }
