@@ -130,3 +130,26 @@ test "the legend's caption doesn't run onto the grid in a window 1130 px wide" {
   tab.resize(1130, 900)
   expect not touches(tab.bounding_box(css(".caption")), tab.bounding_box(square("8.1.1 → 8.1.2")))
 }
+
+// The last pick has a longer description than the others.
+test "at any width, the legend is inside the grid's panel and touches no square" {
+  set_time_limit(120s)
+
+  // The layout changes just above 640 and 1120 px.
+  var widths: List<Int> = [640, 641, 700, 1120, 1121, 1125, 1130, 1400, 2560]
+  for width in 360..1500 by 17 { widths.push(width) }
+
+  tab = open_tab(each("/", "/?from=8.0.8&to=9.0.1", "/?from=7.4.12&to=8.0.6"))
+  misplaced_at = widths.filter(width => {
+    tab.resize(width, 900)
+    panel = tab.bounding_box(css(".panel:has(.legend)"))
+    squares = tab.bounding_boxes(css("[role=grid] .square"))
+    tab.bounding_boxes(css(".legend *")).any(part => {
+      squares.any(it => touches(part, it))
+        or part.x + part.width > panel.x + panel.width
+        or part.y + part.height > panel.y + panel.height
+    })
+  })
+
+  expect misplaced_at == []
+}
