@@ -1,4 +1,4 @@
-.map { position: relative; }
+.map { position: relative; container-type: inline-size; }
 .scroller { overflow-x: auto; padding: 0 3px 3px 0; }
 
 table {
@@ -52,26 +52,30 @@ button.square[aria-pressed="true"] { z-index: 1; outline: 3px solid var(--primar
 .has-customers { box-shadow: inset 0 0 0 2px var(--foreground); font-weight: 800; }
 
 .legend {
-  position: absolute;
-  top: 66.5%;
-  left: 4.5rem;
   display: grid;
   gap: 0.3rem;
+  padding-top: 0.75rem;
   color: var(--muted-foreground);
   font-size: 0.75rem;
   pointer-events: none;
 }
 
 .legend p { display: flex; align-items: center; gap: 0.4rem; margin: 0; }
-.legend p .square { width: 1rem; }
+.legend p .square { flex: none; width: 1rem; }
 .legend #picked-square { color: var(--primary-text); font-weight: 650; }
-.scale { display: flex; align-items: center; gap: 2px; }
+.scale { display: flex; flex-wrap: wrap; align-items: center; gap: 2px; }
 .scale .caption { margin-left: 0.3rem; }
 .scale .square { width: 2rem; height: 1.2rem; aspect-ratio: auto; font-size: 0.68rem; }
 
-@media (max-width: 40rem) {
-  .legend { position: static; padding: 0.75rem 0 0; }
+/* The legend moves into the grid's empty corner where that has room. The squares in its rows are in
+   the last 9 of the 23 columns, so its words wrap before they reach those, whatever the font. */
+@media (min-width: 40.01rem) {
+  @container (min-width: 33rem) {
+    .legend { position: absolute; top: 66.5%; left: 4.5rem; right: calc((100% - 3.2rem) * 9 / 23 + 0.4rem); padding-top: 0; }
+  }
+}
 
+@media (max-width: 40rem) {
   /* The losses are all on the right, so the grid starts scrolled that way, under its row headings. */
   .scroller { direction: rtl; }
   table { direction: ltr; font-size: 0.64rem; }

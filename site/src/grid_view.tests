@@ -135,8 +135,8 @@ test "the legend's caption doesn't run onto the grid in a window 1130 px wide" {
 test "at any width, the legend is inside the grid's panel and touches no square" {
   set_time_limit(120s)
 
-  // The layout changes just above 640 and 1120 px.
-  var widths: List<Int> = [640, 641, 700, 1120, 1121, 1125, 1130, 1400, 2560]
+  // The layout changes just above 640 and 1120 px, and the legend moves at about 1253.
+  var widths: List<Int> = [640, 641, 700, 1120, 1121, 1125, 1130, 1252, 1254, 1400, 2560]
   for width in 360..1500 by 17 { widths.push(width) }
 
   tab = open_tab(each("/", "/?from=8.0.8&to=9.0.1", "/?from=7.4.12&to=8.0.6"))
