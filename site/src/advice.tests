@@ -12,37 +12,37 @@ fn recommended(modules: List<Module>, running: Str, day: Day, within: Line? = no
     release("1.0.1", 10),
     release("1.0.2", 50),
   ]
-  fixes = [fix(1, "1.0 2.0 3.0", "1.0.1 2.0.1 3.0.1", module: :tax)]
+  fixes = [fix(1, "1.0 2.0 3.0", "1.0.1 2.0.1 3.0.1", module: "Tax")]
   found =
     try earliest_safe(releases, fixes, installation(modules), version(running), day, within: within)
   found.version.label()
 }
 
 test "nothing is recommended until a safe release is published" {
-  expect recommended([:tax], "1.0.1", 29) is none
-  expect recommended([:tax], "1.0.1", 30) == "3.0.1"
+  expect recommended(["Tax"], "1.0.1", 29) is none
+  expect recommended(["Tax"], "1.0.1", 30) == "3.0.1"
 }
 
 test "the lowest safe version wins, even if a higher one came out first" {
-  expect recommended([:tax], "1.0.1", 40) == "2.0.1"
-  expect recommended([:tax], "1.0.1", 50) == "1.0.2"
+  expect recommended(["Tax"], "1.0.1", 40) == "2.0.1"
+  expect recommended(["Tax"], "1.0.1", 50) == "1.0.2"
 }
 
 test "a fix in an unused module doesn't hold anyone back" {
-  expect recommended([:payroll], "1.0.1", 29) == "2.0.0"
+  expect recommended(["Payroll"], "1.0.1", 29) == "2.0.0"
 }
 
 test "the newest release has nowhere to go" {
-  expect recommended([:tax], "3.0.1", 1_000_000) is none
+  expect recommended(["Tax"], "3.0.1", 1_000_000) is none
 }
 
 test "the search can keep to the line that a customer wants" {
-  expect recommended([:tax], "1.0.1", 50, within: line("3.0")) == "3.0.1"
-  expect recommended([:tax], "1.0.1", 39, within: line("2.0")) is none
+  expect recommended(["Tax"], "1.0.1", 50, within: line("3.0")) == "3.0.1"
+  expect recommended(["Tax"], "1.0.1", 39, within: line("2.0")) is none
 }
 
 // The patch 1.0.1 adds four fixes that 2.0.0 lacks. The records are out of order on purpose.
-fn warning_on(day: Day, modules: List<Module> = [:tax], planned: Str = "2.0.0") -> Warning? {
+fn warning_on(day: Day, modules: List<Module> = ["Tax"], planned: Str = "2.0.0") -> Warning? {
   releases = [
     release("3.0.0", 0),
     release("2.0.3", 30),
@@ -54,7 +54,7 @@ fn warning_on(day: Day, modules: List<Module> = [:tax], planned: Str = "2.0.0") 
   ]
   fixes = [
     fix(10, "1.0 2.0", "1.0.1 2.0.1", severity: :low),
-    fix(2, "1.0 2.0", "1.0.1", severity: :critical, module: :payroll),
+    fix(2, "1.0 2.0", "1.0.1", severity: :critical, module: "Payroll"),
     fix(9, "1.0 2.0", "1.0.1 2.0.2", severity: :low),
     fix(11, "1.0 2.0", "1.0.1 2.0.1", severity: :critical),
   ]
@@ -69,12 +69,12 @@ test "a warning lists the worst fix first and then goes by number, whatever the 
 test "the onward release is the lowest published one of the planned line that keeps every fix" {
   expect warning_on(19) is some(Warning { onward: none, .. })
   expect warning_on(each(20, 30))?.onward?.version == version("2.0.2")
-  expect warning_on(30, modules: [:tax, :payroll]) is some(Warning { onward: none, .. })
+  expect warning_on(30, modules: ["Tax", "Payroll"]) is some(Warning { onward: none, .. })
 }
 
 test "there's no warning unless a fix in their modules would be gained and then lost" {
   // Until the patch is out, their plan is the recommended release.
   expect warning_on(4) is none
-  expect warning_on(5, modules: [:ledger]) is none
+  expect warning_on(5, modules: ["Ledger"]) is none
   expect warning_on(20, planned: each("", "1.0.1", "2.0.2", "3.0.0")) is none
 }

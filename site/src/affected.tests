@@ -6,19 +6,19 @@ fn small_vendor() -> Vendor {
   Vendor {
     releases: ["1.0.1", "1.0.2", "2.0.0", "2.0.1", "2.0.2"].map(it => release(it, 0)),
     fixes: [
-      fix(1, "1.0 2.0", "1.0.1 2.0.2", severity: :critical, module: :tax),
-      fix(2, "1.0 2.0", "1.0.1 2.0.1", severity: :low, module: :payroll),
+      fix(1, "1.0 2.0", "1.0.1 2.0.2", severity: :critical, module: "Tax"),
+      fix(2, "1.0 2.0", "1.0.1 2.0.1", severity: :low, module: "Payroll"),
     ],
     customers: [
       customer("Acme", [
-        installation([:tax, :payroll], [status(0, "1.0.1", "2.0.0")]),
-        installation([:tax], [status(0, "1.0.2", "2.0.1")]),
+        installation(["Tax", "Payroll"], [status(0, "1.0.1", "2.0.0")]),
+        installation(["Tax"], [status(0, "1.0.2", "2.0.1")]),
       ]),
-      customer("Birch", [installation([:ledger], [status(0, "1.0.1", "2.0.0")])]),
+      customer("Birch", [installation(["Ledger"], [status(0, "1.0.1", "2.0.0")])]),
       customer("Cove", [
-        installation([:payroll], [status(0, "1.0.1"), status(20, "1.0.1", "2.0.0")]),
+        installation(["Payroll"], [status(0, "1.0.1"), status(20, "1.0.1", "2.0.0")]),
       ]),
-      customer("Dune", [installation([:tax, :payroll], [status(0, "1.0.1", "2.0.2")])]),
+      customer("Dune", [installation(["Tax", "Payroll"], [status(0, "1.0.1", "2.0.2")])]),
     ],
   }
 }
@@ -45,8 +45,8 @@ test "a cell keeps the customers who plan that very upgrade" {
 
 test "one fix has to match both the severity and the module" {
   expect names(20, Filter { severity: :critical }) == ["Acme"]
-  expect names(20, Filter { module: :payroll }) == ["Acme", "Cove"]
-  expect names(20, Filter { severity: :critical, module: :payroll }).is_empty()
+  expect names(20, Filter { module: "Payroll" }) == ["Acme", "Cove"]
+  expect names(20, Filter { severity: :critical, module: "Payroll" }).is_empty()
 }
 
 test "two records with one name aren't distinct" {

@@ -68,12 +68,12 @@ test "they agree with it under a severity, a module or both" {
   question = Question {
     day: day_of("2026-10-20"),
     severity: each(none, some(:critical), some(:low)),
-    module: each(none, some(:billing), some(:inventory)),
+    module: each(none, some("Billing"), some("Inventory")),
   }
 
   tab = open_tab("/?date=2026-10-20")
   if question.severity is some(severity) { tab.click(choice(severity.label)) }
-  if question.module is some(module) { tab.click(choice(module.label)) }
+  if question.module is some(module) { tab.click(choice(module)) }
   expect_agreement(tab, question)
 }
 
@@ -125,13 +125,13 @@ test "they agree with it when picks and filters are combined" {
       "from=7.4.12&severity=critical",
       Question { ..today, from: version("7.4.12"), severity: :critical },
     ),
-    ("to=9.0.1&module=payroll", Question { ..today, to: version("9.0.1"), module: :payroll }),
+    ("to=9.0.1&module=payroll", Question { ..today, to: version("9.0.1"), module: "Payroll" }),
     (
       "from=8.0.8&to=9.0.1&fix=2276",
       Question { ..today, from: version("8.0.8"), to: version("9.0.1"), fix_id: 2276 },
     ),
     ("to=8.1.5&date=2026-12-10", Question { day: day_of("2026-12-10"), to: version("8.1.5") }),
-    ("fix=2231&module=tax", Question { ..today, fix_id: 2231, module: :tax }),
+    ("fix=2231&module=tax", Question { ..today, fix_id: 2231, module: "Tax" }),
     ("to=8.1.5", Question { ..today, to: version("8.1.5") }),
   )
 

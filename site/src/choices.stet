@@ -1,13 +1,14 @@
 // All that a person has chosen. It lives in the page's address, so that a link or a reload shows
 // the same thing, and Back undoes a choice.
 import time
+import unicode
 import url
 import web
 import ./calendar { date_of }
 import ./filter { Filter }
 import ./fixes { Module, Severity }
 import ./releases { Day, Version }
-import ./sample { first_day, last_day, opening_day, vendor }
+import ./sample { first_day, last_day, modules, opening_day, vendor }
 
 pub data Choices { day: Day = opening_day, filter: Filter = Filter {}, customer: Text? = none }
 
@@ -31,10 +32,13 @@ fn read_filter(query: Map<Text, Text>) -> Filter {
     from: read_version(query.get("from") else ""),
     to: read_version(query.get("to") else ""),
     severity: Severity.from_name(query.get("severity") else ""),
-    module: Module.from_name(query.get("module") else ""),
+    module: modules.first_where(it => query.get("module") == word_for(it)),
     fix_id: vendor.fixes.first_where(fix => query.get("fix") == "{fix.id}")?.id,
   }
 }
+
+// What an address calls a module, as in "sign_in".
+fn word_for(module: Module) -> Text { unicode.lower(module).replace("-", "_") }
 
 fn read_version(text: Str) -> Version? {
   vendor.releases.first_where(it => it.version.label() == text)?.version
@@ -46,7 +50,7 @@ pub fn Choices.address(self) -> Href {
   if @filter.from is some(from) { url.add_param(edit query, "from", from.label()) }
   if @filter.to is some(to) { url.add_param(edit query, "to", to.label()) }
   if @filter.severity is some(severity) { url.add_param(edit query, "severity", severity.name) }
-  if @filter.module is some(module) { url.add_param(edit query, "module", module.name) }
+  if @filter.module is some(module) { url.add_param(edit query, "module", word_for(module)) }
   if @filter.fix_id is some(id) { url.add_param(edit query, "fix", "{id}") }
   if @customer is some(name) { url.add_param(edit query, "customer", name) }
 

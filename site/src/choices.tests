@@ -1,7 +1,8 @@
 import ./calendar { day_of }
 import ./helpers { version }
 
-test "choices read back from their address" (severity: Severity?, module: Module?, days: u8) {
+test "choices read back from their address" (severity: Severity?, pick: u8, days: u8) {
+  module = modules.get(Int(pick) % (modules.size + 1))
   filter = Filter { from: version("7.4.10"), to: version("8.0.5"), severity, module, fix_id: 2185 }
   chosen = Choices { day: first_day + days, filter }
   expect Choices.read(chosen.address()) == chosen
@@ -17,4 +18,10 @@ test "what isn't in the records is ignored" {
 test "a date outside the records moves to their nearest end" {
   expect Choices.read("/?date=9999-12-31").day == day_of("2026-12-31")
   expect Choices.read("/?date=0001-01-01").day == day_of("2026-04-01")
+}
+
+test "the sample's modules keep their addresses" {
+  words = modules.map(module => "{Choices { filter: Filter { module } }.address()}")
+  expect words.join(" ").replace("/?module=", "")
+    == "ledger billing payroll tax inventory reports sign_in"
 }

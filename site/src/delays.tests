@@ -42,8 +42,8 @@ test "a wait runs from whichever older line had the fix first" {
 
 fn waits(filter: Filter) -> List<Text> {
   fixes = [
-    fix(1, "1.0 2.0 3.0", "1.0.1 2.0.1", module: :tax),
-    fix(2, "1.0 2.0", "1.0.2", module: :payroll),
+    fix(1, "1.0 2.0 3.0", "1.0.1 2.0.1", module: "Tax"),
+    fix(2, "1.0 2.0", "1.0.2", module: "Payroll"),
     fix(3, "1.0", "1.0.1"),
   ]
   rows = delays_on(Vendor { releases: calendar(), fixes, customers: [] }, 60, filter)
@@ -52,7 +52,7 @@ fn waits(filter: Filter) -> List<Text> {
 
 test "a filter keeps the delays behind the fixes that it picks" {
   expect waits(Filter {}) == ["1 in 2.0", "1 in 3.0", "2 in 2.0"]
-  expect waits(Filter { module: :payroll }) == ["2 in 2.0"]
+  expect waits(Filter { module: "Payroll" }) == ["2 in 2.0"]
   expect waits(Filter { from: version("1.0.1"), to: version("2.0.0") }) == ["1 in 2.0"]
   expect waits(Filter { from: version("1.0.1"), to: version("2.0.1") }).is_empty()
   expect waits(Filter { from: version("2.0.1") }) == ["1 in 3.0"]

@@ -2,8 +2,8 @@
 import icons { Icon }
 import ./affected { count_affected }
 import ./filter { Filter }
-import ./fixes { Module, Severity }
-import ./sample { vendor }
+import ./fixes { Severity }
+import ./sample { modules, vendor }
 import ./state { set_filter, toggled }
 
 pub view FilterBar() {
@@ -24,9 +24,9 @@ pub view FilterBar() {
     </div>
     <div class="choices" role="group" aria-label="Module">
       <small>"Affected customers by module"</small>
-      for module in Module.all {
+      for module in modules {
         <Choice
-          label={module.label}
+          label={module}
           is_on={filter.module == module}
           shows={Filter { ..filter, module }}
           on.press={set_filter(Filter { ..filter, module: toggled(filter.module, module) })}
@@ -71,7 +71,7 @@ pub view ActiveFilters() {
       <Chip label={severity.label} without={Filter { ..filter, severity: none }}/>
     }
     if filter.module is some(module) {
-      <Chip label={module.label} without={Filter { ..filter, module: none }}/>
+      <Chip label={module} without={Filter { ..filter, module: none }}/>
     }
     if filter.fix_id is some(id) {
       <Chip label="FIX-{id}" without={Filter { ..filter, fix_id: none }}/>

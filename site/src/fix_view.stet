@@ -5,6 +5,6 @@ pub view FixTitle(fix: Fix, children: view()) {
   <span class="fix">
     <span class="pip severity-{fix.severity.name}"></span>
     <span class="title">{fix.title}</span>
-    <small>"{fix.label()} · {fix.severity.label} · {fix.module.label}" children()</small>
+    <small>"{fix.label()} · {fix.severity.label} · {fix.module}" children()</small>
   </span>
 }

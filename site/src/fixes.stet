@@ -9,15 +9,8 @@ pub table Severity | label: Str {
   low              | "Low"
 }
 
-pub table Module | label: Str {
-  ledger         | "Ledger"
-  billing        | "Billing"
-  payroll        | "Payroll"
-  tax            | "Tax"
-  inventory      | "Inventory"
-  reports        | "Reports"
-  sign_in        | "Sign-in"
-}
+// A part of the vendor's product, by its name. The records spell each one in just one way.
+pub type Module = Text
 
 // `faulty_lines` are those that were written with the bug. `repairs` has the first patch of each
 // line to carry the fix, and the line's later patches keep it.

@@ -18,7 +18,7 @@ pub fn fix(
   faulty: Str,
   repaired: Str,
   severity: Severity = :high,
-  module: Module = :tax,
+  module: Module = "Tax",
 ) -> Fix {
   Fix {
     id,

@@ -23,7 +23,7 @@ pub view InstallationAdvice(site: Installation, status: Status) {
   <p class="facts">
     "Runs " <b>{running.label()}</b> ", and relies on "
     "{site.relied_on(vendor.fixes, running).size.with_noun("fix", "fixes")} in "
-    "{locale.list(site.modules.map(it => Text(it.label)))}."
+    "{locale.list(site.modules)}."
   </p>
   if advice.newer.is_empty() {
     <p class="nothing">"This is the newest release."</p>

@@ -4,7 +4,7 @@ import time
 import ./customers { Customer, Installation, Status }
 import ./fixes { Fix, Module, Severity }
 import ./releases { Day, Line, Version }
-import ./sample { vendor }
+import ./sample { modules, vendor }
 
 pub data Question {
   day: Day,
@@ -121,7 +121,7 @@ pub fn Question.headline(self) -> Text {
 // The numbers on the buttons for each severity, and then for each module.
 pub fn Question.button_counts(self) -> List<Text> {
   Severity.all.map(severity => "{Question { ..self, severity }.affected()}")
-    + Module.all.map(module => "{Question { ..self, module }.affected()}")
+    + modules.map(module => "{Question { ..self, module }.affected()}")
 }
 
 // What the rows of the table of customers say, in alphabetical order.
@@ -203,8 +203,7 @@ pub fn Question.sheet(self, customer: Customer) -> List<Section> {
 
 fn facts(site: Installation, status: Status) -> Text {
   relied = used_by(site).count(fix => is_repaired(fix, status.running)).with_noun("fix", "fixes")
-  modules = in_words(site.modules.map(it => Text(it.label)))
-  "Runs {status.running.label()}, and relies on {relied} in {modules}."
+  "Runs {status.running.label()}, and relies on {relied} in {in_words(site.modules)}."
 }
 
 fn Question.advice(self, site: Installation, status: Status) -> Text {
@@ -364,7 +363,7 @@ fn figures_for(waits: [Wait]) -> List<Text> {
 fn in_days(days: Int) -> Text { days.with_noun("day", "days") }
 
 fn title_of(fix: Fix) -> Text {
-  "{fix.title} FIX-{fix.id} · {fix.severity.label} · {fix.module.label}"
+  "{fix.title} FIX-{fix.id} · {fix.severity.label} · {fix.module}"
 }
 
 fn is_due(fix: Fix, line: Line, out: [Version]) -> Bool {

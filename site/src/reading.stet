@@ -19,7 +19,7 @@ ReleaseRow is csv.Csv
 data FixRow {
   id: Int,
   severity: Severity,
-  module: Module,
+  module: Text,
   title: Text,
   faulty_lines: Text,
   repairs: Text,
@@ -46,7 +46,7 @@ pub fn read_vendor(releases_file: Str, fixes_file: Str, installations_file: Str)
   releases = read_releases(csv.decode<ReleaseRow>(releases_file, ','))
   fixes = csv.decode<FixRow>(fixes_file, ',').map(row => read_fix(row, releases))
   refuse_repeats(fixes.map(it => it.label()), "the fixes")
-  customers = read_customers(csv.decode<InstallationRow>(installations_file, ','), releases)
+  customers = read_customers(csv.decode<InstallationRow>(installations_file, ','), releases, fixes)
   Vendor { releases, fixes, customers }
 }
 
@@ -75,7 +75,7 @@ fn read_fix(row: FixRow, releases: [Release]) -> Fix {
     id: row.id,
     title: required(row.title, "the title of fix {row.id}"),
     severity: row.severity,
-    module: row.module,
+    module: required(row.module, "the module of fix {row.id}"),
     faulty_lines: words_in(lines).map(it => find_line(it, releases)),
     repairs: words_in(row.repairs).map(it => find_version(it, releases)),
   }
@@ -88,7 +88,7 @@ fn read_fix(row: FixRow, releases: [Release]) -> Fix {
 }
 
 // A customer goes by the first of its rows' spellings.
-fn read_customers(rows: [InstallationRow], releases: [Release]) -> List<Customer> {
+fn read_customers(rows: [InstallationRow], releases: [Release], fixes: [Fix]) -> List<Customer> {
   var customers = Map<Text, Customer>()
   for row in rows {
     name = required(row.customer, "the customer at {row.site}")
@@ -97,7 +97,7 @@ fn read_customers(rows: [InstallationRow], releases: [Release]) -> List<Customer
       customers.get_or_insert(unicode.name_key(name), Customer { name, installations: [] })
     customer.installations.push(Installation {
       site: required(row.site, "a site of {name}"),
-      modules: words_in(modules).map(read_module),
+      modules: words_in(modules).map(it => find_module(it, fixes)),
       history: history_of(row, releases),
     })
 
@@ -143,7 +143,9 @@ fn find_version(text: Str, releases: [Release]) -> Version {
     else refuse("{text} isn't a release")
 }
 
-fn read_module(text: Str) -> Module { Module.from_name(text) else refuse("{text} isn't a module") }
+fn find_module(text: Str, fixes: [Fix]) -> Module {
+  fixes.first_where(it => it.module == text)?.module else refuse("{text} isn't a module")
+}
 
 fn words_in(cell: Str) -> List<Text> {
   words = cell.words().list().map(it => Text(it))

@@ -3,15 +3,15 @@ import ./helpers { fix, installation, release, status, version }
 // Both of Acme's installations would lose the low fix, and one would lose the critical fix too.
 fn acme(filter: Filter) -> Entry {
   sites = [
-    installation([:tax, :payroll], [status(0, "1.0.1", "2.0.0")]),
-    installation([:payroll], [status(0, "1.0.1", "2.0.0")]),
-    installation([:ledger], [status(0, "1.0.1", "2.0.0")]),
+    installation(["Tax", "Payroll"], [status(0, "1.0.1", "2.0.0")]),
+    installation(["Payroll"], [status(0, "1.0.1", "2.0.0")]),
+    installation(["Ledger"], [status(0, "1.0.1", "2.0.0")]),
   ]
   vendor = Vendor {
     releases: [release("1.0.1", 0), release("2.0.0", 0), release("2.0.1", 0), release("2.0.2", 0)],
     fixes: [
-      fix(1, "1.0 2.0", "1.0.1 2.0.2", severity: :low, module: :payroll),
-      fix(2, "1.0 2.0", "1.0.1 2.0.1", severity: :critical, module: :tax),
+      fix(1, "1.0 2.0", "1.0.1 2.0.2", severity: :low, module: "Payroll"),
+      fix(2, "1.0 2.0", "1.0.1 2.0.1", severity: :critical, module: "Tax"),
     ],
     customers: [Customer { name: "Acme", installations: sites }],
   }
@@ -33,7 +33,7 @@ test "a fix that the filter hides still decides the recommendation" {
 
 test "a fix isn't listed for sharing its number with one that's lost" {
   lost = fix(1, "1.0 2.0", "1.0.1")
-  site = installation([:tax], [status(0, "1.0.1", "2.0.0")])
+  site = installation(["Tax"], [status(0, "1.0.1", "2.0.0")])
   vendor = Vendor {
     releases: [release("1.0.1", 0), release("2.0.0", 0)],
     fixes: [lost, fix(1, "1.0", "1.0.1", severity: :critical)],

@@ -1,5 +1,6 @@
 // A made-up vendor, read from the files in sample/ when the page is built.
 import ./calendar { day_of }
+import ./fixes { Module }
 import ./reading { read_vendor }
 import ./records { Vendor }
 import ./releases { Day }
@@ -9,6 +10,11 @@ pub const last_day: Day = day_of("2026-12-31")
 
 // The page opens on a day when several fixes are on their way across.
 pub const opening_day: Day = day_of("2026-11-06")
+
+// The modules, in the order of their buttons.
+pub const modules: List<Module> = [
+  "Ledger", "Billing", "Payroll", "Tax", "Inventory", "Reports", "Sign-in",
+]
 
 const releases_file: Str = embed "sample/releases.csv"
 const fixes_file: Str = embed "sample/fixes.csv"

@@ -36,3 +36,7 @@ test "a customer's sites have different names" {
     expect Set.of(customer.installations.map(it => it.site)).size == customer.installations.size
   }
 }
+
+test "each of the fixes' modules has one button" {
+  expect modules.sorted() == Set.of(vendor.fixes.map(it => it.module)).keys().sorted()
+}
