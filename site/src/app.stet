@@ -6,7 +6,7 @@ import ./customers_view { AffectedCustomers }
 import ./delays_view { Delays }
 import ./filter_view { FilterBar }
 import ./grid_view { UpgradeGrid }
-import ./sample { vendor }
+import ./shown
 import ./state
 import ./timeline_view { Timeline }
 
@@ -40,8 +40,8 @@ view Page() {
 }
 
 view Headline() {
-  live affected = count_affected(vendor, state.day, state.filter)
-  live total = vendor.customers.count(it => it.has_installed(state.day))
+  live affected = count_affected(shown.vendor, state.day, state.filter)
+  live total = shown.vendor.customers.count(it => it.has_installed(state.day))
 
   <p id="headline" aria-live={if state.is_playing { "off" } else { "polite" }}>
     <strong><b>"{@affected}"</b>" of {@total} customers"</strong>

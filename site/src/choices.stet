@@ -5,34 +5,36 @@ import unicode
 import url
 import web
 import ./calendar { date_of }
+import ./dataset { Dataset, Span }
 import ./filter { Filter }
 import ./fixes { Module, Severity }
+import ./records { Vendor }
 import ./releases { Day, Version }
-import ./sample { first_day, last_day, modules, opening_day, vendor }
 
-pub data Choices { day: Day = opening_day, filter: Filter = Filter {}, customer: Text? = none }
+pub data Choices { day: Day, filter: Filter = Filter {}, customer: Text? = none }
 
 // An address can be typed by hand, so whatever isn't in the records is ignored.
-pub fn Choices.read(address: Str) -> Choices {
+pub fn Choices.read(address: Str, dataset: Dataset) -> Choices {
   query = Map.of(web.query_pairs(address), pair => pair)
   Choices {
-    day: read_day(query.get("date") else ""),
-    filter: read_filter(query),
-    customer: vendor.customers.first_where(it => query.get("customer") == it.name)?.name,
+    day: read_day(query.get("date") else "", dataset.span),
+    filter: read_filter(query, dataset),
+    customer: dataset.vendor.customers.first_where(it => query.get("customer") == it.name)?.name,
   }
 }
 
-fn read_day(text: Str) -> Day {
-  date = time.Date.parse(text) else return opening_day
-  date.day_number().clamp(first_day, last_day)
+fn read_day(text: Str, span: Span) -> Day {
+  date = time.Date.parse(text) else return span.opening
+  date.day_number().clamp(span.first, span.last)
 }
 
-fn read_filter(query: Map<Text, Text>) -> Filter {
+fn read_filter(query: Map<Text, Text>, dataset: Dataset) -> Filter {
+  vendor = dataset.vendor
   Filter {
-    from: read_version(query.get("from") else ""),
-    to: read_version(query.get("to") else ""),
+    from: read_version(query.get("from") else "", vendor),
+    to: read_version(query.get("to") else "", vendor),
     severity: Severity.from_name(query.get("severity") else ""),
-    module: modules.first_where(it => query.get("module") == word_for(it)),
+    module: dataset.modules.first_where(it => query.get("module") == word_for(it)),
     fix_id: vendor.fixes.first_where(fix => query.get("fix") == "{fix.id}")?.id,
   }
 }
@@ -40,13 +42,13 @@ fn read_filter(query: Map<Text, Text>) -> Filter {
 // What an address calls a module, as in "sign_in".
 fn word_for(module: Module) -> Text { unicode.lower(module).replace("-", "_") }
 
-fn read_version(text: Str) -> Version? {
+fn read_version(text: Str, vendor: Vendor) -> Version? {
   vendor.releases.first_where(it => it.version.label() == text)?.version
 }
 
-pub fn Choices.address(self) -> Href {
+pub fn Choices.address(self, dataset: Dataset) -> Href {
   var query = ""
-  if @day != opening_day { url.add_param(edit query, "date", "{date_of(@day)}") }
+  if @day != dataset.span.opening { url.add_param(edit query, "date", "{date_of(@day)}") }
   if @filter.from is some(from) { url.add_param(edit query, "from", from.label()) }
   if @filter.to is some(to) { url.add_param(edit query, "to", to.label()) }
   if @filter.severity is some(severity) { url.add_param(edit query, "severity", severity.name) }

@@ -8,10 +8,12 @@ import ./calendar { full_date }
 import ./customers { Customer, Installation }
 import ./filter { Filter }
 import ./installation_view { InstallationAdvice }
-import ./sample { vendor }
+import ./shown
 import ./state
 
-fn loses_a_fix(site: Installation) -> Bool { is_at_risk(site, vendor.fixes, state.day, Filter {}) }
+fn loses_a_fix(site: Installation) -> Bool {
+  is_at_risk(site, shown.vendor.fixes, state.day, Filter {})
+}
 
 pub view CustomerSheet(customer: Customer) {
   <dialog.Sheet
@@ -50,7 +52,7 @@ pub view CustomerSheet(customer: Customer) {
 pub view CustomerFinder() {
   var typed = ""
   live names =
-    vendor.customers.map(it => it.name).filter(name => text_search.contains(name, @typed))
+    shown.vendor.customers.map(it => it.name).filter(name => text_search.contains(name, @typed))
 
   <combobox.Combobox
     aria-label="Find any customer"

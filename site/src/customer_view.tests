@@ -2,7 +2,7 @@ import test_tabs { BrowserTab, css, open_tab, role, wait }
 import url
 import ./calendar { day_of }
 import ./model { Question }
-import ./sample { opening_day }
+import ./sample { opening_day, vendor }
 import ./targets { headline }
 
 with test_tabs

@@ -10,7 +10,7 @@ import ./customer_view { CustomerFinder }
 import ./filter_view { ActiveFilters }
 import ./fixes { Severity }
 import ./report { Entry, as_csv, report_on }
-import ./sample { vendor }
+import ./shown
 import ./state
 
 const page_size = 7
@@ -19,7 +19,7 @@ const page_size = 7
 data Row { name: Text, worst: Severity, lost: Size }
 pub Row is fields.Fields
 
-live entries = report_on(vendor, state.day, state.filter)
+live entries = report_on(shown.vendor, state.day, state.filter)
 
 fn row_for(entry: Entry) -> Row {
   worst = entry.lost.first() else panic("an affected customer loses a fix")
@@ -96,7 +96,7 @@ fn download() {
 
 fn why_nobody() -> Text {
   filter = state.filter
-  if filter.first_unpublished(vendor.releases, state.day) is some(version) {
+  if filter.first_unpublished(shown.vendor.releases, state.day) is some(version) {
     return "{version.label()} isn't published yet on this date."
   }
 
@@ -105,7 +105,10 @@ fn why_nobody() -> Text {
   }
 
   if not filter.picks_upgrades() { return "Nobody's next upgrade loses a fix of this kind." }
-  if not is_planned(vendor, state.day, filter) { return "Nobody is planning such an upgrade." }
+  if not is_planned(shown.vendor, state.day, filter) {
+    return "Nobody is planning such an upgrade."
+  }
+
   "Nobody who plans such an upgrade relies on a lost fix that passes the filters."
 }
 

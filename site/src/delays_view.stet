@@ -6,21 +6,21 @@ import ./delays { Delay, FixDelays, delays_on, summarize }
 import ./filter { Filter }
 import ./fix_view { FixTitle }
 import ./fixes { Fix }
-import ./sample { last_day, vendor }
+import ./shown
 import ./state { set_filter, toggled }
 
 const short_list_size = 6
 
 // A wait never shrinks, so the last day has the longest bar. Every date shares that scale.
-const longest_wait: Size =
-  delays_on(vendor, last_day, Filter {}).map(it => it.longest()).max() else 0
+live longest_wait =
+  delays_on(shown.vendor, shown.span.last, Filter {}).map(it => it.longest()).max() else 0
 
 // This list is where a fix is picked, so the others stay in it.
-live rows = delays_on(vendor, state.day, Filter { ..state.filter, fix_id: none })
+live rows = delays_on(shown.vendor, state.day, Filter { ..state.filter, fix_id: none })
   .sorted_by(row => (not row.is_open(), -customers_losing(row.fix), -row.longest()))
 
 fn customers_losing(fix: Fix) -> Size {
-  count_affected(vendor, state.day, Filter { ..state.filter, fix_id: fix.id })
+  count_affected(shown.vendor, state.day, Filter { ..state.filter, fix_id: fix.id })
 }
 
 pub view Delays() {
@@ -118,7 +118,7 @@ view Bar(delay: Delay) {
   <span class="wait" class.is-open={delay.is_open()} data-tip={describe(delay)}>
     <span class="version">{delay.line.label()}</span>
     <span class="track">
-      <span class="bar" style.width="{delay.days * 100 / max(1, longest_wait)}%"></span>
+      <span class="bar" style.width="{delay.days * 100 / max(1, @longest_wait)}%"></span>
     </span>
     <span class="days">
       if delay.is_open() { "{in_days(delay.days)} so far" } else { {in_days(delay.days)} }

@@ -3,7 +3,7 @@ import icons { Icon }
 import ./affected { count_affected }
 import ./filter { Filter }
 import ./fixes { Severity }
-import ./sample { modules, vendor }
+import ./shown
 import ./state { set_filter, toggled }
 
 pub view FilterBar() {
@@ -24,7 +24,7 @@ pub view FilterBar() {
     </div>
     <div class="choices" role="group" aria-label="Module">
       <small>"Affected customers by module"</small>
-      for module in modules {
+      for module in shown.dataset.modules {
         <Choice
           label={module}
           is_on={filter.module == module}
@@ -38,7 +38,7 @@ pub view FilterBar() {
 
 // The number on a button is how many customers there are under the filter that it `shows`.
 view Choice(label: Str, severity: Severity? = none, is_on: Bool, shows: Filter, on.press) {
-  live count = count_affected(vendor, state.day, shows)
+  live count = count_affected(shown.vendor, state.day, shows)
 
   <button
     class="choice"

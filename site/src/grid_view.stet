@@ -3,14 +3,14 @@ import ./filter { Filter }
 import ./grid { Cell, Heat, Pick, cells_on, heat_of }
 import ./grid_cursor { after_key, stops_among }
 import ./releases { Release, Upgrade, lines_of }
-import ./sample { vendor }
+import ./shown
 import ./state
 
 // Nothing is newer than the last release, or older than the first.
-const rows: List<Release> = vendor.releases[..vendor.releases.size - 1]
-const columns: List<Release> = vendor.releases[1..]
+live rows: List<Release> = shown.vendor.releases[..shown.vendor.releases.size - 1]
+live columns: List<Release> = shown.vendor.releases[1..]
 
-live cells = cells_on(vendor, state.day, state.filter)
+live cells = cells_on(shown.vendor, state.day, state.filter)
 live picked = Pick { from: state.filter.from, to: state.filter.to }
 
 // Tab stops once in the grid: where the focus last was, unless the date has taken that away.
@@ -49,8 +49,8 @@ pub view UpgradeGrid() {
       <div class="scroller">
         <table role="grid" aria-labelledby="grid-title" on.keydown={move_cursor(event)}>
           <ColumnHeadings/>
-          for line in lines_of(rows) key line {
-            releases = rows.filter(it => it.version.line == line)
+          for line in lines_of(@rows) key line {
+            releases = @rows.filter(it => it.version.line == line)
             <tbody>
               for i, from in releases {
                 <tr>
@@ -60,7 +60,7 @@ pub view UpgradeGrid() {
                     </th>
                   }
                   <PatchHeading release={from} is_row={true}/>
-                  for to in columns { <Square from={from} to={to}/> }
+                  for to in @columns { <Square from={from} to={to}/> }
                 </tr>
               }
             </tbody>
@@ -76,14 +76,18 @@ view ColumnHeadings() {
   <thead>
     <tr>
       <td class="corner" colspan="2" rowspan="2"></td>
-      for line in lines_of(columns) key line {
-        <th class="line to" scope="colgroup" colspan={columns.count(it => it.version.line == line)}>
+      for line in lines_of(@columns) key line {
+        <th
+          class="line to"
+          scope="colgroup"
+          colspan={@columns.count(it => it.version.line == line)}
+        >
           <span>"To {line.label()}"</span>
         </th>
       }
     </tr>
     <tr>
-      for to in columns { <PatchHeading release={to} is_row={false}/> }
+      for to in @columns { <PatchHeading release={to} is_row={false}/> }
     </tr>
   </thead>
 }
@@ -105,7 +109,7 @@ view PatchHeading(release: Release, is_row: Bool) {
 }
 
 fn starts_line(release: Release) -> Bool {
-  not vendor.releases.any(
+  not shown.vendor.releases.any(
     it => it.version.line == release.version.line and it.version < release.version
   )
 }

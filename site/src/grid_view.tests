@@ -1,6 +1,7 @@
 import test_tabs { BoundingBox, css, open_tab, role }
 import ./model
 import ./targets { choice, square }
+import ./sample
 
 with test_tabs
 

@@ -10,19 +10,19 @@ import ./fixes { Fix }
 import ./grid { heat_of }
 import ./releases { Upgrade, Version, lines_of }
 import ./report { worst_first }
-import ./sample { vendor }
+import ./shown
 import ./state
 
 pub view InstallationAdvice(site: Installation, status: Status) {
   var tried: Version? = none
 
   running = status.running
-  advice = advice_for(vendor, site, status, state.day)
-  shown = @tried else status.planned else advice.recommended?.version
+  advice = advice_for(shown.vendor, site, status, state.day)
+  listed = @tried else status.planned else advice.recommended?.version
 
   <p class="facts">
     "Runs " <b>{running.label()}</b> ", and relies on "
-    "{site.relied_on(vendor.fixes, running).size.with_noun("fix", "fixes")} in "
+    "{site.relied_on(shown.vendor.fixes, running).size.with_noun("fix", "fixes")} in "
     "{locale.list(site.modules)}."
   </p>
   if advice.newer.is_empty() {
@@ -37,17 +37,19 @@ pub view InstallationAdvice(site: Installation, status: Status) {
           for release in advice.newer if release.version.line == line {
             <Stop
               version={release.version}
-              lost={site.losses(vendor.fixes, Upgrade { from: running, to: release.version }).size}
+              lost={
+                site.losses(shown.vendor.fixes, Upgrade { from: running, to: release.version }).size
+              }
               is_planned={status.planned == release.version}
               is_recommended={advice.recommended == release}
-              is_shown={shown == release.version}
+              is_shown={listed == release.version}
               on.press={@tried = release.version}
             />
           }
         </div>
       }
     </div>
-    if shown is some(to) {
+    if listed is some(to) {
       <Losses site={site} upgrade={Upgrade { from: running, to }}/>
     }
   }
@@ -130,7 +132,7 @@ view Stop(
 }
 
 view Losses(site: Installation, upgrade: Upgrade) {
-  lost = worst_first(site.losses(vendor.fixes, upgrade))
+  lost = worst_first(site.losses(shown.vendor.fixes, upgrade))
 
   <div class="losses" aria-live="polite">
     if lost.is_empty() {
@@ -147,7 +149,8 @@ view Losses(site: Installation, upgrade: Upgrade) {
 }
 
 fn where_repaired(fix: Fix, to: Version) -> Text {
-  delay = delay_for(vendor.releases, fix, to.line, state.day) else panic("a lost fix has a delay")
+  delay =
+    delay_for(shown.vendor.releases, fix, to.line, state.day) else panic("a lost fix has a delay")
   match delay.arrival {
     some(release) => "Repaired in {release.version.label()}"
     none => "Not yet repaired in {to.line.label()}"

@@ -1,5 +1,6 @@
 // A made-up vendor, read from the files in sample/ when the page is built.
 import ./calendar { day_of }
+import ./dataset { Dataset, Span }
 import ./fixes { Module }
 import ./reading { read_vendor }
 import ./records { Vendor }
@@ -22,4 +23,10 @@ const installations_file: Str = embed "sample/installations.csv"
 
 pub const vendor: Vendor = read_vendor(releases_file, fixes_file, installations_file) catch e {
   panic("the sample can't be read: {e}")
+}
+
+pub const tallyhouse: Dataset = Dataset {
+  vendor,
+  modules,
+  span: Span { first: first_day, opening: opening_day, last: last_day },
 }

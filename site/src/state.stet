@@ -3,27 +3,29 @@ import router
 import ./choices { Choices }
 import ./filter { Filter }
 import ./releases { Day }
-import ./sample { first_day, last_day, vendor }
+import ./shown
 
 const time_per_day = 70ms
 
-live chosen = Choices.read(router.url)
+live chosen = Choices.read(router.url, shown.dataset)
 
 pub live day = @chosen.day
 pub live filter = @chosen.filter
-pub live customer = vendor.customers.first_where(it => @chosen.customer == it.name)
+pub live customer = shown.vendor.customers.first_where(it => @chosen.customer == it.name)
 
 pub var is_playing = false
 
-pub fn set_filter(next: Filter) { router.step(Choices { ..@chosen, filter: next }.address()) }
+pub fn set_filter(next: Filter) {
+  router.step(Choices { ..@chosen, filter: next }.address(shown.dataset))
+}
 
 pub fn open_customer(name: Str) {
   pause()
-  router.step(Choices { ..@chosen, customer: name }.address())
+  router.step(Choices { ..@chosen, customer: name }.address(shown.dataset))
 }
 
 pub fn close_customer() {
-  router.return_to(Choices { ..@chosen, customer: none }.address())
+  router.return_to(Choices { ..@chosen, customer: none }.address(shown.dataset))
 }
 
 pub fn choose_day(next: Day) {
@@ -33,13 +35,13 @@ pub fn choose_day(next: Day) {
 
 // The moves of one drag, or one playing, are a single step for Back.
 fn move_to(next: Day) {
-  router.step(Choices { ..@chosen, day: next }.address(), "date")
+  router.step(Choices { ..@chosen, day: next }.address(shown.dataset), "date")
 }
 
 pub fn pause() { @is_playing = false }
 
 pub fn toggle_playing() {
-  if not @is_playing and @day == last_day { move_to(first_day) }
+  if not @is_playing and @day == shown.span.last { move_to(shown.span.first) }
   @is_playing = not @is_playing
 }
 
@@ -48,7 +50,7 @@ task play {
 
   loop {
     await sleep(time_per_day)
-    if @day < last_day { move_to(@day + 1) } else { pause() }
+    if @day < shown.span.last { move_to(@day + 1) } else { pause() }
   }
 }
 

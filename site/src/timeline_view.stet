@@ -5,15 +5,17 @@ import time
 import ./calendar { date_of, full_date, short_date }
 import ./filter { Filter }
 import ./releases { Day, Line, lines_of }
-import ./sample { first_day, last_day, vendor }
+import ./shown
 import ./state
 import ./timeline { chart_height, daily_counts, month_starts, step_path }
 
-live everyone = daily_counts(vendor, Filter {}, first_day, last_day)
+live everyone = daily_counts(shown.vendor, Filter {}, shown.span.first, shown.span.last)
 live peak = max(1, @everyone.max() else 0)
-live filtered = daily_counts(vendor, state.filter, first_day, last_day)
+live filtered = daily_counts(shown.vendor, state.filter, shown.span.first, shown.span.last)
 
-fn percent_along(day: Day) -> F64 { F64(day - first_day) * 100.0 / F64(last_day - first_day) }
+fn percent_along(day: Day) -> F64 {
+  F64(day - shown.span.first) * 100.0 / F64(shown.span.last - shown.span.first)
+}
 
 pub view Timeline() {
   <section class="timeline" aria-label="Date">
@@ -32,9 +34,9 @@ pub view Timeline() {
     </div>
     <div class="track">
       <Chart/>
-      for line in lines_of(vendor.releases) key line { <Lane line={line}/> }
+      for line in lines_of(shown.vendor.releases) key line { <Lane line={line}/> }
       <div class="months" aria-hidden="true">
-        for day in month_starts(first_day, last_day) {
+        for day in month_starts(shown.span.first, shown.span.last) {
           <span style.left="{percent_along(day)}%">{locale.date(date_of(day), :short_month)}</span>
         }
       </div>
@@ -44,9 +46,9 @@ pub view Timeline() {
         aria-label="Timeline"
         aria-valuetext={full_date(state.day)}
         min="0"
-        max={last_day - first_day}
-        value={state.day - first_day}
-        on.input={state.choose_day(first_day + value)}
+        max={shown.span.last - shown.span.first}
+        value={state.day - shown.span.first}
+        on.input={state.choose_day(shown.span.first + value)}
       />
     </div>
   </section>
@@ -54,15 +56,18 @@ pub view Timeline() {
 
 // The scale doesn't follow the filter, so the filtered customers show as a share of them all.
 view Chart() {
-  shown = step_path(@filtered, @peak)
+  path = step_path(@filtered, @peak)
 
   <div class="chart" aria-hidden="true">
     <span class="tick top">"{@peak}"</span>
     <span class="tick bottom">"0"</span>
-    <svg viewBox="0 0 {last_day - first_day} {chart_height}" preserveAspectRatio="none">
+    <svg
+      viewBox="0 0 {shown.span.last - shown.span.first} {chart_height}"
+      preserveAspectRatio="none"
+    >
       <path class="everyone" d="{step_path(@everyone, @peak)}V{chart_height}Z"/>
-      <path class="area" d="{shown}V{chart_height}Z"/>
-      <path class="edge" d={shown}/>
+      <path class="area" d="{path}V{chart_height}Z"/>
+      <path class="edge" d={path}/>
     </svg>
   </div>
 }
@@ -70,8 +75,8 @@ view Chart() {
 view Lane(line: Line) {
   <div class="lane" aria-hidden="true">
     <span class="tick">{line.label()}</span>
-    for release in vendor.releases
-        if release.version.line == line and release.published >= first_day {
+    for release in shown.vendor.releases
+        if release.version.line == line and release.published >= shown.span.first {
       <span
         class="release"
         class.is-out={release.is_out(state.day)}
@@ -87,7 +92,7 @@ view Lane(line: Line) {
 view DateField() {
   var typed: time.Date? = date_of(state.day)
   live typed_day = @typed.map(it => it.day_number())
-  live is_outside = @typed_day is some(day) and not first_day <= day <= last_day
+  live is_outside = @typed_day is some(day) and not shown.span.first <= day <= shown.span.last
 
   task follow_the_page {
     restart on state.day
@@ -99,8 +104,8 @@ view DateField() {
     <input
       type="date"
       aria-label="As of"
-      min="{date_of(first_day)}"
-      max="{date_of(last_day)}"
+      min="{date_of(shown.span.first)}"
+      max="{date_of(shown.span.last)}"
       value={edit @typed}
       on.focus={state.pause()}
       on.input={if @typed_day is some(day) and not @is_outside { state.choose_day(day) }}
@@ -108,7 +113,7 @@ view DateField() {
     />
     if @is_outside {
       <small role="alert">
-        "The records run from {short_date(first_day)} to {full_date(last_day)}."
+        "The records run from {short_date(shown.span.first)} to {full_date(shown.span.last)}."
       </small>
     }
   </div>
