@@ -2,7 +2,7 @@
 import ./calendar { day_of }
 import ./dataset { Dataset, Span }
 import ./fixes { Module }
-import ./reading { read_vendor }
+import ./habits { read_vendor }
 import ./records { Vendor }
 import ./releases { Day }
 

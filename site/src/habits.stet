@@ -1,4 +1,4 @@
-// Reads a vendor's records from three CSV files, and refuses those that have a mistake.
+// Reads the sample's three files, in which an installation is written as its habits.
 import csv
 import time
 import unicode
