@@ -1,0 +1,152 @@
+import ./calendar { day_of }
+import ./helpers { status }
+import ./small { changed, small_files, with_four_mistakes }
+
+fn mistakes_in(files: [Source]) -> List<Text> {
+  _ = read_records(files) catch refusal {
+    return refusal.mistakes.map(it => "{it.place() else "-"}: {it.what}")
+  }
+
+  []
+}
+
+fn mistakes_with(right: Str, wrong: Str) -> List<Text> {
+  mistakes_in(changed(small_files(), right, wrong))
+}
+
+test "a site's rows are gathered in order of date, and it may go back or plan a patch" {
+  vendor = read_records(small_files())
+  expect vendor.releases.map(it => it.version.label()).join(" ")
+    == "2.9.0 2.9.1 2.9.2 2.10.0 2.10.1 2.10.2"
+  expect vendor.fixes.map(it => it.severity) == [:critical, :high, :low]
+  expect vendor.customers[0].installations[0].history == [
+    status(day_of("2026-01-15"), "2.9.1", "2.10.0"),
+    status(day_of("2026-03-05"), "2.9.2", "2.10.1"),
+  ]
+  expect vendor.customers[2].installations[0].history
+    == [status(day_of("2026-02-10"), "2.10.1"), status(day_of("2026-03-04"), "2.9.1", "2.9.2")]
+}
+
+test "customers, sites and modules keep their first spelling, with the fixes read first" {
+  var files =
+    changed(small_files(), "Depot,Cold Chain;Routing,2026-03", "Dépôt,ROUTING;cold chain;,2026-03")
+  files = changed(files, "Depot", "DE\u{301}PÔT")
+  vendor = read_records(changed(files, "Invoicing,2026-03", "INVOICING,2026-03").reversed())
+  expect vendor.fixes.map(it => it.module) == ["Cold Chain", "Routing", "Routing"]
+  expect vendor.customers.flat_map(customer => {
+    customer.installations.map(it => "{customer.name}, {it.site}: {it.modules.join("+")}")
+  })
+    == [
+      "Acme Haulage, Dépôt: Routing+Cold Chain",
+      "Acme Haulage, Port: Cold Chain",
+      "Birch Grocers, Main: Routing",
+      "Cove Fisheries, Main: Cold Chain+Invoicing",
+    ]
+}
+
+test "four mistakes are listed as just four" {
+  expect mistakes_in(with_four_mistakes()) == [
+    "releases.csv, row 8: 2.10.3 can't come out before 2.10.2.",
+    "fixes.csv, row 3: The severity urgent isn't critical, high, medium or low.",
+    "installations.csv, row 3: 2.10.1 isn't published until 2026-02-09.",
+    "installations.csv, row 9: It has the same site and date as row 6.",
+  ]
+}
+
+test "a mistake in a release is blamed on its own row alone" {
+  (right, wrong, said) = each(
+    ("2026-01-12", "", "3: The published cell is blank."),
+    ("2026-01-12", "1/12/2026", "3: 1/12/2026 isn't a date such as 2026-03-09."),
+    ("2026-01-12", "2026-02-30", "3: 2026-02-30 isn't a date such as 2026-03-09."),
+    ("2026-01-12", "2050-01-01", "3: 2050-01-01 is outside the years 2000 to 2049."),
+    ("2025-11-03", "1999-12-31", "2: 1999-12-31 is outside the years 2000 to 2049."),
+    ("2026-01-12", "2025-11-02", "3: 2.9.1 can't come out before 2.9.0."),
+    ("2.9.1,2026-01-12", "2.9.1", "3: It has too few cells."),
+    ("2027-04-06", "2027-04-06\n2.9.01,2026-01-12", "8: 2.9.1 is given twice."),
+    ("2027-04-06", "2027-04-06\n3.0,2027-01-01", "8: 3.0 isn't a release such as 8.1.3."),
+  )
+  expect mistakes_with(right, wrong) == ["releases.csv, row {said}"]
+}
+
+test "a mistake in a fix is blamed on its own row alone" {
+  (wrong, said) = each(
+    ("12,low,Tax,Bug,2.9,", "Fix 12 is given twice."),
+    ("1.5,low,Tax,Bug,2.9,", "The id 1.5 isn't a whole number."),
+    ("13,low,Tax,Bug,2.9 2.1,", "2.1 has no releases."),
+    ("13,low,Tax,Bug,9,2.9.1", "9 isn't a version such as 8.1."),
+    ("13,low,Tax,Bug,2.9 2.9,", "2.9 comes twice in faulty_lines."),
+    ("13,low,Tax,Bug,2.9,2.9.7", "2.9.7 isn't among the releases."),
+    ("13,low,Tax,Bug,2.9,2.9.1 2.9.1", "2.9.1 comes twice in repairs."),
+    ("13,low,Tax,Bug,2.9,2.10.1", "It's repaired in 2.10.1, whose line isn't listed as faulty."),
+    ("13,low,, ,2.9,", "The module cell is blank. The title cell is blank."),
+    (
+      ",,Tax,Bug,,",
+      "The id cell is blank. The severity cell is blank. The faulty_lines cell is blank.",
+    ),
+  )
+  expect mistakes_with("13,low,routing,Stops print in the wrong order,2.9,2.9.1", wrong)
+    == ["fixes.csv, row 4: {said}"]
+}
+
+test "a mistake in an installation is blamed on its own row alone" {
+  (wrong, said) = each(
+    ("Main,Routing,2026-01-11,2.9.1,", "2.9.1 isn't published until 2026-01-12."),
+    ("Main,Routing,2026-02-08,2.9.1,2.10.1", "2.10.1 isn't published until 2026-02-09."),
+    (
+      "Main,Routing,2026-02-15,2.9.1,2.9.1",
+      "The planned 2.9.1 isn't newer than the running 2.9.1.",
+    ),
+    (
+      "Main,Routing,2026-03-15,2.10.0,2.9.2",
+      "The planned 2.9.2 isn't newer than the running 2.10.0.",
+    ),
+    ("Main,Routing,2026-02-15,2.9.1,2.11.0", "2.11.0 isn't among the releases."),
+    ("Main,Routing,2026-02-15,2.9.1,2.10", "2.10 isn't a release such as 8.1.3."),
+    ("Main,Routing,2050-01-01,2.9.1,", "2050-01-01 is outside the years 2000 to 2049."),
+    ("main,Routing,2025-11-10,2.9.0,2.10.0", "It has the same site and date as row 5."),
+    (
+      "Main,Routing;Tax,2026-02-15,2.9.1,",
+      "Its modules differ from those of row 5, for the same site.",
+    ),
+    ("Main,Routing;routing,2026-02-15,2.9.1,", "Routing comes twice in modules."),
+    ("Main, ; ,2026-02-15,2.9.1,", "It names no module."),
+    (",,2026-02-15,2.9.1,", "The site cell is blank. The modules cell is blank."),
+    ("Main,Routing,,,2.10.1", "The since cell is blank. The running cell is blank."),
+  )
+  expect mistakes_with("Main,Routing,2026-02-15,2.9.1,2.10.1", wrong)
+    == ["installations.csv, row 6: {said}"]
+}
+
+test "dates at the edges of what's allowed are read" {
+  (right, edge) = each(
+    ("2025-11-03", "2000-01-01"),
+    ("2027-04-06", "2049-12-31"),
+    ("2027-04-06", "2026-02-09"),
+    ("2026-03-05", "2026-03-02"),
+    ("2026-02-15", "2026-02-09"),
+  )
+  expect mistakes_with(right, edge) == []
+}
+
+test "without the releases, the other files are checked for all but which releases there are" {
+  expect mistakes_in(with_four_mistakes()[1..]).map(it => Text(it.cut(':').0))
+    == ["-", "fixes.csv, row 3", "installations.csv, row 9"]
+  expect mistakes_with("version,", "name,") == ["releases.csv: It has no column called version."]
+}
+
+// The small records have such a row, and README.md has an open question about it.
+test "a plan for a version's launch starts on that day, if that's before the site's next row" {
+  expect read_records(small_files()).customers[1].installations[0].history == [
+    status(day_of("2025-11-10"), "2.9.0"),
+    status(day_of("2025-12-01"), "2.9.0", "2.10.0"),
+    status(day_of("2026-02-15"), "2.9.1", "2.10.1"),
+  ]
+}
+
+test "any other plan for an unpublished release is refused" {
+  next_row = each("Main,Routing,2025-12-01", "Main,Routing,2025-11-09", "Shop,Routing,2026-02-15")
+  expect mistakes_with("Main,Routing,2026-02-15,2.9.1,2.10.1", "{next_row},2.9.0,")
+    == ["installations.csv, row 5: 2.10.0 isn't published until 2025-12-01."]
+  expect mistakes_with("2.9.0,2.10.0", "2.9.0,2.10.1")
+    == ["installations.csv, row 5: 2.10.1 isn't published until 2026-02-09."]
+}

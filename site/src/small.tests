@@ -1,0 +1,55 @@
+// The ticket's small records, and ways to change them.
+import ./files { Source }
+
+const releases_text = """
+  version,published
+  2.9.0,2025-11-03
+  2.9.1,2026-01-12
+  2.9.2,2026-03-02
+  2.10.0,2025-12-01
+  2.10.1,2026-02-09
+  2.10.2,2027-04-06
+  """
+
+const fixes_text = """
+  id,severity,module,title,faulty_lines,repairs
+  11,Critical,Cold Chain,"Alarms stay silent, even when tested",2.9 2.10,2.9.1 2.10.1
+  12,high,Routing,A closed road is still offered,2.9 2.10,2.9.2 2.10.2
+  13,low,routing,Stops print in the wrong order,2.9,2.9.1
+  """
+
+const installations_text = """
+  customer,site,modules,since,running,planned
+  Acme Haulage,Depot,Cold Chain;Routing,2026-03-05,2.9.2,2.10.1
+  Acme Haulage,Depot,Cold Chain;Routing,2026-01-15,2.9.1,2.10.0
+  ACME HAULAGE,Port,cold chain,2026-01-20,2.9.1,2.10.0
+  Birch Grocers,Main,Routing,2025-11-10,2.9.0,2.10.0
+  Birch Grocers,Main,Routing,2026-02-15,2.9.1,2.10.1
+  Cove Fisheries,Main,Cold Chain; Invoicing,2026-02-10,2.10.1,
+  Cove Fisheries,Main,Cold Chain; Invoicing,2026-03-04,2.9.1,2.9.2
+  """
+
+pub fn small_files() -> List<Source> { files_of(releases_text, fixes_text, installations_text) }
+
+pub fn files_of(releases: Str, fixes: Str, installations: Str) -> List<Source> {
+  [
+    Source { name: "releases.csv", text: releases },
+    Source { name: "fixes.csv", text: fixes },
+    Source { name: "installations.csv", text: installations },
+  ]
+}
+
+pub fn text_of(file: Source) -> Text { file.text else panic("a test's file is text") }
+
+// Replaces `right` wherever it is in the one file that has it.
+pub fn changed(files: [Source], right: Str, wrong: Str) -> List<Source> {
+  if files.count(it => text_of(it).contains(right)) != 1 { panic("one file has to have that") }
+  files.map(it => Source { ..it, text: text_of(it).replace(right, wrong) })
+}
+
+pub fn with_four_mistakes() -> List<Source> {
+  var files = changed(small_files(), "2027-04-06", "2027-04-06\n2.10.3,2026-01-01")
+  files = changed(files, "12,high", "12,urgent")
+  files = changed(files, "2026-01-15,2.9.1,2.10.0", "2026-01-15,2.9.1,2.10.1")
+  changed(files, "2.9.1,2.9.2", "2.9.1,2.9.2\nbirch grocers,MAIN,Routing,2026-02-15,2.9.1,")
+}
