@@ -115,11 +115,23 @@ fn split_rows(text: Str, separator: csv.Separator) -> List<RawRow> {
       }
 
       if not has_row { return rows }
-      cells = reader.row.map(it => Text(unicode.trim(it)))
+      cells = reader.row.map(plain_cell)
       if cells.all(it => it.is_empty()) { continue }
       rows.push(RawRow { number: rows_before + reader.row_number, cells: :split(cells) })
     }
   }
+}
+
+// A download has a ' before whatever a spreadsheet would run as a formula. That comes off, but one
+// that a download wouldn't have put there is part of the text, as in '76 Trucking.
+fn plain_cell(cell: Str) -> Text {
+  trimmed = unicode.trim(cell)
+  if not trimmed.has('\'') { return trimmed }
+  unmarked = csv.unescape_formula(trimmed)
+  var sheet = csv.Writer.for_people(',')
+  sheet.write_row([unmarked])
+  written = csv.rows(sheet.take_text(), ',') catch _ { panic("a written row can be read") }
+  if written == [[trimmed]] { unicode.trim(unmarked) } else { trimmed }
 }
 
 // A row of the wrong length may have lost a plan, or had a title split at a comma.

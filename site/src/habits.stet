@@ -122,7 +122,7 @@ fn history_of(row: InstallationRow, releases: [Release]) -> List<Status> {
   for release in own { changes.push(release.published + row.patch_lag) }
   for release in wanted { changes.push(release.published + row.testing_lag) }
 
-  changes.filter(day => first.is_out(day)).sorted().map(day => Status {
+  Set.of(changes).keys().filter(day => first.is_out(day)).sorted().map(day => Status {
     since: day,
     running: latest(own, day - row.patch_lag) else first.version,
     planned: latest(wanted, day - row.testing_lag),
