@@ -21,6 +21,12 @@ pub fn Mistake.place(self) -> Text? {
   if @row is some(number) { "{file}, row {number}" } else { file }
 }
 
+pub Mistake is Shown {
+  fn text(self) -> LogLine {
+    if @place() is some(place) { "{place}: {@what}" } else { "{@what}" }
+  }
+}
+
 // `number` is the one that a spreadsheet shows. `cells` go by column, and lack any that can't be
 // told, for which there's a mistake already. `faults` has a sentence for each thing that's wrong.
 pub data Row { number: Size, cells: Map<Text, Text> = Map(), faults: List<Text> = [] }

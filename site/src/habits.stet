@@ -1,31 +1,17 @@
-// Reads the sample's three files, in which an installation is written as its habits.
+// Reads the sample's three files. Its installations are written as habits, so their dated rows are
+// made up here, and then read as anyone's are.
 import csv
 import time
 import unicode
 import ./customers { Customer, Installation, Status }
-import ./fixes { Fix, Module, Severity }
+import ./files { Mistake, Source }
+import ./reading { read_records }
 import ./records { Vendor }
 import ./releases { Day, Line, Release, Version, lines_of }
-
-pub data Mistake { what: Text }
-
-pub Mistake is Shown {
-  fn text(self) -> LogLine { "{@what}" }
-}
+import ./writing { installations_file }
 
 data ReleaseRow { version: Text, published: time.Date }
 ReleaseRow is csv.Csv
-
-data FixRow {
-  id: Int,
-  severity: Severity,
-  module: Text,
-  title: Text,
-  faulty_lines: Text,
-  repairs: Text,
-}
-
-FixRow is csv.Csv
 
 // An installation's history is made up from its habits. It takes each patch of its own line
 // `patch_lag` days after that's published. It plans to move to the latest patch of `planned_line`
@@ -42,26 +28,27 @@ data InstallationRow {
 
 InstallationRow is csv.Csv
 
-pub fn read_vendor(releases_file: Str, fixes_file: Str, installations_file: Str) -> Vendor {
-  releases = read_releases(csv.decode<ReleaseRow>(releases_file, ','))
-  fixes = csv.decode<FixRow>(fixes_file, ',').map(row => read_fix(row, releases))
-  refuse_repeats(fixes.map(it => it.label()), "the fixes")
-  customers = read_customers(csv.decode<InstallationRow>(installations_file, ','), releases, fixes)
-  Vendor { releases, fixes, customers }
-}
-
-// Returns the releases in order of version.
-fn read_releases(rows: [ReleaseRow]) -> List<Release> {
-  releases = rows.map(read_release).sorted_by(it => it.version)
-  refuse_repeats(releases.map(it => it.version.label()), "the releases")
-  for i in 1..releases.size {
-    (before, after) = (releases[i - 1], releases[i])
-    if before.version.line == after.version.line and after.published < before.published {
-      refuse("{after.version.label()} can't come out before {before.version.label()}")
+pub fn read_vendor(releases_file: Str, fixes_file: Str, habits_file: Str) -> Vendor {
+  releases = csv.decode<ReleaseRow>(releases_file, ',').map(read_release)
+  rows = csv.decode<InstallationRow>(habits_file, ',')
+  var sites = Set<(Text, Text)>()
+  for row in rows {
+    if not sites.add((unicode.name_key(row.customer), unicode.name_key(row.site))) {
+      refuse("{row.site} comes twice in the sites of {row.customer}")
     }
   }
 
-  releases
+  sources = [
+    Source { name: "releases", text: releases_file },
+    Source { name: "fixes", text: fixes_file },
+    Source { name: "dated rows", text: installations_file(rows.map(it => follow(it, releases))) },
+  ]
+  vendor = read_records(sources) catch refusal { fail refusal.mistakes[0] }
+  for module in vendor.customers.flat_map(it => it.installations).flat_map(it => it.modules) {
+    if not vendor.fixes.any(it => it.module == module) { refuse("{module} isn't a module") }
+  }
+
+  vendor
 }
 
 fn read_release(row: ReleaseRow) -> Release {
@@ -69,42 +56,10 @@ fn read_release(row: ReleaseRow) -> Release {
   Release { version, published: row.published.day_number() }
 }
 
-fn read_fix(row: FixRow, releases: [Release]) -> Fix {
-  lines = required(row.faulty_lines, "the faulty lines of fix {row.id}")
-  fix = Fix {
-    id: row.id,
-    title: required(row.title, "the title of fix {row.id}"),
-    severity: row.severity,
-    module: required(row.module, "the module of fix {row.id}"),
-    faulty_lines: words_in(lines).map(it => find_line(it, releases)),
-    repairs: words_in(row.repairs).map(it => find_version(it, releases)),
-  }
-
-  if fix.repairs.first_where(it => not fix.has_bug(it)) is some(repair) {
-    refuse("fix {row.id} has a repair in {repair.label()}, whose line isn't listed as faulty")
-  }
-
-  fix
-}
-
-// A customer goes by the first of its rows' spellings.
-fn read_customers(rows: [InstallationRow], releases: [Release], fixes: [Fix]) -> List<Customer> {
-  var customers = Map<Text, Customer>()
-  for row in rows {
-    name = required(row.customer, "the customer at {row.site}")
-    modules = required(row.modules, "the modules of {name}")
-    edit customer =
-      customers.get_or_insert(unicode.name_key(name), Customer { name, installations: [] })
-    customer.installations.push(Installation {
-      site: required(row.site, "a site of {name}"),
-      modules: words_in(modules).map(it => find_module(it, fixes)),
-      history: history_of(row, releases),
-    })
-
-    refuse_repeats(customer.installations.map(it => it.site), "the sites of {name}")
-  }
-
-  customers.values()
+fn follow(row: InstallationRow, releases: [Release]) -> Customer {
+  modules = row.modules.words().list().map(it => Text(it))
+  site = Installation { site: row.site, modules, history: history_of(row, releases) }
+  Customer { name: row.customer, installations: [site] }
 }
 
 fn history_of(row: InstallationRow, releases: [Release]) -> List<Status> {
@@ -136,34 +91,6 @@ fn latest(releases: [Release], day: Day) -> Version? {
 // A version that matched nothing would read as no plan, no bug or no repair, so it's looked up.
 fn find_line(text: Str, releases: [Release]) -> Line {
   lines_of(releases).first_where(it => it.label() == text) else refuse("{text} has no releases")
-}
-
-fn find_version(text: Str, releases: [Release]) -> Version {
-  releases.first_where(it => it.version.label() == text)?.version
-    else refuse("{text} isn't a release")
-}
-
-fn find_module(text: Str, fixes: [Fix]) -> Module {
-  fixes.first_where(it => it.module == text)?.module else refuse("{text} isn't a module")
-}
-
-fn words_in(cell: Str) -> List<Text> {
-  words = cell.words().list().map(it => Text(it))
-  refuse_repeats(words, "\"{cell}\"")
-  words
-}
-
-fn refuse_repeats(names: [Text], list: Str) {
-  var seen = Set<Text>()
-  for name in names {
-    if not seen.add(unicode.name_key(name)) { refuse("{name} comes twice in {list}") }
-  }
-}
-
-fn required(cell: Str, what: Str) -> Text {
-  text = unicode.trim(cell)
-  if text.is_empty() { refuse("{what} can't be blank") }
-  text
 }
 
 fn refuse(what: Str) -> never { fail Mistake { what } }

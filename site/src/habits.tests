@@ -18,7 +18,7 @@ const fixes_file = """
   2,low,payroll,A late payslip,2.0 3.0,2.0.1
   """
 
-const installations_file = """
+const habits_file = """
   customer,site,modules,line,patch_lag,planned_line,testing_lag
   Café Acme,Shop,tax,1.0,0,2.0,0
   Café Acme,Depot,tax payroll,1.0,5,3.0,5
@@ -27,23 +27,23 @@ const installations_file = """
 
 // Reads the three files above, with a slip in whichever has the text `right`.
 fn read_with(right: Str, wrong: Str) -> Vendor {
-  files = [releases_file, fixes_file, installations_file]
+  files = [releases_file, fixes_file, habits_file]
   expect files.count(it => it.contains(right)) == 1
   read_vendor(
     releases_file.replace(right, wrong),
     fixes_file.replace(right, wrong),
-    installations_file.replace(right, wrong),
+    habits_file.replace(right, wrong),
   )
 }
 
 test "sound records are read, with a customer's sites together" {
-  read = read_vendor(releases_file, fixes_file, installations_file)
+  read = read_vendor(releases_file, fixes_file, habits_file)
   expect (read.releases.size, read.fixes.size) == (5, 2)
   expect read.customers.map(it => "{it.name} {it.installations.size}") == ["Café Acme 2", "Birch 1"]
 }
 
 test "a word that can't be read is refused by name" {
-  expect read_with("tax payroll", "tax payrol") fails Mistake { what: "payrol isn't a module" }
+  expect read_with("tax payroll", "tax payrol") fails Mistake { what: "payrol isn't a module", .. }
 }
 
 test "a plan to go backward, or to stay in the same version, is refused" {
@@ -100,11 +100,9 @@ fn with_each_slip(file: Str, slips: fn(Str, Str) -> List<Text>) -> List<Text> {
 // Returns how many slips were tried.
 fn expect_each_refused(slips: fn(Str, Str) -> List<Text>) -> Size {
   bad_fixes = with_each_slip(fixes_file, slips)
-  for file in bad_fixes {
-    expect read_vendor(releases_file, file, installations_file) fails _
-  }
+  for file in bad_fixes { expect read_vendor(releases_file, file, habits_file) fails _ }
 
-  bad_sites = with_each_slip(installations_file, slips)
+  bad_sites = with_each_slip(habits_file, slips)
   for file in bad_sites { expect read_vendor(releases_file, fixes_file, file) fails _ }
 
   bad_fixes.size + bad_sites.size
@@ -129,7 +127,7 @@ test "no cell may be blank, but for a plan or a fix's repairs" {
 }
 
 test "no row of any file may be given twice" {
-  files: List<Text> = [releases_file, fixes_file, installations_file]
+  files: List<Text> = [releases_file, fixes_file, habits_file]
   for row in files.flat_map(file => file.lines()[1..].map(it => Text(it))) {
     expect read_with(row, "{row}\n{row}") fails Mistake { .. }
   }
