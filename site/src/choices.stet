@@ -34,13 +34,17 @@ fn read_filter(query: Map<Text, Text>, dataset: Dataset) -> Filter {
     from: read_version(query.get("from") else "", vendor),
     to: read_version(query.get("to") else "", vendor),
     severity: Severity.from_name(query.get("severity") else ""),
-    module: dataset.modules.first_where(it => query.get("module") == word_for(it)),
+    module: dataset.modules.first_where(it => query.get("module") == word_for(it, dataset)),
     fix_id: vendor.fixes.first_where(fix => query.get("fix") == "{fix.id}")?.id,
   }
 }
 
-// What an address calls a module, as in "sign_in".
-fn word_for(module: Module) -> Text { unicode.lower(module).replace("-", "_") }
+// What an address calls a module. The sample's Sign-in has always been "sign_in", but a vendor's
+// own modules could differ in just that.
+fn word_for(module: Module, dataset: Dataset) -> Text {
+  word = unicode.name_key(module)
+  if dataset.is_sample { word.replace("-", "_") } else { word }
+}
 
 fn read_version(text: Str, vendor: Vendor) -> Version? {
   vendor.releases.first_where(it => it.version.label() == text)?.version
@@ -52,7 +56,10 @@ pub fn Choices.address(self, dataset: Dataset) -> Href {
   if @filter.from is some(from) { url.add_param(edit query, "from", from.label()) }
   if @filter.to is some(to) { url.add_param(edit query, "to", to.label()) }
   if @filter.severity is some(severity) { url.add_param(edit query, "severity", severity.name) }
-  if @filter.module is some(module) { url.add_param(edit query, "module", word_for(module)) }
+  if @filter.module is some(module) {
+    url.add_param(edit query, "module", word_for(module, dataset))
+  }
+
   if @filter.fix_id is some(id) { url.add_param(edit query, "fix", "{id}") }
   if @customer is some(name) { url.add_param(edit query, "customer", name) }
 

@@ -1,7 +1,6 @@
 // The delays in copying fixes, as a bar for each line that had to wait.
 import locale
 import ./affected { count_affected }
-import ./calendar { short_date }
 import ./delays { Delay, FixDelays, delays_on, summarize }
 import ./filter { Filter }
 import ./fix_view { FixTitle }
@@ -127,7 +126,7 @@ view Bar(delay: Delay) {
 }
 
 fn describe(delay: Delay) -> Text {
-  start = "{delay.source.version.label()} had it on {short_date(delay.source.published)}"
+  start = "{delay.source.version.label()} had it on {shown.date_text(delay.source.published)}"
   arrival = delay.arrival else return "{start}, and {delay.line.label()} is still waiting"
-  "{start}, and {arrival.version.label()} on {short_date(arrival.published)}"
+  "{start}, and {arrival.version.label()} on {shown.date_text(arrival.published)}"
 }

@@ -2,7 +2,6 @@
 import icons { Icon }
 import locale
 import ./advice { Advice, PlanAdvice, Warning, advice_for }
-import ./calendar { short_date }
 import ./customers { Installation, Status }
 import ./delays { delay_for }
 import ./fix_view { FixTitle }
@@ -61,7 +60,7 @@ view Verdict(running: Version, advice: Advice) {
       <Icon name={icons.shield_check}/>
       <h4>"Earliest safe release: {release.version.label()}"</h4>
       <p>
-        "Published on {short_date(release.published)}, it keeps every fix that they rely on. "
+        "Published on {shown.date_text(release.published)}, it keeps every fix that they rely on. "
         {about_the_plan(advice.plan)}
       </p>
     } else {

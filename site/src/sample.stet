@@ -29,4 +29,5 @@ pub const tallyhouse: Dataset = Dataset {
   vendor,
   modules,
   span: Span { first: first_day, opening: opening_day, last: last_day },
+  is_sample: true,
 }

@@ -38,6 +38,11 @@ fn move_to(next: Day) {
   router.step(Choices { ..@chosen, day: next }.address(shown.dataset), "date")
 }
 
+pub fn clear_choices() {
+  pause()
+  router.replace("/")
+}
+
 pub fn pause() { @is_playing = false }
 
 pub fn toggle_playing() {

@@ -1,8 +1,16 @@
-// Names for the parts of the page that several tests use.
-import test_tabs { css }
+// Names for the parts of the page, and steps, that several tests use.
+import test_tabs { BrowserTab, css }
+import ./files { Source }
+import ./small { text_of }
 
 pub fn square(upgrade: Str) -> Text { css("[data-upgrade='{upgrade}']") }
 
 pub fn choice(label: Str) -> Text { css("[data-choice='{label}']") }
 
 pub fn headline() -> Text { css("#headline strong") }
+
+pub fn give_files(tab: BrowserTab, files: [Source]) {
+  for file in files { tab.add_file(file.name, "text/csv", text_of(file).bytes) }
+
+  tab.drop_files(css("#records-zone"), files.map(it => it.name[..]))
+}

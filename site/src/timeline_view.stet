@@ -2,7 +2,7 @@
 import icons { Icon }
 import locale
 import time
-import ./calendar { date_of, full_date, short_date }
+import ./calendar { date_of, full_date }
 import ./filter { Filter }
 import ./releases { Day, Line, lines_of }
 import ./shown
@@ -14,7 +14,7 @@ live peak = max(1, @everyone.max() else 0)
 live filtered = daily_counts(shown.vendor, state.filter, shown.span.first, shown.span.last)
 
 fn percent_along(day: Day) -> F64 {
-  F64(day - shown.span.first) * 100.0 / F64(shown.span.last - shown.span.first)
+  F64(day - shown.span.first) * 100.0 / F64(max(1, shown.span.last - shown.span.first))
 }
 
 pub view Timeline() {
@@ -113,7 +113,7 @@ view DateField() {
     />
     if @is_outside {
       <small role="alert">
-        "The records run from {short_date(shown.span.first)} to {full_date(shown.span.last)}."
+        "The records run from {shown.date_text(shown.span.first)} to {full_date(shown.span.last)}."
       </small>
     }
   </div>

@@ -1,0 +1,65 @@
+// The buttons that change the records, and what the page has to say about those.
+import icons { Icon }
+import uploads
+import ./shown
+
+pub view RecordsBar() {
+  <section class="records" aria-label="Records">
+    <uploads.DropZone id="records-zone" class="bar" on.files={shown.open_files(value)}>
+      <uploads.FileButton
+        id="open-records"
+        class="small"
+        accept=".csv,text/csv"
+        on.files={shown.open_files(value)}
+      >
+        <Icon name={icons.folder_open}/>"Open your records"
+      </uploads.FileButton>
+      if not shown.dataset.is_sample {
+        <button
+          class="ghost small"
+          on.click={
+            shown.return_to_sample()
+            Window.focus("open-records")
+          }
+        >
+          <Icon name={icons.undo_2}/>"Back to the sample"
+        </button>
+      }
+      <p class="hint">
+        "Choose or drop three CSV files at once: releases, fixes and installations. "
+        "They never leave this browser."
+      </p>
+    </uploads.DropZone>
+    if not shown.mistakes.is_empty() { <Mistakes/> }
+  </section>
+}
+
+view Mistakes() {
+  <div class="note refusal" id="mistakes">
+    <header>
+      <p role="alert">
+        <strong>"Those files weren't opened."</strong>
+        " They have {shown.mistakes.size.with_noun("mistake", "mistakes")}, "
+        "so the page still shows the records that it had."
+      </p>
+      <button
+        class="ghost icon small"
+        aria-label="Dismiss the mistakes"
+        on.click={
+          shown.dismiss_mistakes()
+          Window.focus("open-records")
+        }
+      >
+        <Icon name={icons.x}/>
+      </button>
+    </header>
+    <ul tabindex="0" aria-label="Mistakes">
+      for i, mistake in shown.mistakes key i row_height 24 {
+        <li>
+          if mistake.place() is some(place) { <b>"{place}: "</b> }
+          {mistake.what}
+        </li>
+      }
+    </ul>
+  </div>
+}

@@ -1,0 +1,192 @@
+import csv
+import test_tabs { BrowserTab, css, open_tab, role, wait }
+import ./files { Source }
+import ./small { changed, files_of, small_files, text_of, with_four_mistakes }
+import ./targets { choice, give_files, headline, square }
+
+with test_tabs
+
+fn open_small() -> BrowserTab {
+  tab = open_tab("/")
+  give_files(tab, small_files())
+  tab
+}
+
+fn go_to(tab: BrowserTab, date: Str) { tab.type("As of", date) }
+
+fn rows() -> Text { css("#customers tbody tr") }
+
+fn as_from_excel(file: Source, name: Str) -> Source {
+  var sheet = csv.Writer.for_programs(',')
+  for i, row in csv.rows(text_of(file), ',') {
+    sheet.write_row(row.reversed() + [if i == 0 { "notes" } else { "seen, and \"checked\"" }])
+  }
+
+  Source { name, text: "\u{feff}{sheet.take_text()},,,,,,\r\n" }
+}
+
+test "opened records take the sample's place, as of today and with no filter" {
+  [releases, fixes, sites] = small_files() else panic("there are three")
+  files = if each(true, false) {
+    [releases, fixes, sites]
+  } else {
+    [as_from_excel(sites, "a.csv"), as_from_excel(releases, "b.csv"), as_from_excel(fixes, "c.csv")]
+  }
+
+  tab = open_tab("/?date=2026-08-01&module=payroll")
+  expect tab.has_text(css("body"), "Tallyhouse")
+  give_files(tab, files)
+  expect tab.address() == "/"
+    and tab.value("As of") == "2027-03-01"
+    and tab.count(css(".picked")) == 0
+  expect tab.attribute("As of", "min") == "2025-11-03"
+    and tab.attribute("As of", "max") == "2027-04-06"
+  expect tab.has_text(css("#introduction"), "have 6 releases, 3 fixes and 3 customers.")
+  expect not tab.has_text(css("body"), "Tallyhouse")
+
+  expect tab.texts(headline()) == ["1 of 3 customers"]
+  expect tab.has_text(css("#headline"), "on Mar 1, 2027.")
+  expect tab.texts(css("[aria-label=Module] button")) == ["Cold Chain 1", "Routing 1"]
+  expect tab.texts(css("#grid-summary")) == ["3 of 10 possible upgrades lose a fix."]
+  expect ["2.9.1 → 2.10.0", "2.9.2 → 2.10.0", "2.9.2 → 2.10.1"].flat_map(
+    it => tab.texts(square(it))
+  ) == ["1", "2", "1"]
+  expect tab.texts(rows())
+    == ["Acme Haulage 2.9.2 → 2.10.1 2.9.1 → 2.10.0 Critical 2 None yet 2.9.2"]
+  expect tab.texts(css("[data-fix='11'] .wait")) == ["2.10 28 days"]
+  expect tab.texts(css("[data-fix='12'] .wait")) == ["2.10 364 days so far"]
+  expect tab.count(css("[data-fix]")) == 2
+}
+
+test "opened records answer for other dates" {
+  tab = open_small()
+  for (date, said) in [
+    ("2025-11-03", "0 of 0"), ("2026-01-14", "0 of 1"), ("2026-01-15", "1 of 2"),
+  ] {
+    go_to(tab, date)
+    expect tab.texts(headline()) == ["{said} customers"]
+  }
+
+  go_to(tab, "2026-03-04")
+  expect tab.texts(css("#customers .version"))[0] == "2.9.1 → 2.10.0"
+  expect tab.texts(choice("Routing")) == ["Routing 0"]
+  go_to(tab, "2026-03-05")
+  expect tab.texts(css("#customers .version"))[0] == "2.9.2 → 2.10.1"
+  expect tab.texts(choice("Routing")) == ["Routing 1"]
+  go_to(tab, "2027-04-06")
+  expect tab.texts(css("#customers .success")) == ["2.10.2", "2.9.2"]
+  expect tab.texts(css("[data-fix='12'] .wait")) == ["2.10 400 days"]
+  expect tab.attribute(css("[data-fix='12'] .wait"), "data-tip")
+    == "2.9.2 had it on Mar 2, 2026, and 2.10.2 on Apr 6, 2027"
+  go_to(tab, "2027-04-07")
+  expect tab.texts(role(:alert)).has("The records run from Nov 3, 2025 to Apr 6, 2027.")
+}
+
+fn open_sheet(tab: BrowserTab, name: Str) {
+  tab.type("Find any customer", name)
+  tab.press("enter")
+}
+
+test "a sheet advises and warns from opened records" {
+  tab = open_small()
+  open_sheet(tab, "Birch")
+  expect tab.texts(css(".verdict")) == [
+    "Earliest safe release: 2.9.2 Published on Mar 2, 2026, it keeps every fix that they rely on. Their planned upgrade to 2.10.1 is safe.",
+  ]
+  expect tab.texts(css("dialog .warning")) == [
+    "Take 2.9.2 or 2.10.1, but not one after the other. 2.9.2 → 2.10.1 brings back 1 bug. A closed road is still offered FIX-12 · High · Routing From 2.9.2, nothing in 2.10 is safe yet.",
+  ]
+  tab.click("Close")
+  go_to(tab, "2027-04-06")
+  open_sheet(tab, "Birch")
+  expect tab.has_text(css("dialog .warning"), "the earliest safe release in 2.10 is 2.10.2.")
+}
+
+test "a site can go back to an older release, and plan a patch of its own version" {
+  tab = open_small()
+  open_sheet(tab, "Cove")
+  expect tab.has_text(css(".facts"), "Runs 2.9.1,")
+  expect tab.texts(css(".stop.is-recommended")) == ["2.9.2 safe Planned"]
+  expect tab.count(css("dialog .warning")) == 0
+  tab.click("Close")
+  go_to(tab, "2026-02-12")
+  open_sheet(tab, "Cove")
+  expect tab.has_text(css(".facts"), "Runs 2.10.1,")
+    and tab.is_visible("This is the newest release.")
+}
+
+test "files with mistakes are refused, and open once they're corrected" {
+  tab = open_small()
+  tab.click(choice("Routing"))
+  before = tab.texts(css(".masthead, .filters, .panels"))
+  give_files(tab, with_four_mistakes())
+  expect tab.texts(css("#mistakes li")) == [
+    "releases.csv, row 8: 2.10.3 can't come out before 2.10.2.",
+    "fixes.csv, row 3: The severity urgent isn't critical, high, medium or low.",
+    "installations.csv, row 3: 2.10.1 isn't published until 2026-02-09.",
+    "installations.csv, row 9: It has the same site and date as row 6.",
+  ]
+  expect tab.texts(css(".masthead, .filters, .panels")) == before
+
+  give_files(tab, changed(small_files(), "2027-04-06", "2027-04-06\n2.10.3,2027-05-01"))
+  expect tab.count(css("#mistakes")) == 0 and tab.has_text(css("#introduction"), "7 releases")
+  give_files(tab, small_files()[..2])
+  expect tab.has_text(css("#mistakes li"), "The installations are missing.")
+  expect tab.has_text(css("#introduction"), "7 releases")
+  tab.click("Dismiss the mistakes")
+  expect tab.count(css("#mistakes")) == 0
+}
+
+test "the button opens a file, and one that isn't UTF-8 is refused by name" {
+  tab = open_tab("/")
+  tab.add_file("old.csv", "text/csv", [0x43, 0x61, 0x66, 0xe9])
+  tab.type(css("input[type=file]"), "old.csv")
+  expect tab.texts(css("#mistakes li"))[0] == "old.csv: It can't be read. Save it as CSV UTF-8."
+  expect tab.texts(headline()) == ["34 of 60 customers"]
+}
+
+test "changing records stops the playing, and leaves nothing of the last ones" {
+  tab = open_tab("/")
+  fresh = tab.screen()
+  tab.click("Page 2")
+  tab.click(css("#delays .more"))
+  tab.click("Play")
+  give_files(tab, small_files())
+  wait(500ms)
+  expect tab.address() == "/" and tab.count(rows()) == 1
+  tab.click(choice("Critical"))
+  tab.click("Back to the sample")
+  expect tab.screen() == fresh
+}
+
+test "records of one release, out today or later, open on that day with no year in their dates" {
+  (date, said) = each(("2027-03-01", "Mar 1."), ("2049-12-31", "Dec 31."))
+  tab = open_tab("/")
+  give_files(
+    tab,
+    files_of(
+      "version,published\n1.0.0,{date}",
+      "id,severity,module,title,faulty_lines,repairs\n9223372036854775807,LOW,Tax,A bug,1.0,1.0.0",
+      "customer,site,modules,since,running,planned\nAcme,Shop,Tax,{date},1.0.0,",
+    ),
+  )
+  expect tab.has_text(css("#introduction"), "1 release, 1 fix and 1 customer.")
+  expect tab.has_text(css("#headline"), "plans on {said}")
+  expect tab.texts(css("#grid-summary")) == ["0 of 0 possible upgrades lose a fix."]
+  tab.click("Play")
+  wait(500ms)
+  expect tab.value("As of") == date and tab.is_visible("Play")
+}
+
+test "module buttons go by the alphabet, and each has an address of its own" {
+  added = ["zoning", "Écrans", "a_b", "A-b"].map(it => Text(it))
+  fixes = List.filled_by(added.size, i => "\n{i},low,{added[i]},A bug,2.9,").join("")
+  tab = open_tab("/")
+  give_files(tab, changed(small_files(), "faulty_lines,repairs", "faulty_lines,repairs{fixes}"))
+  expect tab.texts(css("[aria-label=Module] button")).join(", ")
+    == "a_b 0, A-b 0, Cold Chain 1, Écrans 0, Routing 1, zoning 0"
+  for module in added {
+    tab.click(choice(module))
+    expect tab.texts(css(".picked")) == [module]
+  }
+}
