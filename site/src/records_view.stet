@@ -1,7 +1,9 @@
 // The buttons that change the records, and what the page has to say about those.
 import icons { Icon }
+import locale
 import uploads
 import ./shown
+import ./unmatched { unmatched_modules }
 
 pub view RecordsBar() {
   <section class="records" aria-label="Records">
@@ -31,6 +33,7 @@ pub view RecordsBar() {
       </p>
     </uploads.DropZone>
     if not shown.mistakes.is_empty() { <Mistakes/> }
+    <UnmatchedModules/>
   </section>
 }
 
@@ -62,4 +65,22 @@ view Mistakes() {
       }
     </ul>
   </div>
+}
+
+view UnmatchedModules() {
+  live unmatched = unmatched_modules(shown.vendor)
+
+  if not @unmatched.is_empty() {
+    <p class="note" id="unmatched" role="status">
+      <OnlyIn file="fixes" modules={@unmatched.in_fixes}/>
+      <OnlyIn file="installations" modules={@unmatched.in_installations}/>
+      "A misspelled module would hide a loss."
+    </p>
+  }
+}
+
+view OnlyIn(file: Str, modules: [Text]) {
+  if not modules.is_empty() {
+    "Only the {file} file names " <b>{locale.list(modules)}</b> ". "
+  }
 }

@@ -47,6 +47,7 @@ test "opened records take the sample's place, as of today and with no filter" {
   expect tab.texts(headline()) == ["1 of 3 customers"]
   expect tab.has_text(css("#headline"), "on Mar 1, 2027.")
   expect tab.texts(css("[aria-label=Module] button")) == ["Cold Chain 1", "Routing 1"]
+  expect tab.texts(css("#unmatched b")) == ["Invoicing"]
   expect tab.texts(css("#grid-summary")) == ["3 of 10 possible upgrades lose a fix."]
   expect ["2.9.1 → 2.10.0", "2.9.2 → 2.10.0", "2.9.2 → 2.10.1"].flat_map(
     it => tab.texts(square(it))
@@ -189,4 +190,17 @@ test "module buttons go by the alphabet, and each has an address of its own" {
     tab.click(choice(module))
     expect tab.texts(css(".picked")) == [module]
   }
+}
+
+test "a misspelled module hides a loss, so a notice names it" {
+  tab = open_tab("/")
+  expect tab.count(css("#unmatched")) == 0
+  give_files(tab, changed(small_files(), "Critical,Cold Chain", "Critical,Cold Chian"))
+  go_to(tab, "2026-01-15")
+  expect tab.texts(headline()) == ["0 of 2 customers"]
+  expect tab.texts(css("#unmatched")) == [
+    "Only the fixes file names Cold Chian. Only the installations file names Cold Chain and Invoicing. A misspelled module would hide a loss.",
+  ]
+  give_files(tab, changed(small_files(), "; Invoicing", ""))
+  expect tab.count(css("#unmatched")) == 0
 }
