@@ -1,9 +1,12 @@
-// The buttons that change the records, and what the page has to say about those.
+// The buttons that open and download records, and what the page has to say about those.
+import browser
 import icons { Icon }
 import locale
 import uploads
+import ./files { Kind }
 import ./shown
 import ./unmatched { unmatched_modules }
+import ./writing { file_of }
 
 pub view RecordsBar() {
   <section class="records" aria-label="Records">
@@ -16,6 +19,9 @@ pub view RecordsBar() {
       >
         <Icon name={icons.folder_open}/>"Open your records"
       </uploads.FileButton>
+      <button class="ghost small" on.click={download()}>
+        <Icon name={icons.download}/>"Download these records"
+      </button>
       if not shown.dataset.is_sample {
         <button
           class="ghost small"
@@ -35,6 +41,12 @@ pub view RecordsBar() {
     if not shown.mistakes.is_empty() { <Mistakes/> }
     <UnmatchedModules/>
   </section>
+}
+
+fn download() {
+  for kind in Kind.all {
+    Files.download(File([file_of(shown.vendor, kind)], "{kind.name}.csv"))
+  }
 }
 
 view Mistakes() {

@@ -1,6 +1,7 @@
 import csv
 import test_tabs { BrowserTab, css, open_tab, role, wait }
 import ./files { Source }
+import ./sample
 import ./small { changed, files_of, small_files, text_of, with_four_mistakes }
 import ./targets { choice, give_files, headline, square }
 
@@ -203,4 +204,54 @@ test "a misspelled module hides a loss, so a notice names it" {
   ]
   give_files(tab, changed(small_files(), "; Invoicing", ""))
   expect tab.count(css("#unmatched")) == 0
+}
+
+fn download_records(tab: BrowserTab) -> List<Source> {
+  before = tab.downloads().size
+  tab.click("Download these records")
+  tab.downloads()[before..].map(it => Source { name: it.name, text: it.text() })
+}
+
+test "the sample's records, downloaded and opened, give the sample's answers" {
+  set_time_limit(120s)
+
+  tab = open_tab("/")
+  tab.click("Download CSV")
+  files = download_records(tab)
+  expect files.map(it => it.name) == ["releases.csv", "fixes.csv", "installations.csv"]
+  give_files(tab, files)
+  expect tab.has_text(css("#introduction"), "24 releases, 30 fixes and 60 customers")
+  for (date, said) in [
+    ("04-01", "0 of 58"), ("08-01", "11 of 60"), ("12-31", "24 of 60"), ("11-06", "34 of 60"),
+  ] {
+    go_to(tab, "2026-{date}")
+    expect tab.texts(headline()) == ["{said} customers"]
+  }
+
+  tab.click("Download CSV")
+  expect tab.downloads().size == 5 and tab.downloads()[4] == tab.downloads()[0]
+
+  var warnings = 0
+  for customer in sample.vendor.customers {
+    open_sheet(tab, customer.name)
+    expect tab.texts(css("#customer-name")) == [customer.name]
+    warnings += tab.count(css("dialog .warning"))
+    tab.click("Close")
+  }
+
+  expect warnings == 24
+}
+
+test "opened records come back the same, with a name that looks like a formula" {
+  tab = open_tab("/")
+  give_files(tab, changed(small_files(), "Birch Grocers", `"=Birch, ""the"" Grocers"`))
+  open_sheet(tab, "Birch")
+  before = tab.screen()
+  tab.click("Close")
+  files = download_records(tab)
+  tab.click("Back to the sample")
+  give_files(tab, files)
+  open_sheet(tab, "Birch")
+  expect tab.texts(css("#customer-name")) == [`=Birch, "the" Grocers`]
+  expect tab.screen() == before
 }
