@@ -22,7 +22,7 @@ pub view RecordsBar() {
       <button class="ghost small" on.click={download()}>
         <Icon name={icons.download}/>"Download these records"
       </button>
-      if not shown.dataset.is_sample {
+      if not shown.dataset.is_sample or shown.trouble is :unreadable {
         <button
           class="ghost small"
           on.click={
@@ -39,8 +39,16 @@ pub view RecordsBar() {
       </p>
     </uploads.DropZone>
     if not shown.mistakes.is_empty() { <Mistakes/> }
+    if shown.trouble is some(trouble) {
+      <p class="note" id="trouble" role="alert">{describe(trouble)}</p>
+    }
     <UnmatchedModules/>
   </section>
+}
+
+table describe(trouble: shown.Trouble) -> Str {
+  :not_kept   => "This browser couldn't keep these records, so they won't survive a reload."
+  :unreadable => "The records that this browser kept can't be read. Open your files again."
 }
 
 fn download() {

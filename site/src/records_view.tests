@@ -129,6 +129,9 @@ test "files with mistakes are refused, and open once they're corrected" {
     "installations.csv, row 9: It has the same site and date as row 6.",
   ]
   expect tab.texts(css(".masthead, .filters, .panels")) == before
+  tab.reload()
+  expect tab.texts(css(".masthead, .filters, .panels")) == before
+  give_files(tab, with_four_mistakes())
 
   give_files(tab, changed(small_files(), "2027-04-06", "2027-04-06\n2.10.3,2027-05-01"))
   expect tab.count(css("#mistakes")) == 0 and tab.has_text(css("#introduction"), "7 releases")
@@ -199,6 +202,7 @@ test "a misspelled module hides a loss, so a notice names it" {
   give_files(tab, changed(small_files(), "Critical,Cold Chain", "Critical,Cold Chian"))
   go_to(tab, "2026-01-15")
   expect tab.texts(headline()) == ["0 of 2 customers"]
+  if each(true, false) { tab.reload() }
   expect tab.texts(css("#unmatched")) == [
     "Only the fixes file names Cold Chian. Only the installations file names Cold Chain and Invoicing. A misspelled module would hide a loss.",
   ]

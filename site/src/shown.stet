@@ -1,16 +1,26 @@
 // The records that the page is showing, and the ways to change them.
 import locale
+import storage
 import ./calendar
 import ./dataset { Dataset }
 import ./files { Mistake, Source }
+import ./keeping
 import ./reading { read_records }
 import ./records { Vendor }
 import ./releases { Day }
 import ./sample
 import ./state
 
-// Every view reads this one value, and it's only ever replaced whole.
-pub var dataset = sample.tallyhouse
+// What went wrong with the browser's copy of the records.
+pub type Trouble = not_kept | unreadable
+
+data Showing { dataset: Dataset, trouble: Trouble? = none }
+
+// What the browser held when this tab last read or wrote it.
+var last_kept = keeping.kept_text()
+
+// Every view reads this one value, whose records are only ever replaced whole.
+var showing = restored(@last_kept)
 
 // Counts the changes of records, so that a view can start over at each.
 pub var generation = 0
@@ -18,6 +28,8 @@ pub var generation = 0
 // Why the files that were last chosen were refused.
 pub var mistakes = List<Mistake>()
 
+pub live dataset = @showing.dataset
+pub live trouble = @showing.trouble
 pub live vendor = @dataset.vendor
 pub live span = @dataset.span
 
@@ -39,12 +51,37 @@ pub action open_files(files: List<File>) {
     return
   }
 
-  show(as_of_today(opened))
+  show(Showing { dataset: as_of_today(opened) })
+
+  // They're kept only once they're drawn, so a reload gets out of any that are too large to draw.
+  await next_draw()
+  if not keeping.keep(@vendor) { @showing.trouble = :not_kept }
+  @last_kept = keeping.kept_text()
 }
 
 pub fn return_to_sample() {
   open_files.stop()
-  show(sample.tallyhouse)
+  keeping.erase()
+  @last_kept = keeping.kept_text()
+  show(restored(none))
+}
+
+// All tabs show the same records, so that erasing them in one leaves them in none.
+live other_tabs = storage.watch(keeping.storage_key, on.outside_change: follow_other_tab())
+
+fn follow_other_tab() {
+  kept = keeping.kept_text()
+  if kept == @last_kept { return }
+  @last_kept = kept
+  show(restored(kept))
+}
+
+fn restored(kept: Text?) -> Showing {
+  text = kept else return Showing { dataset: sample.tallyhouse }
+  match keeping.read_kept(text) {
+    some(opened) => Showing { dataset: as_of_today(opened) }
+    none => Showing { dataset: sample.tallyhouse, trouble: :unreadable }
+  }
 }
 
 pub fn dismiss_mistakes() { @mistakes = [] }
@@ -54,8 +91,8 @@ fn as_of_today(take opened: Vendor) -> Dataset {
   Dataset.of_opened(opened, today.day_number())
 }
 
-fn show(take next: Dataset) {
-  @dataset = next
+fn show(take next: Showing) {
+  @showing = next
   @generation += 1
   @mistakes = []
   state.clear_choices()
