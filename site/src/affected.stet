@@ -1,5 +1,5 @@
 // Which customers would get a bug back on their next upgrade.
-import ./customers { Customer, Installation }
+import ./customers { Customer, Installation, Status }
 import ./filter { Filter }
 import ./fixes { Fix }
 import ./releases { Day }
@@ -30,7 +30,11 @@ pub spec fn gets_a_bug_back(customer: Customer, fixes: [Fix], day: Day, filter: 
 pub fn is_at_risk(site: Installation, fixes: [Fix], day: Day, filter: Filter) -> Bool {
   claim result == fixes.any(fix => comes_back(fix, site, day, filter))
 
-  status = site.status_on(day) else return false
+  site.status_on(day) is some(status) and is_risky(status, site, fixes, filter)
+}
+
+// Whether the site is at risk for as long as it has this status.
+pub fn is_risky(status: Status, site: Installation, fixes: [Fix], filter: Filter) -> Bool {
   upgrade = status.next_upgrade() else return false
   filter.admits_upgrade(upgrade)
     and fixes.any(fix => filter.admits_fix(fix) and site.would_lose(fix, upgrade))
@@ -53,7 +57,9 @@ pub fn affected_customers(vendor: Vendor, day: Day, filter: Filter) -> List<Cust
 pub fn count_affected(vendor: Vendor, day: Day, filter: Filter) -> Size {
   claim result == affected_customers(vendor, day, filter).size
 
-  vendor.customers.count(it => is_affected(it, vendor.fixes, day, filter))
+  // The delays ask this of each fix, so the others are set aside once, and not for each site.
+  admitted = vendor.fixes.filter(fix => filter.admits_fix(fix))
+  vendor.customers.count(it => is_affected(it, admitted, day, filter))
 }
 
 // Whether anyone plans an upgrade that the filter picks, safe or not.

@@ -11,11 +11,16 @@ import ./installation_view { InstallationAdvice }
 import ./shown
 import ./state
 
+// A customer's other sites are drawn as they're scrolled to.
+const sites_at_once = 5
+
 fn loses_a_fix(site: Installation) -> Bool {
   is_at_risk(site, shown.vendor.fixes, state.day, Filter {})
 }
 
 pub view CustomerSheet(customer: Customer) {
+  live sites = customer.installations.sorted_by(it => not loses_a_fix(it))
+
   <dialog.Sheet
     side={:right}
     class="customer"
@@ -31,22 +36,27 @@ pub view CustomerSheet(customer: Customer) {
         <Icon name={icons.x}/>
       </button>
     </header>
-    for site in customer.installations.sorted_by(it => not loses_a_fix(it)) {
-      <section data-site={site.site}>
-        <h3>
-          {site.site}
-          if loses_a_fix(site) {
-            <span class="badge danger">"Plan loses a fix"</span>
-          }
-        </h3>
-        if site.status_on(state.day) is some(status) {
-          <InstallationAdvice key={state.day} site={site} status={status}/>
-        } else {
-          <p class="nothing">"This site hadn't been installed yet."</p>
-        }
-      </section>
+    for site in @sites[..min(@sites.size, sites_at_once)] { <Site site={site}/> }
+    if @sites.size > sites_at_once {
+      for site in @sites[sites_at_once..] row_height 600 { <Site site={site}/> }
     }
   </dialog.Sheet>
+}
+
+view Site(site: Installation) {
+  <section data-site={site.site}>
+    <h3>
+      {site.site}
+      if loses_a_fix(site) {
+        <span class="badge danger">"Plan loses a fix"</span>
+      }
+    </h3>
+    if site.status_on(state.day) is some(status) {
+      <InstallationAdvice key={state.day} site={site} status={status}/>
+    } else {
+      <p class="nothing">"This site hadn't been installed yet."</p>
+    }
+  </section>
 }
 
 pub view CustomerFinder() {

@@ -1,9 +1,10 @@
 import test_tabs { BrowserTab, css, open_tab, role, wait }
 import url
 import ./calendar { day_of }
+import ./large { Shape, made_up }
 import ./model { Question }
 import ./sample { opening_day, vendor }
-import ./targets { headline }
+import ./targets { give_files, headline }
 
 with test_tabs
 
@@ -298,4 +299,28 @@ test "every customer's sheet agrees with a plain model, whatever the filters" {
   filters = ["", "&module=tax", "&severity=low", "&fix=2231", "&from=7.4.12&to=8.0.3"]
   i = each(0..vendor.customers.size)
   expect_agreement(vendor.customers[i], "2026-{dates[i % dates.size]}", filters[i % filters.size])
+}
+
+test "each of a customer's many sites can be scrolled to" {
+  set_time_limit(120s)
+
+  tab = open_tab("/")
+  give_files(tab, made_up(Shape {
+    lines: 2,
+    patches: 2,
+    fixes: 4,
+    modules: 2,
+    sites: 30,
+    customers: 1,
+  }))
+
+  tab.visit("/?customer=Customer+0")
+  var seen = Set<Text>()
+  for _ in 0..30 {
+    for heading in tab.texts(css("dialog h3")) { _ = seen.add(heading) }
+
+    tab.scroll_by(css("dialog"), 0.0, 600.0)
+  }
+
+  expect seen.size == 30
 }

@@ -1,7 +1,9 @@
 // The shape of the timeline's chart.
-import ./affected { count_affected }
+import ./affected { count_affected, is_at_risk, is_risky }
 import ./calendar { date_of }
+import ./customers { Installation }
 import ./filter { Filter }
+import ./fixes { Fix }
 import ./records { Vendor }
 import ./releases { Day }
 
@@ -13,10 +15,39 @@ pub fn daily_counts(vendor: Vendor, filter: Filter, first: Day, last: Day) -> Li
   claim result.size == max(0, last - first + 1)
   claim every i, count in result { count == count_affected(vendor, first + i, filter) }
 
+  // A site's risk changes only with its status, so each status is judged once, and not every day.
+  by_customer = vendor.customers.map(customer => {
+    customer.installations.flat_map(site => stretches_at_risk(site, vendor.fixes, filter))
+  })
+
   var counts = List<Size>()
-  for day in first..=last { counts.push(count_affected(vendor, day, filter)) }
+  for day in first..=last {
+    counts.push(by_customer.count(stretches => stretches.any(it => it.has(day))))
+  }
 
   counts
+}
+
+// The days from `since` up to `until`, or from then on.
+data Stretch { since: Day, until: Day? }
+
+fn Stretch.has(self, day: Day) -> Bool {
+  @since <= day and not (@until is some(end) and end <= day)
+}
+
+fn stretches_at_risk(site: Installation, fixes: [Fix], filter: Filter) -> List<Stretch> {
+  claim every day: Day {
+    result.any(it => it.has(day)) == is_at_risk(site, fixes, day, filter)
+  }
+
+  var stretches = List<Stretch>()
+  for i, status in site.history {
+    if is_risky(status, site, fixes, filter) {
+      stretches.push(Stretch { since: status.since, until: site.history.get(i + 1)?.since })
+    }
+  }
+
+  stretches
 }
 
 // Returns an SVG path that steps from each count to the next, with `top` at the top of the chart.

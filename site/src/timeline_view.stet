@@ -11,7 +11,12 @@ import ./timeline { chart_height, daily_counts, month_starts, step_path }
 
 live everyone = daily_counts(shown.vendor, Filter {}, shown.span.first, shown.span.last)
 live peak = max(1, @everyone.max() else 0)
-live filtered = daily_counts(shown.vendor, state.filter, shown.span.first, shown.span.last)
+
+live filtered = if state.filter.is_empty() {
+  @everyone
+} else {
+  daily_counts(shown.vendor, state.filter, shown.span.first, shown.span.last)
+}
 
 fn percent_along(day: Day) -> F64 {
   F64(day - shown.span.first) * 100.0 / F64(max(1, shown.span.last - shown.span.first))

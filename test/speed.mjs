@@ -1,0 +1,137 @@
+#!/usr/bin/env node
+// Times the built page in Chromium, with 60 releases, 300 fixes and 1,000 sites over three years.
+// A page test can't do this, since its clock is simulated.
+import { spawn } from "node:child_process";
+import { mkdtempSync, readFileSync, rmSync, writeFileSync } from "node:fs";
+import { createServer } from "node:http";
+import { tmpdir } from "node:os";
+import { extname, join } from "node:path";
+
+const limits = { opening: 5000, step: 1000 };
+const range = (size) => [...Array(size).keys()];
+const date = (day) => new Date(Date.UTC(2023, 0, 1 + day)).toISOString().slice(0, 10);
+
+// `repairOf` gives the patch of a line that first has a fix. Every site plans a newer line.
+function recordsOf({ customers, modulesPerSite, repairOf }) {
+  const lines = range(6).map((line) => `2.${line + 8}`);
+  const releases = lines.flatMap((name, line) =>
+    range(10).map((patch) => `${name}.${patch},${date(patch * 117 + line * 8)}`));
+  const fixes = range(300).map((id) => {
+    const repairs = lines.map((name, line) => `${name}.${repairOf(id, line)}`);
+    return `${id},high,Module ${id % 20},Bug ${id},${lines.join(" ")},${repairs.join(" ")}`;
+  });
+  const rows = range(1000).flatMap((site) => range(5).map((row) => {
+    const modules = range(modulesPerSite).map((i) => `Module ${(site + i) % 20}`).join(";");
+    const [line, patch] = [site % 5, row * 2];
+    const plan = `${lines[line + 1 + (site % 7) % (5 - line)]}.${Math.max(0, patch - (site % 3))}`;
+    const since = date(patch * 117 + 40 + (site % 110));
+    return `Customer ${site % customers},Site ${site},${modules},${since},${lines[line]}.${patch},${plan}`;
+  }));
+  return {
+    "releases.csv": ["version,published", ...releases],
+    "fixes.csv": ["id,severity,module,title,faulty_lines,repairs", ...fixes],
+    "installations.csv": ["customer,site,modules,since,running,planned", ...rows],
+  };
+}
+
+const shapes = {
+  "the ticket's": { customers: 600, modulesPerSite: 4, repairOf: (id, line) => Math.min(9, (id % 9) + (id * line) % 3) },
+  // No search ends early here, since few fixes are lost, and those are the last.
+  "every module, few losses": { customers: 1000, modulesPerSite: 20, repairOf: (id, line) => (id < 295 ? 0 : 4 + line) },
+  "one customer, many losses": { customers: 1, modulesPerSite: 20, repairOf: (id, line) => (line ? 9 : 0) },
+};
+
+const folder = mkdtempSync(join(tmpdir(), "speed-"));
+const server = createServer((request, response) => {
+  const path = new URL(request.url, "http://localhost").pathname.replace(/\/$/, "/index.html");
+  const type = { ".html": "text/html", ".js": "text/javascript", ".css": "text/css" }[extname(path)];
+  try {
+    const body = readFileSync(join(process.env.SITE, path));
+    response.writeHead(200, { "content-type": type ?? "application/octet-stream" }).end(body);
+  } catch {
+    response.writeHead(404).end();
+  }
+});
+await new Promise((resolve) => server.listen(0, "127.0.0.1", resolve));
+
+const chromium = spawn(
+  process.env.CHROME_PATH ?? "chromium",
+  ["--headless", "--no-sandbox", "--remote-debugging-pipe", "--window-size=1400,900", `--user-data-dir=${folder}/profile`],
+  { stdio: ["ignore", "ignore", "ignore", "pipe", "pipe"] },
+);
+const giveUp = setTimeout(() => { console.log("timed out"); chromium.kill(); process.exit(1); }, 180_000);
+
+// Chromium's DevTools protocol, whose messages end in a zero byte.
+const waiting = new Map();
+let received = "", lastId = 0, sessionId;
+chromium.stdio[4].setEncoding("utf8").on("data", (text) => {
+  const messages = (received + text).split("\0");
+  received = messages.pop();
+  for (const message of messages.map((it) => JSON.parse(it))) waiting.get(message.id)?.(message);
+});
+
+async function call(method, params = {}) {
+  chromium.stdio[3].write(`${JSON.stringify({ id: ++lastId, method, params, sessionId })}\0`);
+  const { result, error } = await new Promise((resolve) => waiting.set(lastId, resolve));
+  if (error || result.exceptionDetails) throw new Error(JSON.stringify(error ?? result.exceptionDetails));
+  return result;
+}
+
+const run = async (expression) => (await call("Runtime.evaluate", { expression, awaitPromise: true })).result;
+const find = (selector) => `document.querySelector(${JSON.stringify(selector)})`;
+const click = (selector) => () => run(`${find(selector)}.click()`);
+const slide = (day) => () => run(`{
+  const slider = ${find("input[type=range]")};
+  slider.value = ${day};
+  slider.dispatchEvent(new Event("input", { bubbles: true }));
+}`);
+
+// Waits until the condition holds, and the frame that shows it has been drawn.
+const until = (condition) => run(`(async () => {
+  do await new Promise((resolve) => requestAnimationFrame(() => setTimeout(resolve))); while (!(${condition}));
+})()`);
+
+async function time(name, limit, step, condition) {
+  const start = performance.now();
+  await step();
+  await until(condition);
+  const took = Math.round(performance.now() - start);
+  console.log(`  ${name}: ${took} ms${took < limit ? "" : ", which is too slow"}`);
+  if (took >= limit) process.exitCode = 1;
+}
+
+try {
+  const { targetId } = await call("Target.createTarget", { url: "about:blank" });
+  ({ sessionId } = await call("Target.attachToTarget", { targetId, flatten: true }));
+  await call("Page.navigate", { url: `http://127.0.0.1:${server.address().port}/` });
+  await until(find("#open-records"));
+
+  // Each set has the same three paths, so this also chooses the same files again.
+  for (const [name, shape] of Object.entries(shapes)) {
+    console.log(name);
+    const files = Object.entries(recordsOf(shape)).map(([file, rows]) => {
+      writeFileSync(join(folder, file), rows.join("\n"));
+      return join(folder, file);
+    });
+    const { objectId } = await run(find("input[type=file]"));
+    const counted = `${find("#introduction")}.textContent.replace(",000", "000").includes("and ${shape.customers} customer")`;
+    await time("opening", limits.opening, () => call("DOM.setFileInputFiles", { files, objectId }), counted);
+
+    for (const [what, step, condition] of [
+      ["a date", slide(1000), `location.search.includes("${date(1000)}")`],
+      ["a square", click(".square.has-customers"), find("#picked-square")],
+      ["letting go of it", click(".picked"), `!${find(".picked")}`],
+      ["a module", click("[aria-label=Module] button:not(.is-empty)"), find(".picked")],
+      ["letting go of it", click(".picked"), `!${find(".picked")}`],
+      ["a customer", click("#customers .name"), find("dialog .verdict")],
+      ["closing the sheet", click("dialog [aria-label=Close]"), `!${find("dialog")}`],
+      ["an earlier date", slide(700), `location.search.includes("${date(700)}")`],
+    ]) await time(what, limits.step, step, condition);
+  }
+} finally {
+  clearTimeout(giveUp);
+  server.close();
+  chromium.kill();
+  await new Promise((resolve) => chromium.on("close", resolve));
+  rmSync(folder, { recursive: true, force: true, maxRetries: 5 });
+}
