@@ -58,7 +58,7 @@ main.page-width { padding-block: 0.8rem 2rem; }
 
 /* The grid stays in view beside the lists that it filters, where the window can hold all of it. */
 @media (min-width: 70.01rem) and (min-height: 47rem) {
-  .panels > .panel { position: sticky; top: 0.75rem; }
+  .panels > .panel:not(.is-tall) { position: sticky; top: 0.75rem; }
 }
 
 @media (max-width: 70rem) {

@@ -1,4 +1,4 @@
-.customer { width: min(38rem, 100vw); max-width: 100vw; }
+.customer { width: min(38rem, 100vw); max-width: 100vw; overflow-wrap: anywhere; }
 header { display: flex; flex-wrap: nowrap; align-items: start; justify-content: space-between; gap: 1rem; }
 h2 { margin: 0; font-family: var(--font-heading); font-size: 1.7rem; }
 header p { margin: 0; color: var(--muted-foreground); font-size: 0.87rem; }

@@ -12,7 +12,8 @@ li button:hover { background: var(--muted); }
 li button[aria-pressed="true"] { background: var(--selected); }
 .dates { margin: 0.25rem 0.5rem 0.25rem 1.6rem; color: var(--muted-foreground); font-size: 0.78rem; line-height: 1.3; }
 
-.wait { display: grid; grid-template-columns: 1.4rem minmax(0, 1fr) 5.6rem; align-items: center; gap: 0.4rem; font-size: 0.78rem; line-height: 1.4; }
+.bars { display: grid; grid-template-columns: minmax(1.9rem, auto) minmax(0, 1fr) minmax(6.6rem, auto); column-gap: 0.4rem; }
+.wait { display: grid; grid-column: 1 / -1; grid-template-columns: subgrid; align-items: center; gap: 0.4rem; font-size: 0.78rem; line-height: 1.4; }
 .version { font-weight: 600; }
 .track { border-left: 1px solid var(--rule); }
 .bar { display: block; height: 0.55rem; border-radius: 0 3px 3px 0; background: var(--finished-wait); }

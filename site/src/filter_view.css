@@ -2,10 +2,10 @@
 .choices { display: flex; flex-wrap: wrap; align-content: start; gap: 0.3rem; }
 .choices small { width: 100%; color: var(--muted-foreground); font-size: 0.78rem; line-height: 1.1; }
 
-.choice, .picked { min-height: 2rem; height: auto; padding: 0 0.6rem; gap: 0.3rem; border-radius: 1rem; font-size: 0.87rem; box-shadow: none; }
+.choice, .picked { max-width: 100%; white-space: normal; overflow-wrap: anywhere; min-height: 2rem; height: auto; padding: 0 0.6rem; gap: 0.3rem; border-radius: 1rem; font-size: 0.87rem; box-shadow: none; }
 .choice { border: 1px solid var(--rule); background: var(--card); color: var(--foreground); }
 .choice:hover { border-color: var(--primary); }
-.choice b { min-width: 2ch; font-variant-numeric: tabular-nums; }
+.choice b { flex: none; min-width: 2ch; font-variant-numeric: tabular-nums; }
 .choice.is-empty { color: var(--muted-foreground); }
 .choice[aria-pressed="true"] { border-color: var(--primary); background: var(--primary); color: var(--primary-foreground); }
 

@@ -1,9 +1,17 @@
-.map { position: relative; container-type: inline-size; }
-.scroller { overflow-x: auto; padding: 0 3px 3px 0; }
+.map { --corner: max(3.2rem, var(--patch-digits) * 1.1rem + 0.6rem); position: relative; container-type: inline-size; }
+
+/* The losses are all on the right, so a wide grid starts scrolled that way, under its row headings.
+   A browser doesn't scroll to a focused square that's partly in view, so each side allows for one. */
+.scroller { overflow-x: auto; padding: 0 3px 3px 0; direction: rtl; scroll-padding-left: calc(var(--corner) + 1.5rem); scroll-padding-right: 1.5rem; }
+.corner, tbody th { position: sticky; left: 0; z-index: 2; background: var(--card); }
+tbody .patch { left: calc(var(--corner) / 2); }
 
 table {
   width: 100%;
-  min-width: 27.5rem;
+  min-width: calc(3.2rem + var(--column-count) * (var(--digits) * 0.528rem));
+  max-width: calc(var(--corner) + var(--column-count) * 5rem);
+  margin-right: auto;
+  direction: ltr;
   table-layout: fixed;
   border-collapse: separate;
   border-spacing: 0;
@@ -13,7 +21,7 @@ table {
 
 th, td { height: auto; padding: 1px; border: 0; background: none; text-align: center; vertical-align: middle; }
 tr:hover { background: none; }
-.corner { width: 3.2rem; }
+.corner { width: var(--corner); }
 
 /* A little air between lines makes each pair of them read as a block. */
 .starts-line { position: relative; }
@@ -21,8 +29,15 @@ tr:hover { background: none; }
 tbody tr:first-child > * { border-top: 1px solid var(--rule); }
 
 .line { color: var(--foreground); font-weight: 650; font-size: 0.75rem; white-space: nowrap; }
-.line.from span { display: inline-block; writing-mode: vertical-rl; rotate: 180deg; vertical-align: middle; }
-.line.to { padding-bottom: 2px; }
+.line.from span { display: inline-block; padding-inline: 0.2rem; writing-mode: vertical-rl; rotate: 180deg; vertical-align: middle; }
+.line.to { padding-bottom: 2px; vertical-align: bottom; }
+.line.to div { container-type: inline-size; }
+
+/* A line that has too few columns for its heading has it on end. */
+@container (width < 3rem) {
+  .line.to span { display: inline-block; line-height: 1.2; writing-mode: vertical-rl; rotate: 180deg; }
+}
+
 .patch { color: var(--muted-foreground); font-weight: 500; font-size: inherit; }
 .patch button { display: block; width: 100%; min-height: 0; padding: 0.1rem 0; border-radius: 3px; color: inherit; font: inherit; text-align: center; }
 .patch button:hover:enabled { background: var(--selected); }
@@ -67,23 +82,16 @@ button.square[aria-pressed="true"] { z-index: 1; outline: 3px solid var(--primar
 .scale .caption { margin-left: 0.3rem; }
 .scale .square { width: 2rem; height: 1.2rem; aspect-ratio: auto; font-size: 0.68rem; }
 
-/* The legend moves into the grid's empty corner where that has room. The squares in its rows are in
-   the last 9 of the 23 columns, so its words wrap before they reach those, whatever the font. */
+/* The legend moves into the sample's empty corner where that has room. The squares in its rows are
+   in the last 9 of the 23 columns, so its words wrap before they reach those, whatever the font. */
 @media (min-width: 40.01rem) {
   @container (min-width: 33rem) {
-    .legend { position: absolute; top: 66.5%; left: 4.5rem; right: calc((100% - 3.2rem) * 9 / 23 + 0.4rem); padding-top: 0; }
+    .has-corner .legend { position: absolute; top: 66.5%; left: 4.5rem; right: calc((100% - 3.2rem) * 9 / 23 + 0.4rem); padding-top: 0; }
   }
 }
 
 @media (max-width: 40rem) {
-  /* The losses are all on the right, so the grid starts scrolled that way, under its row headings. */
-  .scroller { direction: rtl; }
-  table { direction: ltr; font-size: 0.64rem; }
-  .corner, tbody th { position: sticky; left: 0; z-index: 2; background: var(--card); }
-  .corner { width: 2.8rem; }
-  tbody .patch { left: 1.4rem; }
+  .map { --corner: max(2.8rem, var(--patch-digits) * 1rem + 0.6rem); }
+  table { font-size: 0.64rem; }
   .has-customers { box-shadow: inset 0 0 0 1.5px var(--foreground); }
-
-  /* A browser doesn't scroll to a focused square that's partly in view, so each side allows for one. */
-  .scroller { scroll-padding-left: 4.3rem; scroll-padding-right: 1.5rem; }
 }

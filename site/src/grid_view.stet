@@ -10,6 +10,13 @@ import ./state
 live rows: List<Release> = shown.vendor.releases[..shown.vendor.releases.size - 1]
 live columns: List<Release> = shown.vendor.releases[1..]
 
+// A window that's 47rem high holds this many rows.
+const most_rows_in_view = 23
+
+// A column has room for its heading, and for as many fixes as could be lost.
+live patch_digits = "{shown.vendor.releases.map(it => it.version.patch).max() else 0}".size
+live digits = max(max(2, @patch_digits), "{shown.vendor.fixes.size}".size)
+
 live cells = cells_on(shown.vendor, state.day, state.filter)
 live picked = Pick { from: state.filter.from, to: state.filter.to }
 
@@ -37,7 +44,11 @@ fn toggle(pick: Pick) {
 }
 
 pub view UpgradeGrid() {
-  <section class="panel" aria-labelledby="grid-title">
+  <section
+    class="panel"
+    class.is-tall={@rows.size > most_rows_in_view}
+    aria-labelledby="grid-title"
+  >
     <header>
       <h2 id="grid-title">"Fixes lost on each upgrade"</h2>
       <p id="grid-summary">
@@ -45,7 +56,13 @@ pub view UpgradeGrid() {
         if state.filter.picks_fixes() { " that passes the filters." } else { "." }
       </p>
     </header>
-    <div class="map">
+    <div
+      class="map"
+      class.has-corner={shown.dataset.is_sample}
+      style.--column-count={@columns.size}
+      style.--digits={@digits}
+      style.--patch-digits={@patch_digits}
+    >
       <div class="scroller">
         <table role="grid" aria-labelledby="grid-title" on.keydown={move_cursor(event)}>
           <ColumnHeadings/>
@@ -82,7 +99,7 @@ view ColumnHeadings() {
           scope="colgroup"
           colspan={@columns.count(it => it.version.line == line)}
         >
-          <span>"To {line.label()}"</span>
+          <div><span>"To {line.label()}"</span></div>
         </th>
       }
     </tr>

@@ -1,6 +1,6 @@
-import test_tabs { BoundingBox, css, open_tab, role }
+import test_tabs { css, open_tab, role }
 import ./model
-import ./targets { choice, square }
+import ./targets { choice, square, touches }
 import ./sample
 
 with test_tabs
@@ -118,12 +118,6 @@ test "at any width, each square that the arrows reach is in full view" {
       expect focused.x + focused.width <= frame.x + frame.width
     }
   }
-}
-
-// Boxes that are less than a pixel apart look as if they touch.
-fn touches(a: BoundingBox, b: BoundingBox) -> Bool {
-  grown = BoundingBox { x: a.x - 1.0, y: a.y - 1.0, width: a.width + 2.0, height: a.height + 2.0 }
-  grown.overlaps(b)
 }
 
 test "the legend's caption doesn't run onto the grid in a window 1130 px wide" {

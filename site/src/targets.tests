@@ -1,5 +1,5 @@
 // Names for the parts of the page, and steps, that several tests use.
-import test_tabs { BrowserTab, css }
+import test_tabs { BoundingBox, BrowserTab, css }
 import ./files { Source }
 import ./small { text_of }
 
@@ -13,4 +13,10 @@ pub fn give_files(tab: BrowserTab, files: [Source]) {
   for file in files { tab.add_file(file.name, "text/csv", text_of(file).bytes) }
 
   tab.drop_files(css("#records-zone"), files.map(it => it.name[..]))
+}
+
+// Boxes that are less than a pixel apart look as if they touch.
+pub fn touches(a: BoundingBox, b: BoundingBox) -> Bool {
+  grown = BoundingBox { x: a.x - 1.0, y: a.y - 1.0, width: a.width + 2.0, height: a.height + 2.0 }
+  grown.overlaps(b)
 }

@@ -67,3 +67,15 @@ pub fn step_path(counts: [Size], top: Size) -> Text {
 pub fn month_starts(first: Day, last: Day) -> List<Day> {
   date_of(first).through(date_of(last)).filter(it => it.day == 1).map(it => it.day_number())
 }
+
+// Returns how many days a month's label may take up. Rounder dates get more, so that the labels
+// which fit at any width are evenly spaced.
+pub fn room_for_month(start: Day, last: Day) -> Int {
+  date = date_of(start)
+  min(fewest_days_in_step(date.year * 12 + date.month - 1), last - start)
+}
+
+fn fewest_days_in_step(months: Int) -> Int {
+  steps = [(240, 7305), (120, 3652), (60, 1826), (12, 365), (6, 181), (3, 89)]
+  steps.first_where(((step, _)) => months % step == 0)?.1 else 28
+}

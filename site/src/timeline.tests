@@ -20,3 +20,9 @@ test "each day's count is the headline's on that day, for sites that go back and
   expect counts == List.filled_by(1200, i => count_affected(vendor, first + i, filter))
   expect Set.of(counts).size > 1
 }
+
+test "a month's label has room up to the next date that's as round, or the timeline's end" {
+  starts = ["2026-02-01", "2026-04-01", "2026-07-01", "2027-01-01", "2030-01-01", "2049-12-01"]
+  expect starts.map(it => room_for_month(day_of(it), day_of("2049-12-11")))
+    == [28, 89, 181, 365, 3652, 10]
+}

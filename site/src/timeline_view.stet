@@ -7,7 +7,7 @@ import ./filter { Filter }
 import ./releases { Day, Line, lines_of }
 import ./shown
 import ./state
-import ./timeline { chart_height, daily_counts, month_starts, step_path }
+import ./timeline { chart_height, daily_counts, month_starts, room_for_month, step_path }
 
 live everyone = daily_counts(shown.vendor, Filter {}, shown.span.first, shown.span.last)
 live peak = max(1, @everyone.max() else 0)
@@ -18,9 +18,17 @@ live filtered = if state.filter.is_empty() {
   daily_counts(shown.vendor, state.filter, shown.span.first, shown.span.last)
 }
 
-fn percent_along(day: Day) -> F64 {
-  F64(day - shown.span.first) * 100.0 / F64(max(1, shown.span.last - shown.span.first))
+// The most characters in a label to the left of the track, and in a release's.
+live longest_tick = longest(lines_of(shown.vendor.releases).map(it => it.label()) + ["{@peak}"])
+live longest_patch = longest(shown.vendor.releases.map(it => ".{it.version.patch}"))
+
+fn longest(labels: [Text]) -> Size { labels.map(it => it.char_count()).max() else 0 }
+
+fn percent_of(days: Int) -> F64 {
+  F64(days) * 100.0 / F64(max(1, shown.span.last - shown.span.first))
 }
+
+fn percent_along(day: Day) -> F64 { percent_of(day - shown.span.first) }
 
 pub view Timeline() {
   <section class="timeline" aria-label="Date">
@@ -37,14 +45,10 @@ pub view Timeline() {
         }
       </button>
     </div>
-    <div class="track">
+    <div class="track" style.--tick-length={@longest_tick} style.--patch-length={@longest_patch}>
       <Chart/>
       for line in lines_of(shown.vendor.releases) key line { <Lane line={line}/> }
-      <div class="months" aria-hidden="true">
-        for day in month_starts(shown.span.first, shown.span.last) {
-          <span style.left="{percent_along(day)}%">{locale.date(date_of(day), :short_month)}</span>
-        }
-      </div>
+      <Months/>
       <div class="future" style.left="{percent_along(state.day)}%"></div>
       <input
         type="range"
@@ -78,19 +82,48 @@ view Chart() {
 }
 
 view Lane(line: Line) {
+  releases =
+    shown.vendor.releases.filter(it => it.version.line == line and it.published >= shown.span.first)
+
   <div class="lane" aria-hidden="true">
     <span class="tick">{line.label()}</span>
-    for release in shown.vendor.releases
-        if release.version.line == line and release.published >= shown.span.first {
-      <span
-        class="release"
-        class.is-out={release.is_out(state.day)}
-        style.left="{percent_along(release.published)}%"
-      >
-        ".{release.version.patch}"
-      </span>
+    for i, release in releases {
+      room = releases.get(i + 1).map(next => percent_of(next.published - release.published))
+      <Spot day={release.published} room={room else 100.0} length={@longest_patch}>
+        <span class="release" class.is-out={release.is_out(state.day)}>
+          <span class="if-room">".{release.version.patch}"</span>
+        </span>
+      </Spot>
     }
   </div>
+}
+
+view Months() {
+  starts = month_starts(shown.span.first, shown.span.last)
+  labels = starts.map(month_label)
+  length = longest(labels)
+
+  <div class="months" aria-hidden="true">
+    for i, day in starts key day {
+      <Spot day={day} room={percent_of(room_for_month(day, shown.span.last))} length={length}>
+        <span class="month if-room">{labels[i]}</span>
+      </Spot>
+    }
+  </div>
+}
+
+fn month_label(day: Day) -> Text {
+  date = date_of(day)
+  month = locale.date(date, :short_month)
+  if shown.span.crosses_a_new_year() { "{month} {date.year}" } else { month }
+}
+
+// A place on the track for a label of up to `length` characters, which may take `room` percent.
+// It's as wide as one character's share, so one rule in the styles hides any label that won't fit.
+view Spot(day: Day, room: F64, length: Size, children: view()) {
+  <span class="spot" style.left="{percent_along(day)}%" style.width="{room / F64(length + 1)}%">
+    children()
+  </span>
 }
 
 // The field has a date of its own, since one that's half typed is often outside the records.

@@ -1,0 +1,94 @@
+// The layout, with records of many sizes.
+import test_tabs { BoundingBox, BrowserTab, css, open_tab }
+import ./files { Source }
+import ./large { Shape, large, made_up }
+import ./small { changed, small_files, text_of }
+import ./targets { give_files, touches }
+
+with test_tabs
+
+fn are_apart(boxes: [BoundingBox]) -> Bool {
+  for i, box in boxes {
+    if boxes[..i].any(it => it.overlaps(box)) { return false }
+  }
+
+  true
+}
+
+fn expect_tidy_at_each_width(tab: BrowserTab) {
+  for width in [360, 700, 1130, 1400] {
+    tab.resize(width, 900)
+    expect not tab.overflows_horizontally(css("html, dialog, #customers, #customers div, #delays"))
+
+    legend = tab.bounding_box(css(".legend"))
+    expect not tab.bounding_boxes(css("[role=grid] .square")).any(it => touches(legend, it))
+    expect not tab.overflows_horizontally(css("[data-upgrade], [role=grid] th, [role=grid] th *"))
+    expect tab.bounding_boxes(css("[data-upgrade]")).all(it => it.height >= 13.0)
+
+    // A release that has room for its number is wider than it's high.
+    numbered = tab.bounding_boxes(css(".release")).filter(it => it.width > it.height + 1.0)
+    labels = numbered + tab.bounding_boxes(css(".tick, .month"))
+    expect tab.texts(css(".month")).size >= 2 and are_apart(labels)
+    expect labels.all(it => 0.0 <= it.x and it.x + it.width <= F64(width))
+  }
+}
+
+fn opened(files: [Source]) -> BrowserTab {
+  tab = open_tab("/")
+  give_files(tab, files)
+  expect tab.is_visible("Back to the sample")
+  tab
+}
+
+test "the sample is tidy at each width, and keeps all of its timeline's labels" {
+  set_time_limit(120s)
+
+  tab = open_tab("/")
+  expect_tidy_at_each_width(tab)
+  tab.resize(360, 900)
+  expect tab.texts(css(".month")).join(" ") == "Apr May Jun Jul Aug Sep Oct Nov Dec"
+  expect tab.texts(css(".release .if-room")).size == 21
+}
+
+test "the small records are tidy at each width, and their months have years" {
+  set_time_limit(120s)
+
+  tab = opened(small_files())
+  expect_tidy_at_each_width(tab)
+  expect tab.texts(css(".month")).has("Jul 2026")
+}
+
+test "the large records are tidy at each width" {
+  set_time_limit(240s)
+
+  tab = opened(made_up(large))
+  expect tab.has_text(css("#introduction"), "60 releases, 300 fixes and 600 customers")
+  expect tab.texts(css("[data-upgrade]")).any(it => it.size == 3)
+  expect_tidy_at_each_width(tab)
+}
+
+test "many versions of one release each are tidy at each width" {
+  set_time_limit(120s)
+
+  shape = Shape { lines: 25, patches: 1, fixes: 9, modules: 2, sites: 9, customers: 9 }
+  expect_tidy_at_each_width(opened(made_up(shape)))
+}
+
+test "fifty years, long version numbers and long names are tidy at each width" {
+  set_time_limit(120s)
+
+  var files = changed(changed(small_files(), "2025-11-03", "2000-01-01"), "2027-04", "2049-12")
+  for (short, long) in [("2.10", "2026.10"), ("10.2", "10.65535")] {
+    files = files.map(it => Source { ..it, text: text_of(it).replace(short, long) })
+  }
+
+  for word in ["Acme", "Depot", "Routing", "Invoicing", "Alarms"] {
+    files = files.map(it => Source { ..it, text: text_of(it).replace(word, word.repeat(15)) })
+  }
+
+  tab = opened(files)
+  tab.click(css("[aria-label=Module] button", showing: "RoutingRouting"))
+  expect_tidy_at_each_width(tab)
+  tab.click(css("#customers .name"))
+  expect_tidy_at_each_width(tab)
+}
