@@ -2,9 +2,12 @@ import test_tabs { BrowserTab, css, open_tab, role, wait }
 import ./calendar { day_of }
 import ./grid { Heat, heat_of }
 import ./helpers { version }
-import ./model { Question }
+import ./large { Shape, made_up }
+import ./model { Question, Records }
+import ./reading { read_records }
 import ./sample { first_day, last_day, opening_day }
-import ./targets { choice, headline, square }
+import ./small { small_files }
+import ./targets { choice, give_files, headline, square }
 import ./timeline { step_path }
 
 with test_tabs
@@ -162,10 +165,51 @@ test "the timeline's chart agrees with it on every day, under a row, a column or
   expect tab.attribute(css(".edge"), "d") == step_path(counts_by_day(question), peak)
 }
 
+// The made-up sites go back and forth, and their lines launch in any order.
+test "they and every sheet agree with it for opened records" {
+  set_time_limit(120s)
+
+  shape = Shape { lines: 3, patches: 3, fixes: 9, modules: 2, sites: 10, customers: 7 }
+  (files, modules, dates) = each(
+    (small_files(), ["Cold Chain", "Routing"], ["2025-11-20", "2026-03-05"]),
+    (made_up(shape, seed: 1), ["Module 00", "Module 01"], ["2025-09-01", "2027-03-01"]),
+    (made_up(shape, seed: 2), ["Module 00", "Module 01"], ["2026-03-01", "2026-11-11"]),
+  )
+
+  vendor = read_records(files)
+  records = Records { vendor, modules: modules.map(it => Text(it)), days: 1100, shows_years: true }
+  date = dates[each(0, 1)]
+  question = Question { day: day_of(date), records: Frozen.of(records) }
+  tab = open_tab("/")
+  give_files(tab, files)
+  tab.visit("/?date={date}")
+  if each(true, false) {
+    tab.click(choice(modules[1]))
+    expect_agreement(tab, Question { ..question, module: modules[1] })
+    return
+  }
+
+  expect_agreement(tab, question)
+  for customer in vendor.customers {
+    tab.type("Find any customer", customer.name)
+    tab.press("enter")
+    expect tab.texts(css("[data-site]")) == question.sheet(customer).map(it => it.text)
+    tab.click("Close")
+  }
+}
+
 test "clicking and typing at random never breaks the page" {
   set_time_limit(120s)
 
   open_tab("/").run_random_steps(60)
+}
+
+test "nor does it with opened records" {
+  set_time_limit(120s)
+
+  tab = open_tab("/")
+  give_files(tab, small_files())
+  tab.run_random_steps(40)
 }
 
 test "the page fits a phone, and the grid opens on its losses" {

@@ -1,10 +1,21 @@
 // A slow and plain reading of the spec, which page tests compare the page with. It reads the
-// sample's records, and calls none of the rules.
+// records, which are the sample's unless a question has others, and calls none of the rules.
 import time
 import ./customers { Customer, Installation, Status }
 import ./fixes { Fix, Module, Severity }
+import ./records { Vendor }
 import ./releases { Day, Line, Version }
-import ./sample { modules, vendor }
+import ./sample
+
+// `modules` are in the order of their buttons, and `days` is at least as long as any wait.
+pub data Records { vendor: Vendor, modules: List<Module>, days: Size, shows_years: Bool }
+
+const sample_records = Frozen.of(Records {
+  vendor: sample.vendor,
+  modules: sample.modules,
+  days: 365,
+  shows_years: false,
+})
 
 pub data Question {
   day: Day,
@@ -13,10 +24,11 @@ pub data Question {
   severity: Severity? = none,
   module: Module? = none,
   fix_id: Int? = none,
+  records: Frozen<Records> = sample_records,
 }
 
 fn Question.fixes(self) -> List<Fix> {
-  vendor.fixes
+  @records.vendor.fixes
     .filter(fix => (@severity else fix.severity) == fix.severity)
     .filter(fix => (@module else fix.module) == fix.module)
     .filter(fix => (@fix_id else fix.id) == fix.id)
@@ -30,8 +42,8 @@ fn line_rank(line: Line) -> Int { Int(line.major) * 100 + line.minor }
 
 fn rank(version: Version) -> Int { line_rank(version.line) * 100 + version.patch }
 
-fn published(day: Day) -> List<Version> {
-  vendor.releases.filter(it => it.published <= day).map(it => it.version).sorted_by(rank)
+fn Question.published(self, day: Day) -> List<Version> {
+  @records.vendor.releases.filter(it => it.published <= day).map(it => it.version).sorted_by(rank)
 }
 
 fn is_repaired(fix: Fix, version: Version) -> Bool {
@@ -47,7 +59,7 @@ fn lost(fixes: [Fix], from: Version, to: Version) -> List<Fix> {
 }
 
 fn Question.upgrades(self) -> List<(Version, Version)> {
-  out = published(@day)
+  out = @published(@day)
   var pairs = List<(Version, Version)>()
   for i, from in out {
     for to in out[i + 1..] { pairs.push((from, to)) }
@@ -95,7 +107,7 @@ fn Question.status_of(self, site: Installation) -> Status? {
 fn Question.exposures(self) -> List<Exposure> {
   fixes = @fixes()
   var found = List<Exposure>()
-  for customer in vendor.customers {
+  for customer in @records.vendor.customers {
     for site in customer.installations {
       status = @status_of(site) else continue
       planned = status.planned else continue
@@ -114,21 +126,23 @@ fn count_names(exposures: [Exposure]) -> Size { Set.of(exposures.map(it => it.na
 pub fn Question.affected(self) -> Size { count_names(@exposures()) }
 
 pub fn Question.headline(self) -> Text {
-  total = vendor.customers.count(it => it.installations.any(site => @status_of(site) is not none))
+  total = @records.vendor.customers.count(
+    it => it.installations.any(site => @status_of(site) is not none)
+  )
   "{@affected()} of {total} customers"
 }
 
 // The numbers on the buttons for each severity, and then for each module.
 pub fn Question.button_counts(self) -> List<Text> {
   Severity.all.map(severity => "{Question { ..self, severity }.affected()}")
-    + modules.map(module => "{Question { ..self, module }.affected()}")
+    + @records.modules.map(module => "{Question { ..self, module }.affected()}")
 }
 
 // What the rows of the table of customers say, in alphabetical order.
 pub fn Question.customer_rows(self) -> List<Text> {
   all = @exposures()
   var rows = List<Text>()
-  for customer in vendor.customers {
+  for customer in @records.vendor.customers {
     own = all.filter(it => it.name == customer.name)
     all_lost = own.flat_map(it => it.lost)
     worst = worst_first(all_lost).first()?.severity else continue
@@ -154,16 +168,16 @@ fn worst_first(fixes: [Fix]) -> List<Fix> {
   Severity.all.flat_map(level => fixes.filter(it => it.severity == level))
 }
 
-fn used_by(site: Installation) -> List<Fix> {
-  vendor.fixes.filter(fix => site.modules.has(fix.module))
+fn Question.used_by(self, site: Installation) -> List<Fix> {
+  @records.vendor.fixes.filter(fix => site.modules.has(fix.module))
 }
 
 fn Question.newer(self, status: Status) -> List<Version> {
-  published(@day).filter(to => rank(to) > rank(status.running))
+  @published(@day).filter(to => rank(to) > rank(status.running))
 }
 
 fn Question.safe_releases(self, site: Installation, status: Status) -> List<Version> {
-  @newer(status).filter(to => lost(used_by(site), status.running, to).is_empty())
+  @newer(status).filter(to => lost(@used_by(site), status.running, to).is_empty())
 }
 
 fn Question.recommendation(self, site: Installation, status: Status) -> Text {
@@ -187,11 +201,11 @@ pub fn Question.sheet(self, customer: Customer) -> List<Section> {
     }
 
     marked = @safe_releases(site, status).first().map(it => it.label())
-    is_at_risk = status.planned is some(to) and lost(used_by(site), status.running, to).size > 0
+    is_at_risk = status.planned is some(to) and lost(@used_by(site), status.running, to).size > 0
     badge = if is_at_risk { " Plan loses a fix" } else { "" }
     section = Section {
       site: site.site,
-      text: "{site.site}{badge} {facts(site, status)} {@advice(site, status)}",
+      text: "{site.site}{badge} {@facts(site, status)} {@advice(site, status)}",
       marked: if marked is some(label) { [label] } else { [] },
     }
 
@@ -201,8 +215,8 @@ pub fn Question.sheet(self, customer: Customer) -> List<Section> {
   at_risk + others
 }
 
-fn facts(site: Installation, status: Status) -> Text {
-  relied = used_by(site).count(fix => is_repaired(fix, status.running)).with_noun("fix", "fixes")
+fn Question.facts(self, site: Installation, status: Status) -> Text {
+  relied = @used_by(site).count(fix => is_repaired(fix, status.running)).with_noun("fix", "fixes")
   "Runs {status.running.label()}, and relies on {relied} in {in_words(site.modules)}."
 }
 
@@ -213,7 +227,7 @@ fn Question.advice(self, site: Installation, status: Status) -> Text {
   if @warning(site, status) is some(warning) { parts.push(warning) }
   parts.push("Fixes lost on each newer release. Click one to see which.")
   for to in @newer(status) {
-    count = lost(used_by(site), status.running, to).size
+    count = lost(@used_by(site), status.running, to).size
     parts.push(if count == 0 { "{to.label()} safe" } else { "{to.label()} loses {count}" })
     if status.planned == to { parts.push("Planned") }
   }
@@ -232,8 +246,9 @@ fn Question.verdict(self, site: Installation, status: Status) -> Text {
     return "No safe release yet {reason}, so stay on {status.running.label()}."
   }
 
-  release = vendor.releases.first_where(it => it.version == best) else panic("it's published")
-  keeps = "Published on {short_date(release.published)}, it keeps every fix that they rely on."
+  release =
+    @records.vendor.releases.first_where(it => it.version == best) else panic("it's published")
+  keeps = "Published on {@short_date(release.published)}, it keeps every fix that they rely on."
   "Earliest safe release: {best.label()} {keeps} {about_plan(status.planned, safe)}"
 }
 
@@ -257,12 +272,12 @@ fn Question.warning(self, site: Installation, status: Status) -> Text? {
     try safe.first_where(it => it.line == planned.line)
   }
 
-  fixes = worst_first(lost(used_by(site), first, later).sorted_by(it => it.id))
+  fixes = worst_first(lost(@used_by(site), first, later).sorted_by(it => it.id))
   if fixes.is_empty() { return none }
 
   (from, to, line) = (first.label(), later.label(), planned.line.label())
-  onward = published(@day)
-    .first_where(it => it.line == planned.line and lost(used_by(site), first, it).is_empty())
+  onward = @published(@day)
+    .first_where(it => it.line == planned.line and lost(@used_by(site), first, it).is_empty())
   [
     "Take {from} or {to}, but not one after the other.",
     "{from} → {to} brings back {fixes.size.with_noun("bug", "bugs")}.",
@@ -276,12 +291,12 @@ fn Question.warning(self, site: Installation, status: Status) -> Text? {
 
 fn Question.losses(self, site: Installation, from: Version, to: Version) -> Text {
   upgrade = "{from.label()} → {to.label()}"
-  fixes = worst_first(lost(used_by(site), from, to))
+  fixes = worst_first(lost(@used_by(site), from, to))
   if fixes.is_empty() { return "{upgrade} loses nothing that they rely on." }
 
   var text = "{upgrade} brings back {fixes.size.with_noun("bug", "bugs")}"
   for fix in fixes {
-    text.add(match published(@day).first_where(it => it.line == to.line and is_repaired(fix, it)) {
+    text.add(match @published(@day).first_where(it => it.line == to.line and is_repaired(fix, it)) {
       some(repair) => " {title_of(fix)} · Repaired in {repair.label()}"
       none => " {title_of(fix)} · Not yet repaired in {to.line.label()}"
     })
@@ -294,8 +309,8 @@ data Wait { fix: Fix, line: Line, days: Size, is_open: Bool }
 
 // Each wait is counted a day at a time. Picking a fix leaves the others in the list.
 fn Question.waits(self) -> List<Wait> {
-  past_year = List.filled_by(365, i => published(@day - 1 - i))
-  today = published(@day)
+  past = List.filled_by(@records.days, i => @published(@day - 1 - i))
+  today = @published(@day)
   picked = @upgrades().filter(((from, to)) => @picks(from, to))
   var waits = List<Wait>()
   for fix in Question { ..self, fix_id: none }.fixes() {
@@ -304,7 +319,7 @@ fn Question.waits(self) -> List<Wait> {
       is_behind_a_loss =
         picked.any(((from, to)) => to.line == line and lost([fix], from, to).size > 0)
       if (@from is not none or @to is not none) and not is_behind_a_loss { continue }
-      days = past_year.count(out => is_due(fix, line, out) and is_missing(fix, line, out))
+      days = past.count(out => is_due(fix, line, out) and is_missing(fix, line, out))
       waits.push(Wait { fix, line, days, is_open: is_missing(fix, line, today) })
     }
   }
@@ -316,7 +331,7 @@ fn Question.waits(self) -> List<Wait> {
 pub fn Question.delays(self) -> (List<Text>, List<Text>) {
   waits = @waits()
   var rows = List<Text>()
-  for fix in vendor.fixes {
+  for fix in @records.vendor.fixes {
     bars = waits.filter(it => it.fix.id == fix.id).map(it => {
       "{it.line.label()} {in_days(it.days)}{if it.is_open { " so far" } else { "" }}"
     })
@@ -334,14 +349,14 @@ pub fn Question.delays(self) -> (List<Text>, List<Text>) {
 
 // What's written under the picked fix for one of its waits.
 fn Question.dates_of(self, wait: Wait) -> Text {
-  repaired = vendor.releases
+  repaired = @records.vendor.releases
     .filter(it => it.published <= @day and is_repaired(wait.fix, it.version))
     .sorted_by(it => it.published)
   source = repaired.first_where(it => line_rank(it.version.line) < line_rank(wait.line))
     else panic("an older line has it")
-  start = "{source.version.label()} had it on {short_date(source.published)}"
+  start = "{source.version.label()} had it on {@short_date(source.published)}"
   match repaired.first_where(it => it.version.line == wait.line) {
-    some(arrival) => "{start}, and {arrival.version.label()} on {short_date(arrival.published)}"
+    some(arrival) => "{start}, and {arrival.version.label()} on {@short_date(arrival.published)}"
     none => "{start}, and {wait.line.label()} is still waiting"
   }
 }
@@ -380,8 +395,9 @@ fn in_words(items: [Text]) -> Text {
   "{items[..items.size - 1].join(", ")}, and {items[items.size - 1]}"
 }
 
-fn short_date(day: Day) -> Text {
+fn Question.short_date(self, day: Day) -> Text {
   date = time.Date.from_day_number(day)
   months = "Jan Feb Mar Apr May Jun Jul Aug Sep Oct Nov Dec".words().list()
-  "{months[date.month - 1]} {date.day}"
+  year = if @records.shows_years { ", {date.year}" } else { "" }
+  "{months[date.month - 1]} {date.day}{year}"
 }

@@ -1,6 +1,9 @@
+import csv
 import ./calendar { day_of }
+import ./files { Kind }
 import ./helpers { status }
-import ./small { changed, small_files, with_four_mistakes }
+import ./small { changed, small_files, text_of, with_four_mistakes }
+import ./writing { file_of }
 
 fn mistakes_in(files: [Source]) -> List<Text> {
   _ = read_records(files) catch refusal {
@@ -149,4 +152,47 @@ test "any other plan for an unpublished release is refused" {
     == ["installations.csv, row 5: 2.10.0 isn't published until 2025-12-01."]
   expect mistakes_with("2.9.0,2.10.0", "2.9.0,2.10.1")
     == ["installations.csv, row 5: 2.10.1 isn't published until 2026-02-09."]
+}
+
+// A cell is overwritten with any text, or with the same column's cell from another row.
+data Slip { file: u8, row: u8, column: u8, text: Text?, other_row: u8 }
+
+fn with_slip(file: Source, slip: Slip) -> Source {
+  var rows = csv.rows(text_of(file), ',')
+  (row, column) = (Int(slip.row) % rows.size, Int(slip.column) % rows[0].size)
+  rows[row][column] = slip.text else rows[1 + Int(slip.other_row) % (rows.size - 1)][column]
+  var sheet = csv.Writer.for_programs(',')
+  for cells in rows { sheet.write_row(cells) }
+
+  Source { ..file, text: sheet.take_text() }
+}
+
+test "changed records are refused, or open with all of their rows and read back the same" (
+  slips: List<Slip>,
+) {
+  var files = small_files()
+  for slip in slips {
+    files[slip.file % 3] = with_slip(files[slip.file % 3], slip)
+    vendor = read_records(files) catch refusal {
+      expect not refusal.mistakes.is_empty()
+      files = small_files()
+      continue
+    }
+
+    sites = vendor.customers.flat_map(it => it.installations)
+    expect (vendor.releases.size, vendor.fixes.size) == (6, 3)
+    expect sites.sum(it => it.history.size) >= 7
+    expect read_records(Kind.all.map(it => Source { name: it.name, text: file_of(vendor, it) }))
+      == vendor
+  }
+}
+
+test "no text crashes the reader, wherever it's put in a file" (text: Text, file: u8, at: u16) {
+  var files = small_files()
+  whole = text_of(files[file % 3])
+  cut = Int(at) % whole.size
+  for damaged in ["{whole[..cut]}{text}{whole[cut..]}", "{whole[..cut]}{text}", text] {
+    files[file % 3].text = damaged
+    expect mistakes_in(files).all(it => it.contains(": "))
+  }
 }
