@@ -2,7 +2,8 @@
 // Times the built page in Chromium, with 60 releases, 300 fixes and 1,000 sites over three years.
 // A page test can't do this, since its clock is simulated.
 import { spawn } from "node:child_process";
-import { mkdtempSync, readFileSync, rmSync, writeFileSync } from "node:fs";
+import { mkdtempSync, readFileSync, writeFileSync } from "node:fs";
+import { rm } from "node:fs/promises";
 import { createServer } from "node:http";
 import { tmpdir } from "node:os";
 import { extname, join } from "node:path";
@@ -131,7 +132,10 @@ try {
 } finally {
   clearTimeout(giveUp);
   server.close();
-  chromium.kill();
+
+  // A browser that's killed leaves helpers behind, which go on writing to its profile.
+  sessionId = undefined;
+  call("Browser.close");
   await new Promise((resolve) => chromium.on("close", resolve));
-  rmSync(folder, { recursive: true, force: true, maxRetries: 5 });
+  await rm(folder, { recursive: true, maxRetries: 10 });
 }

@@ -142,7 +142,8 @@ pub fn delays_on(vendor: Vendor, day: Day, filter: Filter) -> List<FixDelays> {
     }
   }
 
-  picked = possible_upgrades(vendor.releases, day).filter(it => filter.admits_upgrade(it))
+  upgrades = if filter.picks_upgrades() { possible_upgrades(vendor.releases, day) } else { [] }
+  picked = upgrades.filter(it => filter.admits_upgrade(it))
   var found = List<FixDelays>()
   for fix in vendor.fixes {
     if not filter.admits_fix(fix) { continue }

@@ -10,6 +10,9 @@ import ./state
 live rows: List<Release> = shown.vendor.releases[..shown.vendor.releases.size - 1]
 live columns: List<Release> = shown.vendor.releases[1..]
 
+// The grid grows with the square of this, and a few thousand releases would crash the tab.
+const most_releases = 500
+
 // A window that's 47rem high holds this many rows.
 const most_rows_in_view = 23
 
@@ -44,6 +47,18 @@ fn toggle(pick: Pick) {
 }
 
 pub view UpgradeGrid() {
+  if shown.vendor.releases.size <= most_releases {
+    <Grid/>
+  } else {
+    <section class="panel" aria-label="Fixes lost on each upgrade">
+      <p class="nothing">
+        "The grid of upgrades can't be drawn for more than {most_releases} releases."
+      </p>
+    </section>
+  }
+}
+
+view Grid() {
   <section
     class="panel"
     class.is-tall={@rows.size > most_rows_in_view}

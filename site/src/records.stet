@@ -16,10 +16,9 @@ pub fn has_distinct_names(customers: [Customer]) -> Bool {
     }
   }
 
-  for later, customer in customers {
-    if customers[..later].any(it => plain_name(it.name) == plain_name(customer.name)) {
-      return false
-    }
+  var seen = Set<Text>()
+  for customer in customers {
+    if not seen.add(plain_name(customer.name)) { return false }
   }
 
   true

@@ -92,3 +92,25 @@ test "fifty years, long version numbers and long names are tidy at each width" {
   tab.click(css("#customers .name"))
   expect_tidy_at_each_width(tab)
 }
+
+test "with too many releases for a grid, the page says so and gives its other answers" {
+  set_time_limit(120s)
+
+  added = List.filled_by(2994, i => "\n1.{i / 1000}.{i % 1000},2025-11-03").join("")
+  tab = opened(changed(small_files(), "2027-04-06", "2027-04-06{added}"))
+  expect tab.has_text(css("#introduction"), "3,000 releases")
+  expect tab.is_visible("The grid of upgrades can't be drawn for more than 500 releases.")
+  expect tab.texts(css("#customer-count")) == ["1 customer, each counted once"]
+  expect tab.texts(css("[data-fix='11'] .wait")) == ["2.10 28 days"]
+}
+
+test "thousands of mistakes are counted, and the last can be scrolled to" {
+  set_time_limit(120s)
+
+  tab = open_tab("/")
+  give_files(tab, changed(small_files(), "2027-04-06", "2027-04-06{"\nx\"y,z".repeat(5000)}"))
+  expect tab.has_text(css("#mistakes"), "5,000 mistakes")
+  for _ in 0..3 { tab.scroll_by(css("#mistakes ul"), 0.0, 200_000.0) }
+
+  expect tab.has_text(css("#mistakes ul"), "releases.csv, row 5007:")
+}
