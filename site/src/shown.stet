@@ -41,6 +41,10 @@ pub fn date_text(day: Day) -> Text {
 pub action open_files(files: List<File>) {
   restart if running
 
+  // The records change, on the page and in the browser, only once all the files have been read.
+  claim before show(_) { read_records returned _ }
+  claim before keeping.keep(_) { read_records returned _ }
+
   var sources = List<Source>()
   for file in files {
     sources.push(Source { name: Files.name(file), text: await Files.read_text(file) })

@@ -1,5 +1,5 @@
 // The shape of the timeline's chart.
-import ./affected { count_affected, is_at_risk, is_risky }
+import ./affected { count_affected, is_affected, is_at_risk, is_risky }
 import ./calendar { date_of }
 import ./customers { Installation }
 import ./filter { Filter }
@@ -22,6 +22,13 @@ pub fn daily_counts(vendor: Vendor, filter: Filter, first: Day, last: Day) -> Li
 
   var counts = List<Size>()
   for day in first..=last {
+    invariant counts.size == day - first
+    invariant every i, count in counts { count == count_affected(vendor, first + i, filter) }
+
+    prove every i, customer in vendor.customers {
+      by_customer[i].any(it => it.has(day)) == is_affected(customer, vendor.fixes, day, filter)
+    }
+
     counts.push(by_customer.count(stretches => stretches.any(it => it.has(day))))
   }
 
@@ -42,6 +49,14 @@ fn stretches_at_risk(site: Installation, fixes: [Fix], filter: Filter) -> List<S
 
   var stretches = List<Stretch>()
   for i, status in site.history {
+    invariant every day: Day {
+      stretches.any(it => it.has(day)) == any earlier in 0..i {
+        is_risky(site.history[earlier], site, fixes, filter)
+          and site.history[earlier].since <= day
+          and (earlier + 1 == site.history.size or day < site.history[earlier + 1].since)
+      }
+    }
+
     if is_risky(status, site, fixes, filter) {
       stretches.push(Stretch { since: status.since, until: site.history.get(i + 1)?.since })
     }
