@@ -66,6 +66,36 @@ test "kept records that can't be read aren't shown in part, and can be erased" {
   expect tab.count(css("#trouble")) == 0 and tab.stored(:local, storage_key) is none
 }
 
+// What the page kept of the small records while it let Birch plan 2.10.0 from 2025-11-10.
+const kept_with_an_early_plan = [
+  `["\ufeffversion,published\r\n2.9.0,2025-11-03\r\n2.9.1,2026-01-12\r\n2.9.2,2026-03-02\r\n`,
+  `2.10.0,2025-12-01\r\n2.10.1,2026-02-09\r\n2.10.2,2027-04-06\r\n",`,
+  `"\ufeffid,severity,module,title,faulty_lines,repairs\r\n`,
+  `11,critical,Cold Chain,\"Alarms stay silent, even when tested\",2.9 2.10,2.9.1 2.10.1\r\n`,
+  `12,high,Routing,A closed road is still offered,2.9 2.10,2.9.2 2.10.2\r\n`,
+  `13,low,Routing,Stops print in the wrong order,2.9,2.9.1\r\n",`,
+  `"\ufeffcustomer,site,modules,since,running,planned\r\n`,
+  `\"Acme Haulage\",\"Depot\",\"Cold Chain;Routing\",\"2026-01-15\",\"2.9.1\",\"2.10.0\"\r\n`,
+  `\"Acme Haulage\",\"Depot\",\"Cold Chain;Routing\",\"2026-03-05\",\"2.9.2\",\"2.10.1\"\r\n`,
+  `Acme Haulage,Port,Cold Chain,2026-01-20,2.9.1,2.10.0\r\n`,
+  `Birch Grocers,Main,Routing,2025-11-10,2.9.0,\r\n`,
+  `Birch Grocers,Main,Routing,2025-12-01,2.9.0,2.10.0\r\n`,
+  `Birch Grocers,Main,Routing,2026-02-15,2.9.1,2.10.1\r\n`,
+  `\"Cove Fisheries\",\"Main\",\"Cold Chain;Invoicing\",\"2026-02-10\",\"2.10.1\",\"\"\r\n`,
+  `\"Cove Fisheries\",\"Main\",\"Cold Chain;Invoicing\",\"2026-03-04\",\"2.9.1\",\"2.9.2\"\r\n"]`,
+].join("")
+
+test "records that were kept with an early plan still open, and it starts with its release" {
+  (date, said) = each(
+    ("2025-11-30", "This is the newest release."),
+    ("2025-12-01", "Their planned upgrade to 2.10.0 is safe."),
+  )
+  tab = open_blank_tab()
+  tab.store(:local, storage_key, kept_with_an_early_plan)
+  tab.visit("/?date={date}&customer=Birch+Grocers")
+  expect tab.count(css("#trouble")) == 0 and tab.has_text(css("[data-site='Main']"), said)
+}
+
 test "two tabs show the same records, whichever changes them" {
   (first, second) = (open_tab("/?module=tax"), open_tab("/"))
   give_files(second, small_files())

@@ -46,10 +46,6 @@ fn Catalog.releases(self) -> List<Release> {
 
 fn Catalog.date_of(self, version: Version) -> Day? { try @dates.get(version) }
 
-fn Catalog.is_launch(self, version: Version) -> Bool {
-  not @dates.any((other, _) => other.line == version.line and other < version)
-}
-
 fn read_releases(edit rows: List<Row>) -> Catalog {
   var dates = Map<Version, Day?>(), positions = Map<Version, Size>()
   for position in 0..rows.size {
@@ -140,13 +136,12 @@ fn read_repairs(edit row: Row, catalog: Catalog, faulty: List<Line>?) -> List<Ve
 }
 
 // What a site's rows have said so far. `modules` and `dates` have the numbers of the rows that said
-// it, and `statuses` have their positions.
+// it.
 data Site {
   name: Text,
   modules: (List<Module>, Size)? = none,
   dates: Map<Day, Size> = Map(),
-  statuses: List<(Status, Size)> = [],
-  has_undated_row: Bool = false,
+  statuses: List<Status> = [],
 }
 
 data Account { name: Text, sites: Map<Text, Site> = Map() }
@@ -157,24 +152,19 @@ fn read_customers(
   catalog: Catalog,
   edit spellings: Spellings,
 ) -> List<Customer> {
-  var accounts = Map<Text, Account>(), has_nameless_row = false
-  for position in 0..rows.size {
-    edit row = rows[position]
+  var accounts = Map<Text, Account>()
+  for edit row in rows {
     names = (required(edit row, "customer"), required(edit row, "site"))
     modules = read_modules(edit row, edit spellings)
     since = read_day(edit row, "since")
     status = read_status(edit row, since, catalog)
 
-    (some(name), some(site_name)) = names else {
-      has_nameless_row = true
-      continue
-    }
-
+    (some(name), some(site_name)) = names else continue
     edit account = accounts.get_or_insert(unicode.name_key(name), Account { name })
     edit site = account.sites.get_or_insert(unicode.name_key(site_name), Site { name: site_name })
-    if not (since is some(day) and site.add_date(edit row, day)) { site.has_undated_row = true }
+    if since is some(day) { site.note_date(edit row, day) }
     if modules is some(listed) { site.note_modules(edit row, listed) }
-    if status is some(known) { site.statuses.push((known, position)) }
+    if status is some(known) { site.statuses.push(known) }
   }
 
   accounts.values().map(account => Customer {
@@ -182,40 +172,16 @@ fn read_customers(
     installations: account.sites.values().map(site => Installation {
       site: site.name,
       modules: site.modules?.0 else [],
-      history: site.history(edit rows, catalog, has_nameless_row or site.has_undated_row),
+      history: site.statuses.sorted_by(it => it.since),
     }),
   })
 }
 
-// A plan for an unpublished release is a mistake, unless that launches its line before the site's
-// next row. Such a plan starts at the launch. README.md has an open question about this.
-fn Site.history(self, edit rows: List<Row>, catalog: Catalog, may_lack_rows: Bool) -> List<Status> {
-  var history = List<Status>()
-  for (status, position) in @statuses {
-    if status.planned is some(planned)
-        and catalog.date_of(planned) is some(published)
-        and status.since < published {
-      next_row = @dates.keys().filter(day => status.since < day).min()
-      is_in_time = if next_row is some(day) { published < day } else { may_lack_rows }
-      if not (catalog.is_launch(planned) and is_in_time) {
-        rows[position].faults.push(unpublished(planned, published))
-      }
-
-      history.extend([Status { ..status, planned: none }, Status { ..status, since: published }])
-    } else {
-      history.push(status)
-    }
-  }
-
-  history.sorted_by(it => it.since)
-}
-
-// Returns false if an earlier row has that date.
-fn Site.add_date(edit self, edit row: Row, since: Day) -> Bool {
+fn Site.note_date(edit self, edit row: Row, since: Day) {
   first = @dates.get_or_insert(since, row.number)
-  if first == row.number { return true }
-  row.faults.push("It has the same site and date as row {first}.")
-  false
+  if first != row.number {
+    row.faults.push("It has the same site and date as row {first}.")
+  }
 }
 
 fn Site.note_modules(edit self, edit row: Row, modules: List<Module>) {
@@ -240,7 +206,7 @@ fn read_modules(edit row: Row, edit spellings: Spellings) -> List<Module>? {
 fn read_status(edit row: Row, since: Day?, catalog: Catalog) -> Status? {
   running = read_running(edit row, since, catalog)
   plan = Text(row.cells.get("planned") else "")
-  planned = if plan.is_empty() { none } else { find_version(edit row, plan, catalog) }
+  planned = if plan.is_empty() { none } else { find_published(edit row, plan, since, catalog) }
   if running is some(from) and planned is some(to) and to <= from {
     row.faults.push("The planned {to.label()} isn't newer than the running {from.label()}.")
   }
@@ -250,16 +216,17 @@ fn read_status(edit row: Row, since: Day?, catalog: Catalog) -> Status? {
 
 fn read_running(edit row: Row, since: Day?, catalog: Catalog) -> Version? {
   text = try required(edit row, "running")
+  find_published(edit row, text, since, catalog)
+}
+
+// A release that a row runs or plans has to be out on the row's own date.
+fn find_published(edit row: Row, text: Str, since: Day?, catalog: Catalog) -> Version? {
   version = try find_version(edit row, text, catalog)
   if since is some(day) and catalog.date_of(version) is some(published) and day < published {
-    row.faults.push(unpublished(version, published))
+    row.faults.push("{version.label()} isn't published until {date_of(published)}.")
   }
 
   version
-}
-
-fn unpublished(version: Version, published: Day) -> Text {
-  "{version.label()} isn't published until {date_of(published)}."
 }
 
 // A line or a release that matched nothing would read as no bug, no repair or no plan, so each is

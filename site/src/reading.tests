@@ -106,7 +106,11 @@ test "a mistake in an installation is blamed on its own row alone" {
     ("Main,Routing,2026-02-15,2.9.1,2.11.0", "2.11.0 isn't among the releases."),
     ("Main,Routing,2026-02-15,2.9.1,2.10", "2.10 isn't a release such as 8.1.3."),
     ("Main,Routing,2050-01-01,2.9.1,", "2050-01-01 is outside the years 2000 to 2049."),
-    ("main,Routing,2025-11-10,2.9.0,2.10.0", "It has the same site and date as row 5."),
+    ("main,Routing,2025-11-10,2.9.0,", "It has the same site and date as row 5."),
+    (
+      "main,Routing,2025-11-10,2.9.0,2.10.0",
+      "2.10.0 isn't published until 2025-12-01. It has the same site and date as row 5.",
+    ),
     (
       "Main,Routing;Tax,2026-02-15,2.9.1,",
       "Its modules differ from those of row 5, for the same site.",
@@ -137,21 +141,43 @@ test "without the releases, the other files are checked for all but which releas
   expect mistakes_with("version,", "name,") == ["releases.csv: It has no column called version."]
 }
 
-// The small records have such a row, and README.md has an open question about it.
-test "a plan for a version's launch starts on that day, if that's before the site's next row" {
-  expect read_records(small_files()).customers[1].installations[0].history == [
-    status(day_of("2025-11-10"), "2.9.0"),
+test "a plan is refused until the day that its release comes out, even a version's first" {
+  (right, refused) = ("2025-11-10,2.9.0,", "installations.csv, row 5:")
+  for since in ["2025-11-10", "2025-11-30"] {
+    expect mistakes_with(right, "{since},2.9.0,2.10.0")
+      == ["{refused} 2.10.0 isn't published until 2025-12-01."]
+  }
+
+  expect mistakes_with(right, "{right}2.10.1")
+    == ["{refused} 2.10.1 isn't published until 2026-02-09."]
+  vendor = read_records(changed(small_files(), right, "2025-12-01,2.9.0,2.10.0"))
+  expect vendor.customers[1].installations[0].history == [
     status(day_of("2025-12-01"), "2.9.0", "2.10.0"),
     status(day_of("2026-02-15"), "2.9.1", "2.10.1"),
   ]
 }
 
-test "any other plan for an unpublished release is refused" {
-  next_row = each("Main,Routing,2025-12-01", "Main,Routing,2025-11-09", "Shop,Routing,2026-02-15")
-  expect mistakes_with("Main,Routing,2026-02-15,2.9.1,2.10.1", "{next_row},2.9.0,")
-    == ["installations.csv, row 5: 2.10.0 isn't published until 2025-12-01."]
-  expect mistakes_with("2.9.0,2.10.0", "2.9.0,2.10.1")
-    == ["installations.csv, row 5: 2.10.1 isn't published until 2026-02-09."]
+test "an early plan is refused whatever its site's other rows say" {
+  (next_row, its_mistake) = each(
+    ("Main,Routing,2025-11-09", ""),
+    ("Main,Routing,2025-12-01", ""),
+    ("Main,Routing,2025-12-02", ""),
+    ("Shop,Routing,2026-02-15", ""),
+    ("Main,Routing,2025-11-10", "It has the same site and date as row 5."),
+    ("Main,Routing,", "The since cell is blank."),
+    (",Routing,2026-02-15", "The site cell is blank."),
+  )
+  files = changed(small_files(), "2025-11-10,2.9.0,", "2025-11-10,2.9.0,2.10.0")
+  var said: List<Text> = ["installations.csv, row 5: 2.10.0 isn't published until 2025-12-01."]
+  if not its_mistake.is_empty() { said.push("installations.csv, row 6: {its_mistake}") }
+  expect mistakes_in(changed(files, "Main,Routing,2026-02-15,2.9.1,2.10.1", "{next_row},2.9.0,"))
+    == said
+}
+
+test "an early plan is listed beside its row's other faults" {
+  expect mistakes_with("Main,Routing,2025-11-10,2.9.0,", ",Routing,2025-11-10,,2.10.0") == [
+    "installations.csv, row 5: The site cell is blank. The running cell is blank. 2.10.0 isn't published until 2025-12-01.",
+  ]
 }
 
 // A cell is overwritten with any text, or with the same column's cell from another row.
@@ -181,7 +207,7 @@ test "changed records are refused, or open with all of their rows and read back 
 
     sites = vendor.customers.flat_map(it => it.installations)
     expect (vendor.releases.size, vendor.fixes.size) == (6, 3)
-    expect sites.sum(it => it.history.size) >= 7
+    expect sites.sum(it => it.history.size) == 7
     expect read_records(Kind.all.map(it => Source { name: it.name, text: file_of(vendor, it) }))
       == vendor
   }

@@ -142,6 +142,16 @@ test "files with mistakes are refused, and open once they're corrected" {
   expect tab.count(css("#mistakes")) == 0
 }
 
+test "files with an early plan are refused, and open once it starts on the release's day" {
+  tab = open_tab("/")
+  give_files(tab, changed(small_files(), "2025-11-10,2.9.0,", "2025-11-10,2.9.0,2.10.0"))
+  expect tab.texts(css("#mistakes li"))
+    == ["installations.csv, row 5: 2.10.0 isn't published until 2025-12-01."]
+  expect tab.texts(headline()) == ["34 of 60 customers"]
+  give_files(tab, changed(small_files(), "2025-11-10,2.9.0,", "2025-12-01,2.9.0,2.10.0"))
+  expect tab.count(css("#mistakes")) == 0 and tab.texts(headline()) == ["1 of 3 customers"]
+}
+
 test "the button opens a file, and one that isn't UTF-8 is refused by name" {
   tab = open_tab("/")
   tab.add_file("old.csv", "text/csv", [0x43, 0x61, 0x66, 0xe9])

@@ -23,7 +23,7 @@ const installations_text = """
   Acme Haulage,Depot,Cold Chain;Routing,2026-03-05,2.9.2,2.10.1
   Acme Haulage,Depot,Cold Chain;Routing,2026-01-15,2.9.1,2.10.0
   ACME HAULAGE,Port,cold chain,2026-01-20,2.9.1,2.10.0
-  Birch Grocers,Main,Routing,2025-11-10,2.9.0,2.10.0
+  Birch Grocers,Main,Routing,2025-11-10,2.9.0,
   Birch Grocers,Main,Routing,2026-02-15,2.9.1,2.10.1
   Cove Fisheries,Main,Cold Chain; Invoicing,2026-02-10,2.10.1,
   Cove Fisheries,Main,Cold Chain; Invoicing,2026-03-04,2.9.1,2.9.2
