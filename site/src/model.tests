@@ -160,8 +160,17 @@ pub fn Question.csv_rows(self) -> List<Text> {
   @exposures().map(it => {
     ids = worst_first(it.lost).map(fix => "FIX-{fix.id}").join(" ")
     upgrade = "{it.status.running.label()},{it.planned.label()}"
-    "{it.name},{it.site.site},{upgrade},{ids},{@recommendation(it.site, it.status)}"
+    advice = "{@recommendation(it.site, it.status)},{@move_plan_to(it)}"
+    "{it.name},{it.site.site},{upgrade},{ids},{advice}"
   })
+}
+
+// The lowest published release of the planned version that repairs all that the plan loses, whether
+// or not the filters show it.
+fn Question.move_plan_to(self, exposure: Exposure) -> Text {
+  fixes = lost(@used_by(exposure.site), exposure.status.running, exposure.planned)
+  in_line = @published(@day).filter(it => it.line == exposure.planned.line)
+  in_line.first_where(it => fixes.all(fix => is_repaired(fix, it)))?.label() else "None yet"
 }
 
 fn worst_first(fixes: [Fix]) -> List<Fix> {

@@ -9,7 +9,14 @@ import ./records { Vendor }
 import ./releases { Day, Release, Upgrade }
 
 // An installation whose next upgrade loses fixes. `lost` has those that pass the filter.
-pub data Risk { key site: Text, upgrade: Upgrade, lost: List<Fix>, recommended: Release? }
+// `move_to` is the release to book in place of the planned one, in the same line.
+pub data Risk {
+  key site: Text,
+  upgrade: Upgrade,
+  lost: List<Fix>,
+  recommended: Release?,
+  move_to: Release?,
+}
 
 // `lost` has each fix once, even if several installations would lose it, with the worst first.
 pub data Entry { key name: Text, risks: List<Risk>, lost: List<Fix> }
@@ -117,11 +124,13 @@ fn risk_for(vendor: Vendor, site: Installation, day: Day, filter: Filter) -> Ris
 
   if not is_at_risk(site, vendor.fixes, day, filter) { return none }
   upgrade = try (try site.status_on(day)).next_upgrade()
+  line = upgrade.to.line
   Risk {
     site: site.site,
     upgrade,
     lost: vendor.fixes.filter(fix => filter.admits_fix(fix) and site.would_lose(fix, upgrade)),
     recommended: earliest_safe(vendor.releases, vendor.fixes, site, upgrade.from, day),
+    move_to: earliest_safe(vendor.releases, vendor.fixes, site, upgrade.from, day, within: line),
   }
 }
 
@@ -130,7 +139,15 @@ pub fn worst_first(fixes: [Fix]) -> List<Fix> { fixes.sorted_by(fix => Int(fix.s
 // A spreadsheet has a row for each installation, since that's what gets upgraded.
 pub fn as_csv(entries: [Entry]) -> Text {
   var sheet = csv.Writer.for_people(',')
-  sheet.write_row(["Customer", "Site", "Running", "Planned", "Fixes lost", "Earliest safe release"])
+  sheet.write_row([
+    "Customer",
+    "Site",
+    "Running",
+    "Planned",
+    "Fixes lost",
+    "Earliest safe release",
+    "Move plan to",
+  ])
   for entry in entries {
     for risk in entry.risks {
       sheet.write_row([
@@ -140,6 +157,7 @@ pub fn as_csv(entries: [Entry]) -> Text {
         risk.upgrade.to.label(),
         worst_first(risk.lost).map(it => it.label()).join(" "),
         risk.recommended?.version.label() else "None yet",
+        risk.move_to?.version.label() else "None yet",
       ])
     }
   }
