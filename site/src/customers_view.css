@@ -5,3 +5,10 @@ footer p { margin: 0 auto 0 0; color: var(--muted-foreground); font-size: 0.87re
 .name { color: var(--primary-text); font-weight: 600; text-align: start; white-space: normal; overflow-wrap: anywhere; }
 .worst { display: inline-flex; align-items: center; gap: 0.4rem; }
 .success { font-weight: 650; }
+
+/* Beside the grid, six columns fit only if they're close together and their headings can wrap. */
+@media (min-width: 70.01rem) {
+  #customers :global(:is(th, td):not(:first-child)) { padding-inline-start: 0.4rem; }
+  #customers :global(:is(th, td):not(:last-child)) { padding-inline-end: 0.4rem; }
+  #customers :global(th) { white-space: normal; }
+}

@@ -9,6 +9,7 @@ import ./calendar { date_of }
 import ./customer_view { CustomerFinder }
 import ./filter_view { ActiveFilters }
 import ./fixes { Severity }
+import ./releases { Release }
 import ./report { Entry, as_csv, report_on }
 import ./shown
 import ./state
@@ -33,6 +34,7 @@ fn columns() -> List<Column> {
     data_table.column("worst", "Worst"),
     data_table.column("lost", "Lost"),
     data_table.column("safe", "Earliest safe", has_data: false),
+    data_table.column("move", "Move plan to", has_data: false),
   ]
 }
 
@@ -125,12 +127,15 @@ view EntryCell(entry: Entry, row: Row, field: Str) {
       <span class="pip severity-{row.worst.name}"></span>{row.worst.label}
     </span>
     "lost" => "{row.lost}"
-    else => for risk in entry.risks {
-      if risk.recommended is some(release) {
-        <div class="version success">{release.version.label()}</div>
-      } else {
-        <div class="muted">"None yet"</div>
-      }
-    }
+    "safe" => for risk in entry.risks { <Recommendation answer={risk.recommended}/> }
+    else => for risk in entry.risks { <Recommendation answer={risk.move_to}/> }
+  }
+}
+
+view Recommendation(answer: Release?) {
+  if answer is some(release) {
+    <div class="version success">{release.version.label()}</div>
+  } else {
+    <div class="version muted">"None yet"</div>
   }
 }

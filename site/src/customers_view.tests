@@ -1,5 +1,5 @@
 import csv
-import test_tabs { css, open_tab }
+import test_tabs { BrowserTab, css, open_tab }
 import ./targets { choice, square }
 
 with test_tabs
@@ -10,8 +10,8 @@ test "the customers with most at stake come first" {
   tab = open_tab("/")
   expect tab.texts(css("#customer-count")) == ["34 customers, each counted once"]
   expect tab.texts(rows())[..2] == [
-    "Dunmore Timber 7.4.12 → 8.1.3 Critical 5 8.0.8",
-    "Greyfriar Press 8.0.8 → 9.0.1 Critical 5 9.0.2",
+    "Dunmore Timber 7.4.12 → 8.1.3 Critical 5 8.0.8 None yet",
+    "Greyfriar Press 8.0.8 → 9.0.1 Critical 5 9.0.2 9.0.2",
   ]
 }
 
@@ -19,15 +19,15 @@ test "a square leaves the customers who plan that upgrade" {
   tab = open_tab("/")
   tab.click(square("8.0.8 → 8.1.4"))
   expect tab.texts(rows()) == [
-    "Amberline Foods 8.0.8 → 8.1.4 Critical 1 9.0.2",
-    "Dapple Textiles 8.0.8 → 8.1.4 Medium 1 None yet",
+    "Amberline Foods 8.0.8 → 8.1.4 Critical 1 9.0.2 None yet",
+    "Dapple Textiles 8.0.8 → 8.1.4 Medium 1 None yet None yet",
   ]
 }
 
 test "a customer with three installations at risk has one row" {
   tab = open_tab("/")
   expect tab.texts(css("#customers tbody tr", showing: "Nettlefold")) == [
-    "Nettlefold Cycles 7.4.11 → 8.0.7 8.0.8 → 9.0.1 7.4.12 → 9.0.2 Critical 4 7.4.12 None yet 8.0.8",
+    "Nettlefold Cycles 7.4.11 → 8.0.7 8.0.8 → 9.0.1 7.4.12 → 9.0.2 Critical 4 7.4.12 None yet 8.0.8 8.0.8 None yet None yet",
   ]
 }
 
@@ -37,9 +37,71 @@ test "a filter changes the losses that are listed, and not the advice" {
 
   // 9.0.2 repairs Bramble's payroll bug, but not the low one in Reports.
   expect tab.texts(rows()) == [
-    "Bramble Hotels 8.0.8 → 9.0.1 Critical 1 None yet",
-    "Greyfriar Press 8.0.8 → 9.0.1 Critical 1 9.0.2",
+    "Bramble Hotels 8.0.8 → 9.0.1 Critical 1 None yet None yet",
+    "Greyfriar Press 8.0.8 → 9.0.1 Critical 1 9.0.2 9.0.2",
   ]
+}
+
+// The lines under "Next upgrade", "Earliest safe" and "Move plan to", for each row on this page.
+fn advice_on_page(tab: BrowserTab) -> List<(Text, Text)> {
+  var found = List<(Text, Text)>()
+  for i, name in tab.texts(css("#customers .name")) {
+    row = "#customers tbody tr:nth-child({i + 1})"
+    [upgrades, safe, moves] = [2, 5, 6].map(it => tab.texts(css("{row} > :nth-child({it}) div")))
+      else panic("there are three")
+    expect safe.size == upgrades.size and moves.size == upgrades.size
+    for line, upgrade in upgrades { found.push((name, "{upgrade}, {safe[line]}, {moves[line]}")) }
+  }
+
+  found
+}
+
+fn advice_on_every_page(tab: BrowserTab) -> List<(Text, Text)> {
+  var found = advice_on_page(tab)
+  while tab.count("Next page") > 0 and not tab.is_disabled("Next page") {
+    tab.click("Next page")
+    found.append(advice_on_page(tab))
+  }
+
+  found
+}
+
+fn lines_for(advice: [(Text, Text)], name: Str) -> List<Text> {
+  advice.filter(it => it.0 == name).map(it => it.1)
+}
+
+test "a plan is moved to the first release of its version that has the last of its repairs" {
+  advice = advice_on_every_page(open_tab("/"))
+  expect lines_for(advice, "Ironbridge Castings") == ["7.4.12 → 8.1.3, 8.0.8, 8.1.4"]
+  expect lines_for(advice, "Redfern Logistics") == ["7.4.12 → 9.0.0, 8.0.8, 9.0.2"]
+  expect lines_for(advice, "Cinder Peak Mining").has("7.4.12 → 8.0.6, 8.0.8, 8.0.8")
+  expect lines_for(advice, "Brightwater Marine") == ["7.4.12 → 8.0.6, 8.0.7, 8.0.7"]
+  expect lines_for(advice, "Bramble Hotels") == ["8.0.8 → 9.0.1, None yet, None yet"]
+}
+
+test "a plan has nowhere to move to while its version lacks a repair, and each site has a line" {
+  advice = advice_on_every_page(open_tab("/?date=2026-12-31"))
+  expect lines_for(advice, "Kestrel Couriers") == ["8.0.9 → 9.0.3, 8.1.5, None yet"]
+  expect lines_for(advice, "Tamarack Paper")
+    == ["8.1.5 → 9.0.2, None yet, None yet", "7.4.13 → 9.0.2, 8.0.9, 9.0.3"]
+}
+
+test "a square leaves one line for each installation that plans it" {
+  tab = open_tab("/")
+  tab.click(square("7.4.11 → 8.0.7"))
+  advice = advice_on_every_page(tab)
+  expect advice.map(it => it.0).sorted()
+    == ["Gannet Air Cargo", "Nettlefold Cycles", "Stillwater Optics"]
+  expect advice.all(it => it.1 == "7.4.11 → 8.0.7, 7.4.12, 8.0.8")
+}
+
+test "the last column looks like the one before it, and doesn't sort the table" {
+  tab = open_tab("/?from=8.0.8&to=8.1.4")
+  expect tab.texts(css("#customers thead th")).last() == "Move plan to"
+  expect tab.texts(css("#customers th button")) == ["Customer", "Worst", "Lost"]
+  expect tab.texts(css("#customers td:last-child .muted")) == ["None yet", "None yet"]
+  tab.visit("/?from=7.4.11&to=8.0.7")
+  expect tab.texts(css("#customers td:last-child .success")) == ["8.0.8", "8.0.8", "8.0.8"]
 }
 
 test "a new filter goes back to the first page" {
@@ -65,7 +127,15 @@ test "an empty list says why" {
   expect tab.is_visible("8.0.9 isn't published yet on this date.")
 }
 
-data Saved { customer: Text, site: Text, running: Text, planned: Text, lost: Text, safe: Text }
+data Saved {
+  customer: Text,
+  site: Text,
+  running: Text,
+  planned: Text,
+  lost: Text,
+  safe: Text,
+  move_to: Text,
+}
 
 Saved is csv.Csv {
   customer as "Customer"
@@ -74,6 +144,7 @@ Saved is csv.Csv {
   planned as "Planned"
   lost as "Fixes lost"
   safe as "Earliest safe release"
+  move_to as "Move plan to"
 }
 
 test "the download has every page of the list, under the same filters" {
@@ -104,6 +175,14 @@ test "the download ends with where to move each installation's plan" {
     "Tamarack Paper,Head office,8.1.5,9.0.2,FIX-2284 FIX-2288,None yet,None yet",
     "Tamarack Paper,Retail,7.4.13,9.0.2,FIX-2259,8.0.9,9.0.3",
   ]
+}
+
+test "the table and the download give the same advice for every installation" {
+  tab = open_tab(each("/", "/?date=2026-12-31", "/?module=payroll", "/?to=9.0.1&severity=high"))
+  tab.click("Download CSV")
+  saved = csv.decode<Saved>(tab.downloads()[0].text(), ',')
+    .map(it => (it.customer, "{it.running} → {it.planned}, {it.safe}, {it.move_to}"))
+  expect advice_on_every_page(tab).sorted_by(it => it.0) == saved.sorted_by(it => it.0)
 }
 
 test "the last page stays filled when the date shortens the list" {

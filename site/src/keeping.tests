@@ -25,7 +25,8 @@ test "records and choices survive a reload, until the sample is asked for" {
   expect tab.has_text(css("dialog header"), "As of Mar 5, 2026")
   tab.click("Close")
   expect tab.texts(css(".picked")) == ["Cold Chain"]
-  expect tab.texts(css("#customers tbody tr")) == ["Acme Haulage 2.9.1 → 2.10.0 Critical 1 2.9.2"]
+  expect tab.texts(css("#customers tbody tr"))
+    == ["Acme Haulage 2.9.1 → 2.10.0 Critical 1 2.9.2 2.10.1"]
   expect all_stored(tab).contains("Acme") and tab.count(css("#trouble")) == 0
 
   tab.type("Find any customer", "Acme Haulage")

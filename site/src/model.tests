@@ -148,8 +148,9 @@ pub fn Question.customer_rows(self) -> List<Text> {
     worst = worst_first(all_lost).first()?.severity else continue
     upgrades = own.map(it => "{it.status.running.label()} → {it.planned.label()}").join(" ")
     advice = own.map(it => @recommendation(it.site, it.status)).join(" ")
+    moves = own.map(it => @move_plan_to(it)).join(" ")
     count = Set.of(all_lost.map(it => it.id)).size
-    rows.push("{customer.name} {upgrades} {worst.label} {count} {advice}")
+    rows.push("{customer.name} {upgrades} {worst.label} {count} {advice} {moves}")
   }
 
   rows.sorted()

@@ -54,7 +54,7 @@ test "opened records take the sample's place, as of today and with no filter" {
     it => tab.texts(square(it))
   ) == ["1", "2", "1"]
   expect tab.texts(rows())
-    == ["Acme Haulage 2.9.2 → 2.10.1 2.9.1 → 2.10.0 Critical 2 None yet 2.9.2"]
+    == ["Acme Haulage 2.9.2 → 2.10.1 2.9.1 → 2.10.0 Critical 2 None yet 2.9.2 None yet 2.10.1"]
   expect tab.texts(css("[data-fix='11'] .wait")) == ["2.10 28 days"]
   expect tab.texts(css("[data-fix='12'] .wait")) == ["2.10 364 days so far"]
   expect tab.count(css("[data-fix]")) == 2
@@ -76,7 +76,9 @@ test "opened records answer for other dates" {
   expect tab.texts(css("#customers .version"))[0] == "2.9.2 → 2.10.1"
   expect tab.texts(choice("Routing")) == ["Routing 1"]
   go_to(tab, "2027-04-06")
-  expect tab.texts(css("#customers .success")) == ["2.10.2", "2.9.2"]
+  expect tab.texts(css("#customers .success")) == ["2.10.2", "2.9.2", "2.10.2", "2.10.1"]
+  expect tab.texts(rows())
+    == ["Acme Haulage 2.9.2 → 2.10.1 2.9.1 → 2.10.0 Critical 2 2.10.2 2.9.2 2.10.2 2.10.1"]
   expect tab.texts(css("[data-fix='12'] .wait")) == ["2.10 400 days"]
   expect tab.attribute(css("[data-fix='12'] .wait"), "data-tip")
     == "2.9.2 had it on Mar 2, 2026, and 2.10.2 on Apr 6, 2027"

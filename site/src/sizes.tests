@@ -58,6 +58,35 @@ test "the small records are tidy at each width, and their months have years" {
   expect tab.texts(css(".month")).has("Jul 2026")
 }
 
+// The rows are cards up to 768 px, and the panel is narrowest just above 1120.
+test "the table fits its panel from 360 px up, and its last column can be read" {
+  set_time_limit(240s)
+
+  var widths: List<Int> = [700, 768, 769, 1120, 1121, 1130, 1400, 2560]
+  for width in 360..1500 by 60 { widths.push(width) }
+
+  tab = if each(true, false) { open_tab("/") } else { opened(small_files()) }
+  for width in widths {
+    tab.resize(width, 900)
+    expect not tab.overflows_horizontally(css("html, #customers, #customers :is(div, th, td)"))
+
+    // A card draws each heading from an attribute, which isn't part of the page's text.
+    if width <= 768 {
+      expect tab.count(css("#customers td:last-child[data-label='Move plan to']"))
+        == tab.count(css("#customers tbody tr"))
+    } else {
+      expect tab.texts(css("#customers thead th")).last() == "Move plan to"
+    }
+
+    // Each line is as high as its upgrade's, so that the columns stay in step.
+    panel = tab.bounding_box(css("#customers"))
+    moves = tab.bounding_boxes(css("#customers td:last-child div"))
+    upgrades = tab.bounding_boxes(css("#customers td:nth-child(2) div"))
+    expect moves.map(it => it.height.round()) == upgrades.map(it => it.height.round())
+    expect moves.all(it => panel.x < it.x and it.x + it.width < panel.x + panel.width)
+  }
+}
+
 test "the large records are tidy at each width" {
   set_time_limit(240s)
 
