@@ -72,6 +72,52 @@ pub spec fn is_right_recommendation(
   }
 }
 
+// Rule 6 in its own words: the lowest published release of the planned line that repairs all that
+// the plan loses.
+pub spec fn is_right_move(
+  answer: Release?,
+  vendor: Vendor,
+  site: Installation,
+  plan: Upgrade,
+  day: Day,
+) -> Bool {
+  would_do = vendor.releases.filter(it => {
+    it.version.line == plan.to.line
+      and it.published <= day
+      and repairs_all_that_is_lost(vendor.fixes, site, plan, it.version)
+  })
+
+  match answer {
+    some(found) => would_do.has(found) and would_do.all(it => found.version <= it.version)
+    none => would_do.is_empty()
+  }
+}
+
+spec fn repairs_all_that_is_lost(
+  fixes: [Fix],
+  site: Installation,
+  plan: Upgrade,
+  to: Version,
+) -> Bool {
+  every fix in fixes {
+    if site.modules.has(fix.module) and fix.is_lost_on(plan) { fix.has_repair(to) }
+  }
+}
+
+// Returns the release to book in place of a plan that loses a fix. A line's later patches keep its
+// repairs, so the first that has all the lost ones is the line's earliest safe release.
+pub fn move_for(vendor: Vendor, site: Installation, plan: Upgrade, day: Day) -> Release? {
+  proved require plan.from < plan.to and not site.is_safe_on(vendor.fixes, plan)
+  claim is_right_move(result, vendor, site, plan, day)
+
+  // Booking it never sets a plan back, or costs them any fix that they have today.
+  claim if result is some(found) {
+    plan.to < found.version and keeps_everything(vendor.fixes, site, plan.from, found.version)
+  }
+
+  earliest_safe(vendor.releases, vendor.fixes, site, plan.from, day, within: plan.to.line)
+}
+
 // What to say of the upgrade that an installation plans. The last three are for a plan that loses
 // a fix: the recommended release is in the planned line, or another is, or nothing there is safe.
 pub type PlanAdvice =

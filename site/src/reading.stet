@@ -204,6 +204,13 @@ fn read_modules(edit row: Row, edit spellings: Spellings) -> List<Module>? {
 }
 
 fn read_status(edit row: Row, since: Day?, catalog: Catalog) -> Status? {
+  // A row that plans a release too early has a fault, and no other row has a say in it.
+  claim if result is some(status)
+      and status.planned is some(planned)
+      and catalog.date_of(planned) is some(published) {
+    published <= status.since or not row.faults.is_empty()
+  }
+
   running = read_running(edit row, since, catalog)
   plan = Text(row.cells.get("planned") else "")
   planned = if plan.is_empty() { none } else { find_published(edit row, plan, since, catalog) }

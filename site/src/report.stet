@@ -1,6 +1,6 @@
 // The list of affected customers, with what each one would lose and where it could go instead.
 import csv
-import ./advice { earliest_safe, is_right_recommendation }
+import ./advice { earliest_safe, is_right_move, is_right_recommendation, move_for }
 import ./affected { affected_customers, comes_back, is_at_risk }
 import ./customers { Customer, Installation }
 import ./filter { Filter }
@@ -34,6 +34,7 @@ spec fn is_right_risk(
     and status.planned == risk.upgrade.to
     and risk.lost == vendor.fixes.filter(fix => comes_back(fix, site, day, filter))
     and is_right_recommendation(risk.recommended, vendor, site, status.running, day, none)
+    and is_right_move(risk.move_to, vendor, site, risk.upgrade, day)
 }
 
 // An entry has a line for each installation at risk, in order, and for no other.
@@ -95,11 +96,20 @@ pub fn report_on(vendor: Vendor, day: Day, filter: Filter) -> List<Entry> {
 }
 
 fn entry_for(vendor: Vendor, customer: Customer, day: Day, filter: Filter) -> Entry {
+  proved require vendor.customers.has(customer)
   claim has_right_risks(result, vendor, customer, day, filter)
   claim has_right_losses(result, vendor, customer, day, filter)
 
   risks = customer.installations.filter_map(site => risk_for(vendor, site, day, filter))
   lost = vendor.fixes.filter(fix => risks.any(risk => risk.lost.has(fix)))
+  prove every site in customer.installations {
+    every fix in vendor.fixes {
+      if comes_back(fix, site, day, filter) {
+        risk_for(vendor, site, day, filter) is some(risk) and risks.has(risk) and risk.lost.has(fix)
+      }
+    }
+  }
+
   prove every fix in vendor.fixes {
     risks.any(risk => risk.lost.has(fix))
       == customer.installations.any(site => comes_back(fix, site, day, filter))
@@ -112,6 +122,7 @@ fn entry_for(vendor: Vendor, customer: Customer, day: Day, filter: Filter) -> En
 }
 
 fn risk_for(vendor: Vendor, site: Installation, day: Day, filter: Filter) -> Risk? {
+  proved require vendor.customers.any(it => it.installations.has(site))
   claim (result is not none) == vendor.fixes.any(fix => comes_back(fix, site, day, filter))
   claim if result is some(risk) { is_right_risk(risk, vendor, site, day, filter) }
 
@@ -124,13 +135,12 @@ fn risk_for(vendor: Vendor, site: Installation, day: Day, filter: Filter) -> Ris
 
   if not is_at_risk(site, vendor.fixes, day, filter) { return none }
   upgrade = try (try site.status_on(day)).next_upgrade()
-  line = upgrade.to.line
   Risk {
     site: site.site,
     upgrade,
     lost: vendor.fixes.filter(fix => filter.admits_fix(fix) and site.would_lose(fix, upgrade)),
     recommended: earliest_safe(vendor.releases, vendor.fixes, site, upgrade.from, day),
-    move_to: earliest_safe(vendor.releases, vendor.fixes, site, upgrade.from, day, within: line),
+    move_to: move_for(vendor, site, upgrade, day),
   }
 }
 
