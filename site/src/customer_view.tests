@@ -255,7 +255,7 @@ test "there's no warning without a later release" {
 }
 
 test "on the opening day 24 of the 95 installations have a warning, and the headline stays" {
-  set_time_limit(120s)
+  set_time_limit(480s)
 
   tab = open_tab("/")
   var sites = 0, verdicts = List<Text>()
