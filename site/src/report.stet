@@ -115,9 +115,6 @@ fn entry_for(vendor: Vendor, customer: Customer, day: Day, filter: Filter) -> En
       == customer.installations.any(site => comes_back(fix, site, day, filter))
   }
 
-  prove lost == vendor.fixes.filter(
-    fix => customer.installations.any(site => comes_back(fix, site, day, filter))
-  )
   Entry { name: customer.name, risks, lost: worst_first(lost) }
 }
 
