@@ -42,11 +42,12 @@ pub fn earliest_safe(
     }
   }
 
+  // Judging a release is the slow part, so the search stops at the first that's safe.
   releases
     .filter(it => within is none or within == it.version.line)
     .filter(it => running < it.version and it.is_out(day))
-    .filter(it => site.is_safe_on(fixes, Upgrade { from: running, to: it.version }))
-    .min_by(it => it.version)
+    .sorted_by(it => it.version)
+    .first_where(it => site.is_safe_on(fixes, Upgrade { from: running, to: it.version }))
 }
 
 // Rule 2 in full, for the claims of each function that hands a recommendation to the page.
