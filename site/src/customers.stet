@@ -56,7 +56,8 @@ pub fn Installation.relied_on(self, fixes: [Fix], running: Version) -> List<Fix>
 }
 
 pub fn Installation.would_lose(self, fix: Fix, upgrade: Upgrade) -> Bool {
-  @modules.has(fix.module) and fix.is_lost_on(upgrade)
+  // Comparing names is slow, so the module comes last.
+  fix.is_lost_on(upgrade) and @modules.has(fix.module)
 }
 
 pub fn Installation.is_safe_on(self, fixes: [Fix], upgrade: Upgrade) -> Bool {

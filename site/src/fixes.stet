@@ -42,7 +42,7 @@ pub fn Fix.is_lost_on(self, upgrade: Upgrade) -> Bool {
     @faulty_lines.has(upgrade.to.line) and not @has_repair(upgrade.to)
   }
 
-  @has_repair(upgrade.from) and @has_bug(upgrade.to) and not @has_repair(upgrade.to)
+  not @has_repair(upgrade.to) and @has_repair(upgrade.from) and @has_bug(upgrade.to)
 }
 
 // Nobody is warned off a later patch of the line that they're already on.
