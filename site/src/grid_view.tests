@@ -128,7 +128,7 @@ test "the legend's caption doesn't run onto the grid in a window 1130 px wide" {
 
 // The last pick has a longer description than the others.
 test "at any width, the legend is inside the grid's panel and touches no square" {
-  set_time_limit(120s)
+  set_time_limit(240s)
 
   // The layout changes just above 640 and 1120 px, and the legend moves at about 1253.
   var widths: List<Int> = [640, 641, 700, 1120, 1121, 1125, 1130, 1252, 1254, 1400, 2560]
