@@ -12,7 +12,9 @@
 - Ten shapes of 60 releases, 300 fixes and 1,000 sites, with up to 156,000 rows. All met README.md's
   times. Then 100 to 510 releases.
 
-I found no affected customer left out or counted twice, and no wrong release chosen.
+I found no affected customer left out or counted twice, and no wrong release chosen, but for one name
+that no vendor would use. A module called `0m,'=1` lost its `'` in one file and not the other, which
+hid a loss. The notice named it, and I left such names out of the 70 sets.
 
 ### Bugs, worst first
 
