@@ -62,3 +62,70 @@ These are gaps that README.md names, or that look deliberate. I tried each.
   counts in the introduction give it away.
 - **A patch number above 65535 is refused** as "2.10.70000 isn't a release such as 8.1.3". Neither the
   message nor README.md gives that limit.
+
+## 2027-01-09, a second look, at 5e42d4b
+
+The code hasn't changed since the review above, so I didn't try its bugs and gaps again.
+
+**Tried,** on the built page in headless Chromium:
+
+- 300 random steps among the filters, the date, Play, the sheets, Back and Forward. After each, the page
+  matched a fresh load of its address. Also typed dates, double clicks, and 24 odd names in the address.
+- Extra columns beside stray separators and quotes, old Mac line ends, two files joined, dropped files
+  and folders, one release, 36 monthly versions, long names, and names that nearly match.
+- Scrolling through a sheet of 300 sites and a list of 500 mistakes. None was left out.
+- Far and unknown time zones, three languages, blocked storage, a hidden tab, two tabs opening at once, and
+  going Back to the page after another tab had erased the records.
+- 60 releases with 3,000 fixes, 300 modules, 26 years or 30,000 customers. No step took over 8 s.
+
+### Bugs, worst first
+
+Both use the small records' releases and fixes, on Jan 9, 2027. In both, the files open with no notice,
+and a customer who'd lose a fix is left out.
+
+1. **A row with too many cells opens if its last is blank, and an unsafe plan is called safe.**
+   - *Input:* these installations, where Acme's modules have a comma for a semicolon.
+
+         customer,site,since,running,planned,modules,notes
+         Acme,Depot,2026-03-05,2.9.2,2.10.1,Cold Chain, Routing,
+         Birch,Main,2026-02-15,2.9.1,,Cold Chain;Routing,
+
+   - *Right:* refused. Row 2 has eight cells under seven headings, and README.md lists a row "with more
+     cells than headings" as a mistake. It is refused if its note isn't blank. Acme uses Routing, so its
+     plan loses FIX-12.
+   - *Seen:* Routing is dropped. The headline says 0 of 2, and Acme's sheet recommends 2.10.1 and says
+     "Their planned upgrade to 2.10.1 is safe."
+   - It's the same for an unquoted `Cold Chain;Routing` in a file with semicolons between its cells. It's
+     also the same for a fix: give the small records' fixes a last, empty `notes` column, and write
+     FIX-12's repairs as `2.10.2, 2.9.2`. Depot leaves the table, and its plan "is safe".
+   - files.tests has a row with extra blank cells that opens, so that much looks deliberate.
+2. **Two customers whose names differ by ß and ss become one.**
+   - *Input:* these installations.
+
+         customer,site,modules,since,running,planned
+         Weiß GmbH,Main,Cold Chain;Routing,2026-03-05,2.9.2,2.10.0
+         Weiss GmbH,Main,Cold Chain;Routing,2026-04-05,2.10.1,
+
+   - *Right:* 1 of 2 customers, with Weiß GmbH losing the critical FIX-11 and FIX-12, as it does if the
+     other is called Weis GmbH. Weiß and Weiss are different surnames. README.md joins names that differ
+     in case, spaces or how an accent is typed, and says "Any other spelling is another one."
+   - *Seen:* 0 of 1. Weiß GmbH's sheet says that it runs 2.10.1, "the newest release". "Download these
+     records" has both rows under Weiß GmbH, so Weiss GmbH is gone.
+   - It's rare. WEISS is the capital form of both, so the owner may prefer a notice to telling them apart.
+
+### For the owner to decide
+
+- **A filtered CSV doesn't say that it's filtered.** It has the same name and headings as the whole list.
+  In the sample under Low, Bramble Hotels' "Fixes lost" is FIX-2288 alone, without the critical FIX-2231,
+  and 25 affected customers are missing. Whoever is sent the file can't tell.
+- **Ditto marks in an extra column swallow rows.** If two rows running have a lone `"` under `notes`, the
+  second is read as part of the first one's note. An affected customer vanished so, with no notice. It's
+  valid CSV, though README.md calls a misplaced quote a mistake.
+- **Names that look the same can be two customers,** with no notice like the one for modules. With a
+  no-break space in an older row's "Acme Ltd", Acme counts as two, and stays listed for an old plan.
+- **A customer's name can leave the browser,** as README.md admits, while the page says of the files
+  "They never leave this browser." Reloading a sheet sent `?module=routing&customer=Acme+Haulage` to the host.
+- **The finder doesn't put an exact name first.** With Northern Acme before Acme in the file, typing Acme
+  and Enter opens Northern Acme's sheet.
+- **The browser's Find misses most of a long sheet.** Of 40 sites, six are drawn until it's scrolled, and
+  the page has no search for a site.
