@@ -2,7 +2,7 @@ import csv
 import ./calendar { day_of }
 import ./files { Kind }
 import ./helpers { status }
-import ./small { changed, small_files, text_of, with_four_mistakes }
+import ./small { changed, small_files, small_with, text_of, with_four_mistakes }
 import ./writing { file_of }
 
 fn mistakes_in(files: [Source]) -> List<Text> {
@@ -122,6 +122,39 @@ test "a mistake in an installation is blamed on its own row alone" {
   )
   expect mistakes_with("Main,Routing,2026-02-15,2.9.1,2.10.1", wrong)
     == ["installations.csv, row 6: {said}"]
+}
+
+// Adds blank cells to each row, under the headings that are given.
+fn with_columns(file: Source, headings: [Str]) -> Source {
+  lines = text_of(file).lines()
+  rows = lines[1..].map(it => "\n{it}{",".repeat(headings.size)}").join("")
+  Source { ..file, text: "{lines[0]}{headings.map(it => ",{it}").join("")}{rows}" }
+}
+
+test "a comma among a fix's repairs is refused, though the cell that it pushes out is blank" {
+  var files = small_files()
+  files[1] = with_columns(files[1], ["notes"])
+  expect mistakes_in(files) == []
+  expect mistakes_in(changed(files, "2.9.2 2.10.2", "2.10.2, 2.9.2"))
+    == ["fixes.csv, row 3: It has too many cells. Put quotes around any that has a comma."]
+}
+
+test "so is a semicolon among a site's modules, where semicolons separate the cells" {
+  installations = """
+    customer;site;since;running;planned;modules;notes
+    Acme;Depot;2026-03-05;2.9.2;2.10.1;Cold Chain;Routing;
+    Birch;Main;2026-02-15;2.9.1;;"Cold Chain;Routing";
+    """
+  expect mistakes_in(small_with(installations)) == [
+    "installations.csv, row 2: It has too many cells. Put quotes around any that has a semicolon.",
+  ]
+}
+
+test "blank headings count as headings, and an empty row may be of any length" {
+  var files = small_files()
+  files[0] = with_columns(files[0], ["", ""])
+  files[0].text = text_of(files[0]) + each("", "\n,,,,,,")
+  expect read_records(files) == read_records(small_files())
 }
 
 test "dates at the edges of what's allowed are read" {

@@ -2,7 +2,7 @@ import csv
 import test_tabs { BrowserTab, css, open_tab, role, wait }
 import ./files { Source }
 import ./sample
-import ./small { changed, files_of, small_files, text_of, with_four_mistakes }
+import ./small { changed, files_of, small_files, small_with, text_of, with_four_mistakes }
 import ./targets { choice, give_files, headline, square }
 
 with test_tabs
@@ -152,6 +152,26 @@ test "files with an early plan are refused, and open once it starts on the relea
   expect tab.texts(headline()) == ["34 of 60 customers"]
   give_files(tab, changed(small_files(), "2025-11-10,2.9.0,", "2025-12-01,2.9.0,2.10.0"))
   expect tab.count(css("#mistakes")) == 0 and tab.texts(headline()) == ["1 of 3 customers"]
+}
+
+const with_a_stray_comma = """
+  customer,site,since,running,planned,modules,notes
+  Acme,Depot,2026-03-05,2.9.2,2.10.1,Cold Chain, Routing,
+  Birch,Main,2026-02-15,2.9.1,,Cold Chain;Routing,
+  """
+
+test "a stray comma before a blank last cell is refused, and the loss shows once it's mended" {
+  tab = open_tab("/")
+  give_files(tab, small_with(with_a_stray_comma))
+  expect tab.texts(css("#mistakes li")) == [
+    "installations.csv, row 2: It has too many cells. Put quotes around any that has a comma.",
+  ]
+  expect tab.texts(headline()) == ["34 of 60 customers"]
+
+  give_files(tab, small_with(with_a_stray_comma.replace("Chain, Routing", "Chain; Routing")))
+  expect tab.texts(headline()) == ["1 of 2 customers"]
+  tab.click("Acme")
+  expect tab.texts(css(".losses small")) == ["FIX-12 · High · Routing · Not yet repaired in 2.10"]
 }
 
 test "the button opens a file, and one that isn't UTF-8 is refused by name" {

@@ -53,3 +53,8 @@ pub fn with_four_mistakes() -> List<Source> {
   files = changed(files, "2026-01-15,2.9.1,2.10.0", "2026-01-15,2.9.1,2.10.1")
   changed(files, "2.9.1,2.9.2", "2.9.1,2.9.2\nbirch grocers,MAIN,Routing,2026-02-15,2.9.1,")
 }
+
+// The small records, with other rows of installations.
+pub fn small_with(installations: Str) -> List<Source> {
+  files_of(releases_text, fixes_text, installations)
+}
