@@ -142,6 +142,9 @@ fn plain_cell(cell: Str) -> Text {
 
 // A row of the wrong length may have lost a plan, or had a title split at a comma.
 fn by_column(row: RawRow, positions: Map<Text, Size>, width: Size) -> Row {
+  // No cell is ever dropped without a word, whatever is in it.
+  claim if row.cells is :split(cells) and cells.size > width { not result.faults.is_empty() }
+
   fault = match row.cells {
     :unreadable(why) => "It can't be read, because {why}."
     :split(cells) if positions.any((_, position) => position >= cells.size) =>

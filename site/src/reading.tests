@@ -157,6 +157,34 @@ test "blank headings count as headings, and an empty row may be of any length" {
   expect read_records(files) == read_records(small_files())
 }
 
+test "one separator too many is a mistake in its row, wherever it is and whatever follows it" (
+  file: u8,
+  row: u8,
+  at: u8,
+  blank_columns: u8,
+) {
+  separator = each(Text(","), ";")
+  var files = small_files()
+  source = with_columns(files[file % 3], ["notes", "", "owner"][..blank_columns % 4])
+  var rows = csv.rows(text_of(source), ',')
+  number = 2 + Int(row) % (rows.size - 1)
+  for has_stray in [false, true] {
+    if has_stray {
+      edit cells = rows[number - 1]
+      column = Int(at) % cells.size
+      (before, after) = cells[column].cut(' ')
+      parts = [Text(before), Text(after else "")]
+      cells = cells[..column] + parts + cells[column + 1..]
+    }
+
+    text = rows.map(cells => cells.map(it => "\"{it}\"").join(separator)).join("\n")
+    files[file % 3].text = text
+    said = mistakes_in(files)
+    expect said.size == if has_stray { 1 } else { 0 }
+    expect said.all(it => it.starts_with("{source.name}, row {number}: It has too many cells."))
+  }
+}
+
 test "dates at the edges of what's allowed are read" {
   (right, edge) = each(
     ("2025-11-03", "2000-01-01"),
