@@ -80,14 +80,14 @@ fn add_file(edit files: Map<Kind, RecordFile>, source: Source) -> List<Text> {
   }
 
   if grid.rows.is_empty() { faults.push("It has no rows.") }
-  rows = grid.rows.map(it => by_column(it, positions, grid.headings.size))
+  rows = grid.rows.map(it => by_column(it, positions, grid.headings.size, grid.separator))
   files[grid.kind] = RecordFile { name: source.name, rows }
   faults
 }
 
 type Cells = split(List<Text>) | unreadable(why: Text)
 data RawRow { number: Size, cells: Cells }
-data Grid { kind: Kind, headings: List<Text>, rows: List<RawRow> }
+data Grid { kind: Kind, separator: csv.Separator, headings: List<Text>, rows: List<RawRow> }
 
 // Returns none unless the first row has some of a kind's headings.
 fn read_grid(text: Str, separator: csv.Separator) -> Grid? {
@@ -102,7 +102,7 @@ fn read_grid(text: Str, separator: csv.Separator) -> Grid? {
   })
 
   if not kind.columns().any(it => headings.has(it)) { return none }
-  Grid { kind, headings, rows: rows[1..] }
+  Grid { kind, separator, headings, rows: rows[1..] }
 }
 
 // Returns the rows that aren't empty. A reader stops at a misplaced quote, so a new one takes over
@@ -140,17 +140,18 @@ fn plain_cell(cell: Str) -> Text {
   if written == [[trimmed]] { unicode.trim(unmarked) } else { trimmed }
 }
 
-// A row of the wrong length may have lost a plan, or had a title split at a comma.
-fn by_column(row: RawRow, positions: Map<Text, Size>, width: Size) -> Row {
+// A row of the wrong length may have lost a plan, or had a title or a list split at a comma.
+fn by_column(row: RawRow, positions: Map<Text, Size>, width: Size, separator: csv.Separator) -> Row {
   // No cell is ever dropped without a word, whatever is in it.
   claim if row.cells is :split(cells) and cells.size > width { not result.faults.is_empty() }
 
+  separator_name = if separator == ';' { "semicolon" } else { "comma" }
   fault = match row.cells {
     :unreadable(why) => "It can't be read, because {why}."
     :split(cells) if positions.any((_, position) => position >= cells.size) =>
       "It has too few cells."
-    :split(cells) if cells.size > width and cells[width..].any(it => not it.is_empty()) =>
-      "It has too many cells. Put quotes around any that has a comma."
+    :split(cells) if cells.size > width =>
+      "It has too many cells. Put quotes around any that has a {separator_name}."
     :split(cells) => return Row {
       number: row.number,
       cells: Map.of(positions.keys(), it => (it, cells[positions[it]])),

@@ -28,7 +28,7 @@ test "columns come in any order, and extra ones, empty rows and spaces are ignor
     "\u{feff}\r\n\r\n\"version\",published,,\r\n1.0.0,2026-01-01,,\r\n,,,\r\n",
     "\n\nversion;published\n1.0.0;2026-01-01",
     "\n\nversion,published,notes,notes\n1.0.0,2026-01-01",
-    "\n\nid,title,module,version,published\n7,First,Tax,1.0.0,2026-01-01,,",
+    "\n\nid,title,module,version,published\n7,First,Tax,1.0.0,2026-01-01",
   )
   expect rows_of(text) == ["4 1.0.0|2026-01-01"]
 }
@@ -47,6 +47,11 @@ test "a row that can't be split is a fault, and the rows after it are still read
     "8 It can't be read, because a quote isn't closed.",
     "9 o|p",
   ]
+}
+
+test "extra cells are a fault even if they're blank" {
+  expect rows_of("id,title,module,version,published\n7,First,Tax,1.0.0,2026-01-01,,")
+    == ["2 It has too many cells. Put quotes around any that has a comma."]
 }
 
 test "a missing or doubled file is a mistake" {
