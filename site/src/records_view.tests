@@ -163,9 +163,8 @@ const with_a_stray_comma = """
 test "a stray comma before a blank last cell is refused, and the loss shows once it's mended" {
   tab = open_tab("/")
   give_files(tab, small_with(with_a_stray_comma))
-  expect tab.texts(css("#mistakes li")) == [
-    "installations.csv, row 2: It has too many cells. Put quotes around any that has a comma.",
-  ]
+  expect tab.texts(css("#mistakes li"))
+    == ["installations.csv, row 2: It has too many cells. Put quotes around any that has a comma."]
   expect tab.texts(headline()) == ["34 of 60 customers"]
 
   give_files(tab, small_with(with_a_stray_comma.replace("Chain, Routing", "Chain; Routing")))
@@ -290,4 +289,48 @@ test "opened records come back the same, with a name that looks like a formula" 
   open_sheet(tab, "Birch")
   expect tab.texts(css("#customer-name")) == [`=Birch, "the" Grocers`]
   expect tab.screen() == before
+}
+
+const two_surnames = """
+  customer,site,modules,since,running,planned
+  Weiß GmbH,Main,Cold Chain;Routing,2026-03-05,2.9.2,2.10.0
+  Weiss GmbH,Main,Cold Chain;Routing,2026-04-05,2.10.1,
+  """
+
+test "Weiß and Weiss are two customers, on the page, in a download and after a reload" {
+  tab = open_tab("/")
+  give_files(tab, small_with(two_surnames))
+  if each(true, false) { tab.reload() }
+  expect tab.texts(headline()) == ["1 of 2 customers"]
+  tab.click("Download CSV")
+  expect tab.downloads()[0].text().contains("Weiß GmbH,Main,2.9.2,2.10.0,FIX-11 FIX-12,")
+  saved = csv.rows(text_of(download_records(tab)[2]), ',')
+  expect saved[1..].map(it => it[0]) == ["Weiß GmbH", "Weiss GmbH"]
+}
+
+test "the finder opens the surname that's typed, whichever comes first in the file" {
+  (typed, name) = each(("weiß", "Weiß GmbH"), ("Weiss", "Weiss GmbH"), ("WEISS GMBH", "Weiss GmbH"))
+  lines = two_surnames.lines()
+  tab = open_tab("/")
+  give_files(tab, small_with(each([0, 1, 2], [0, 2, 1]).map(it => Text(lines[it])).join("\n")))
+  open_sheet(tab, typed)
+  expect tab.texts(css("#customer-name")) == [name]
+}
+
+test "Maße and Masse are two modules, each with a button and an address" {
+  tab = open_tab("/")
+  give_files(tab, changed(changed(small_files(), ",Routing,A", ",Maße,A"), ",routing,", ",Masse,"))
+  expect tab.count(css("[aria-label=Module] button")) == 3
+  for module in ["Maße", "Masse"] {
+    tab.click(choice(module))
+    tab.reload()
+    expect tab.texts(css(".picked")) == [module]
+  }
+}
+
+test "an address that was shared with ss for a module's ß still picks that module" {
+  tab = open_tab("/")
+  give_files(tab, changed(small_files(), ",Routing,A", ",Straße,A"))
+  tab.visit("/?module=strasse")
+  expect tab.texts(css(".picked")) == ["Straße"]
 }
