@@ -5,5 +5,7 @@ limits site
   may connect to self
   // A vendor's records are never sent anywhere.
   nobody may use Http, Network, Dom.load, Dom.link
+  // It takes ß for ss, which joins different names. site/src/names.stet has the page's own key.
+  nobody may use unicode.name_key
 
 ui site/

@@ -2,7 +2,7 @@ import csv
 import ./calendar { day_of }
 import ./files { Kind }
 import ./helpers { status }
-import ./small { changed, small_files, small_with, text_of, with_four_mistakes }
+import ./small { changed, files_of, small_files, small_with, text_of, with_four_mistakes }
 import ./writing { file_of }
 
 fn mistakes_in(files: [Source]) -> List<Text> {
@@ -45,6 +45,60 @@ test "customers, sites and modules keep their first spelling, with the fixes rea
       "Birch Grocers, Main: Routing",
       "Cove Fisheries, Main: Cold Chain+Invoicing",
     ]
+}
+
+// A part of a name as two rows write it, and whether README.md calls those the same spelling.
+table Part  | first: Str | second: Str | is_same: Bool {
+  capital   | "s"        | "S"         | true
+  sharp     | "ß"        | "ß"         | true
+  big_sharp | "ß"        | "ẞ"         | true
+  doubled   | "ss"       | "SS"        | true
+  space     | " "        | " "         | true
+  typed     | "é"        | "E\u{301}"  | true
+  sigma     | "ς"        | "Σ"         | true
+  ligature  | "ﬁ"        | "FI"        | true
+  armenian  | "և"        | "ԵՒ"        | true
+  spelled   | "ß"        | "ss"        | false
+  shouted   | "ß"        | "SS"        | false
+  moved     | "ßss"      | "ssß"       | false
+  joined    | "ß g"      | "ßg"        | false
+  accent    | "é"        | "e"         | false
+}
+
+test "two names are one just when they differ in case, the spaces around them or a typed accent" (
+  parts: List<Part>,
+) {
+  // Each pair of neighbors is tried, since a long name nearly always has a part that differs.
+  for at in 0..min(parts.size, 8) {
+    pair = parts[at..min(at + 2, parts.size)]
+    first = "W{pair.map(it => Text(it.first)).join("-")}n"
+    second = " w{pair.map(it => Text(it.second)).join("-")}N\u{a0}"
+    vendor = read_records(
+      files_of(
+        "version,published\n1.0.0,2026-01-01",
+        "{Kind.fixes.headings}\n1,low,{first},Bug,1.0,\n2,low,{second},Bug,1.0,",
+        [
+          Text(Kind.installations.headings),
+          "Acme,{first},Tax,2026-01-01,1.0.0,",
+          "Acme,{second},Tax,2026-01-02,1.0.0,",
+          "{first},Main,{first},2026-01-01,1.0.0,",
+          "{second},Shop,{second},2026-01-01,1.0.0,",
+        ].join("\n"),
+      )
+    )
+
+    names = if pair.all(it => it.is_same) {
+      [first].list()
+    } else {
+      [first, Text(unicode.trim(second))]
+    }
+
+    expect vendor.customers[1..].map(it => it.name) == names
+    expect vendor.customers[0].installations.map(it => it.site) == names
+    expect Set.of(vendor.fixes.map(it => it.module)).keys() == names
+    used = vendor.customers[1..].flat_map(it => it.installations).flat_map(it => it.modules)
+    expect used == vendor.fixes.map(it => it.module)
+  }
 }
 
 test "four mistakes are listed as just four" {
