@@ -1,13 +1,13 @@
 // All that a person has chosen. It lives in the page's address, so that a link or a reload shows
 // the same thing, and Back undoes a choice.
 import time
-import unicode
 import url
 import web
 import ./calendar { date_of }
 import ./dataset { Dataset, Span }
 import ./filter { Filter }
 import ./fixes { Module, Severity }
+import ./names { name_key }
 import ./records { Vendor }
 import ./releases { Day, Version }
 
@@ -34,15 +34,21 @@ fn read_filter(query: Map<Text, Text>, dataset: Dataset) -> Filter {
     from: read_version(query.get("from") else "", vendor),
     to: read_version(query.get("to") else "", vendor),
     severity: Severity.from_name(query.get("severity") else ""),
-    module: dataset.modules.first_where(it => query.get("module") == word_for(it, dataset)),
+    module: read_module(query.get("module") else "", dataset),
     fix_id: vendor.fixes.first_where(fix => query.get("fix") == "{fix.id}")?.id,
   }
+}
+
+// Addresses used to have ss for ß, and may have been shared so.
+fn read_module(word: Str, dataset: Dataset) -> Module? {
+  dataset.modules.first_where(it => word_for(it, dataset) == word)
+    else dataset.modules.first_where(it => word_for(it, dataset).replace("ß", "ss") == word)
 }
 
 // What an address calls a module. The sample's Sign-in has always been "sign_in", but a vendor's
 // own modules could differ in just that.
 fn word_for(module: Module, dataset: Dataset) -> Text {
-  word = unicode.name_key(module)
+  word = name_key(module)
   if dataset.is_sample { word.replace("-", "_") } else { word }
 }
 

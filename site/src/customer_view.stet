@@ -8,6 +8,7 @@ import ./calendar { full_date }
 import ./customers { Customer, Installation }
 import ./filter { Filter }
 import ./installation_view { InstallationAdvice }
+import ./names { name_key }
 import ./shown
 import ./state
 
@@ -59,10 +60,16 @@ view Site(site: Installation) {
   </section>
 }
 
+// The search takes ß for ss, and Enter opens its first name, so those spelled as typed come first.
+fn names_like(typed: Str) -> List<Text> {
+  found = shown.vendor.customers.map(it => it.name).filter(it => text_search.contains(it, typed))
+  spelling = name_key(typed)
+  found.sorted_by(it => not name_key(it).contains(spelling))
+}
+
 pub view CustomerFinder() {
   var typed = ""
-  live names =
-    shown.vendor.customers.map(it => it.name).filter(name => text_search.contains(name, @typed))
+  live names = names_like(@typed)
 
   <combobox.Combobox
     aria-label="Find any customer"

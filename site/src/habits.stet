@@ -2,9 +2,9 @@
 // made up here, and then read as anyone's are.
 import csv
 import time
-import unicode
 import ./customers { Customer, Installation, Status }
 import ./files { Mistake, Source }
+import ./names { name_key }
 import ./reading { read_records }
 import ./records { Vendor }
 import ./releases { Day, Line, Release, Version, lines_of }
@@ -33,7 +33,7 @@ pub fn read_vendor(releases_file: Str, fixes_file: Str, habits_file: Str) -> Ven
   rows = csv.decode<InstallationRow>(habits_file, ',')
   var sites = Set<(Text, Text)>()
   for row in rows {
-    if not sites.add((unicode.name_key(row.customer), unicode.name_key(row.site))) {
+    if not sites.add((name_key(row.customer), name_key(row.site))) {
       refuse("{row.site} comes twice in the sites of {row.customer}")
     }
   }

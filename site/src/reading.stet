@@ -8,6 +8,7 @@ import ./calendar { date_of }
 import ./customers { Customer, Installation, Status }
 import ./files { Mistake, RecordFile, Row, Source, tell_apart }
 import ./fixes { Fix, Module, Severity }
+import ./names { name_key }
 import ./records { Vendor }
 import ./releases { Day, Line, Release, Version }
 
@@ -160,8 +161,8 @@ fn read_customers(
     status = read_status(edit row, since, catalog)
 
     (some(name), some(site_name)) = names else continue
-    edit account = accounts.get_or_insert(unicode.name_key(name), Account { name })
-    edit site = account.sites.get_or_insert(unicode.name_key(site_name), Site { name: site_name })
+    edit account = accounts.get_or_insert(name_key(name), Account { name })
+    edit site = account.sites.get_or_insert(name_key(site_name), Site { name: site_name })
     if since is some(day) { site.note_date(edit row, day) }
     if modules is some(listed) { site.note_modules(edit row, listed) }
     if status is some(known) { site.statuses.push(known) }
@@ -265,9 +266,7 @@ fn read_day(edit row: Row, column: Str) -> Day? {
 // The first spelling of each module, by the key of its name.
 data Spellings { first: Map<Text, Module> = Map() }
 
-fn Spellings.first_of(edit self, name: Str) -> Module {
-  @first.get_or_insert(unicode.name_key(name), name)
-}
+fn Spellings.first_of(edit self, name: Str) -> Module { @first.get_or_insert(name_key(name), name) }
 
 fn note_repeats(edit row: Row, names: [Text], column: Str) {
   var seen = Set<Text>()

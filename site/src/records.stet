@@ -24,7 +24,7 @@ pub fn has_distinct_names(customers: [Customer]) -> Bool {
   true
 }
 
-// `unicode.name_key` would match accents too, but a constant's `where` can't call it.
+// `name_key` would match accents too, but a constant's `where` can't call it.
 fn plain_name(name: Str) -> Text { unicode.lower(unicode.trim(name)) }
 
 // Each installation runs a published release, and any plan of its is for a newer, published one.
