@@ -3,7 +3,7 @@ import test_tabs { BrowserTab, css, open_tab, role, wait }
 import ./files { Source }
 import ./sample
 import ./small { changed, files_of, small_files, small_with, text_of, with_four_mistakes }
-import ./targets { choice, give_files, headline, square }
+import ./targets { choice, download_records, give_files, headline, square }
 
 with test_tabs
 
@@ -239,12 +239,6 @@ test "a misspelled module hides a loss, so a notice names it" {
   ]
   give_files(tab, changed(small_files(), "; Invoicing", ""))
   expect tab.count(css("#unmatched")) == 0
-}
-
-fn download_records(tab: BrowserTab) -> List<Source> {
-  before = tab.downloads().size
-  tab.click("Download these records")
-  tab.downloads()[before..].map(it => Source { name: it.name, text: it.text() })
 }
 
 test "the sample's records, downloaded and opened, give the sample's answers" {

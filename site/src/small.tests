@@ -47,6 +47,16 @@ pub fn changed(files: [Source], right: Str, wrong: Str) -> List<Source> {
   files.map(it => Source { ..it, text: text_of(it).replace(right, wrong) })
 }
 
+// Replaces each short text with its long one, in all three files.
+pub fn renamed(files: [Source], pairs: [(Str, Str)]) -> List<Source> {
+  files.map(file => {
+    var text = text_of(file)
+    for (short, long) in pairs { text = text.replace(short, long) }
+
+    Source { ..file, text }
+  })
+}
+
 pub fn with_four_mistakes() -> List<Source> {
   var files = changed(small_files(), "2027-04-06", "2027-04-06\n2.10.3,2026-01-01")
   files = changed(files, "12,high", "12,urgent")

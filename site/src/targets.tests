@@ -15,6 +15,12 @@ pub fn give_files(tab: BrowserTab, files: [Source]) {
   tab.drop_files(css("#records-zone"), files.map(it => it.name[..]))
 }
 
+pub fn download_records(tab: BrowserTab) -> List<Source> {
+  before = tab.downloads().size
+  tab.click("Download these records")
+  tab.downloads()[before..].map(it => Source { name: it.name, text: it.text() })
+}
+
 // Boxes that are less than a pixel apart look as if they touch.
 pub fn touches(a: BoundingBox, b: BoundingBox) -> Bool {
   grown = BoundingBox { x: a.x - 1.0, y: a.y - 1.0, width: a.width + 2.0, height: a.height + 2.0 }
