@@ -1,6 +1,8 @@
 // Releases, versions and fixes are written as their own files write them.
+import random
 import test_tabs { BrowserTab, css, open_tab }
 import ./files { Source }
+import ./large { Shape, made_up }
 import ./small { changed, renamed, small_files, text_of }
 import ./targets { download_records, give_files, square }
 
@@ -80,4 +82,107 @@ test "a mistake spells a release as the releases file does, and two spellings ar
   tab = open_tab("/")
   give_files(tab, changed(with_zeros(), right, wrong))
   expect tab.texts(css("#mistakes li")) == [said]
+}
+
+const word_parts = ascii_set_where(c => c is '0'..='9' | 'A'..='Z' | 'a'..='z' | '.' | '-')
+
+// Changes each word, such as 2.9.1, .1 or FIX-7, without the period that may end its sentence.
+fn reworded(text: Str, change: fn(Str) -> Text) -> Text {
+  var out = List<u8>(), at = 0
+  while at < text.size {
+    end = text.bytes.skip(at, word_parts)
+    if end == at {
+      out.push(text[at])
+      at += 1
+      continue
+    }
+
+    word = text[at..end].strip_suffix(".") else text[at..end]
+    out.extend("{change(word)}{text[at + word.size..end]}")
+    at = end
+  }
+
+  out.utf8_lossy()
+}
+
+// Writes each release and version with zeros of its own, wherever it's named.
+fn padded(file: Source, seed: u64) -> Source {
+  var rng = random.new(seed)
+  text = reworded(text_of(file), word => {
+    if not word.starts_with("2.") { return word }
+    var parts = word.split('.').list().map(it => Text(it))
+    for i, edit part in parts {
+      // The grid shows a patch by itself, so its zeros go by its number.
+      zeros = if i == 2 { (part.to_int() else 0) + Int(seed % 3) } else { rng.below(3) }
+      part = "{"0".repeat(zeros % 3)}{part}"
+    }
+
+    parts.join(".")
+  })
+
+  Source { ..file, text }
+}
+
+// All that the page says and downloads, under each kind of pick and on each sheet.
+fn all_that_is_said(files: [Source]) -> List<Text> {
+  tab = open_tab("/")
+  give_files(tab, files)
+  var said = tab.texts(css(".lane .tick"))
+  for part in ["thead th:last-child", "tbody:first-of-type tr:first-child td:last-child"] {
+    said.push(tab.name_of(css("[role=grid] {part} button")))
+  }
+
+  tab.click("Download CSV")
+  said.push(tab.downloads()[0].text())
+  saved = download_records(tab).map(text_of)
+  said.extend([saved[0], saved[1].lines()[1..].map(it => "FIX-{it}").join("\n"), saved[2]])
+
+  first_fix = tab.attribute(css("[data-fix]:first-child"), "data-fix") else panic("there's a delay")
+  var queries: List<Text> = ["from=2.8.1", "to=2.9.1", "from=2.8.1&to=2.10.0", "fix={first_fix}"]
+  queries.push("to=2.10.2&date=2024-03-01")
+  for i in 0..4 { queries.push("customer=Customer+{i}") }
+
+  for query in queries {
+    tab.visit("/?{query}")
+    said.extend(tab.texts(css("main, dialog")))
+  }
+
+  tab.visit("/")
+  tab.click("Back to the sample")
+  tab.close()
+  said
+}
+
+fn square_in_corner() -> Text {
+  css("tbody:first-of-type tr:first-child td:last-child .square")
+}
+
+test "zeros change nothing but the spelling, which is always that of the releases and fixes" {
+  set_time_limit(240s)
+
+  seed = u64(each(1..=3))
+  plain = made_up(
+    Shape { lines: 3, patches: 3, fixes: 9, modules: 2, sites: 8, customers: 4 },
+    seed: seed,
+  )
+  var files = List.filled_by(3, i => padded(plain[i], seed + u64(i)))
+
+  var spellings = Map<Text, Text>()
+  for i, row in text_of(plain[0]).lines() {
+    (number, name) = (row.cut(',').0, text_of(files[0]).lines()[i].cut(',').0)
+    ((line, some(patch)), (line_name, some(patch_name))) =
+      (number.cut_last('.'), name.cut_last('.')) else continue
+    spellings[number] = name
+    spellings[".{patch}"] = ".{patch_name}"
+    if patch == "0" { spellings[line] = line_name }
+  }
+
+  for id in 1..=9 {
+    zeros = "0".repeat(id % 3)
+    files[1].text = text_of(files[1]).replace("\n{id},", "\n{zeros}{id},")
+    spellings["FIX-{id}"] = "FIX-{zeros}{id}"
+  }
+
+  expected = all_that_is_said(plain).map(text => reworded(text, it => spellings.get(it) else it))
+  for i, text in all_that_is_said(files) { expect text == expected[i] }
 }
