@@ -15,7 +15,7 @@ fn recommended(modules: List<Module>, running: Str, day: Day, within: Line? = no
   fixes = [fix(1, "1.0 2.0 3.0", "1.0.1 2.0.1 3.0.1", module: "Tax")]
   found =
     try earliest_safe(releases, fixes, installation(modules), version(running), day, within: within)
-  found.version.label()
+  found.name
 }
 
 test "nothing is recommended until a safe release is published" {

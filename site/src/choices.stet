@@ -7,6 +7,7 @@ import ./calendar { date_of }
 import ./dataset { Dataset, Span }
 import ./filter { Filter }
 import ./fixes { Module, Severity }
+import ./labels { Labels }
 import ./names { name_key }
 import ./records { Vendor }
 import ./releases { Day, Version }
@@ -35,7 +36,7 @@ fn read_filter(query: Map<Text, Text>, dataset: Dataset) -> Filter {
     to: read_version(query.get("to") else "", vendor),
     severity: Severity.from_name(query.get("severity") else ""),
     module: read_module(query.get("module") else "", dataset),
-    fix_id: vendor.fixes.first_where(fix => query.get("fix") == "{fix.id}")?.id,
+    fix_id: vendor.fixes.first_where(fix => query.get("fix")?.to_int() == fix.id)?.id,
   }
 }
 
@@ -53,20 +54,24 @@ fn word_for(module: Module, dataset: Dataset) -> Text {
 }
 
 fn read_version(text: Str, vendor: Vendor) -> Version? {
-  vendor.releases.first_where(it => it.version.label() == text)?.version
+  vendor.releases.first_where(it => Version.parse(text) == it.version)?.version
 }
 
 pub fn Choices.address(self, dataset: Dataset) -> Href {
+  labels = Labels.of(dataset.vendor.releases)
   var query = ""
   if @day != dataset.span.opening { url.add_param(edit query, "date", "{date_of(@day)}") }
-  if @filter.from is some(from) { url.add_param(edit query, "from", from.label()) }
-  if @filter.to is some(to) { url.add_param(edit query, "to", to.label()) }
+  if @filter.from is some(from) { url.add_param(edit query, "from", labels.release(from)) }
+  if @filter.to is some(to) { url.add_param(edit query, "to", labels.release(to)) }
   if @filter.severity is some(severity) { url.add_param(edit query, "severity", severity.name) }
   if @filter.module is some(module) {
     url.add_param(edit query, "module", word_for(module, dataset))
   }
 
-  if @filter.fix_id is some(id) { url.add_param(edit query, "fix", "{id}") }
+  if @filter.picked_fix(dataset.vendor.fixes) is some(fix) {
+    url.add_param(edit query, "fix", fix.written_id)
+  }
+
   if @customer is some(name) { url.add_param(edit query, "customer", name) }
 
   path = if query.is_empty() { "/" } else { "/?{query}" }

@@ -93,13 +93,15 @@ pub view AffectedCustomers() {
 }
 
 fn download() {
-  Files.download(File([as_csv(@entries)], "affected-customers-{date_of(state.day)}.csv"))
+  Files.download(
+    File([as_csv(@entries, shown.labels)], "affected-customers-{date_of(state.day)}.csv")
+  )
 }
 
 fn why_nobody() -> Text {
   filter = state.filter
-  if filter.first_unpublished(shown.vendor.releases, state.day) is some(version) {
-    return "{version.label()} isn't published yet on this date."
+  if filter.first_unpublished(shown.vendor.releases, state.day) is some(release) {
+    return "{release.name} isn't published yet on this date."
   }
 
   if filter.is_empty() {
@@ -121,7 +123,7 @@ view EntryCell(entry: Entry, row: Row, field: Str) {
       {entry.name}
     </button>
     "upgrade" => for risk in entry.risks {
-      <div class="version">{risk.upgrade.label()}</div>
+      <div class="version">{shown.labels.upgrade(risk.upgrade)}</div>
     }
     "worst" => <span class="worst">
       <span class="pip severity-{row.worst.name}"></span>{row.worst.label}
@@ -134,7 +136,7 @@ view EntryCell(entry: Entry, row: Row, field: Str) {
 
 view Recommendation(answer: Release?) {
   if answer is some(release) {
-    <div class="version success">{release.version.label()}</div>
+    <div class="version success">{release.name}</div>
   } else {
     <div class="version muted">"None yet"</div>
   }

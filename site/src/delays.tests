@@ -47,7 +47,7 @@ fn waits(filter: Filter) -> List<Text> {
     fix(3, "1.0", "1.0.1"),
   ]
   rows = delays_on(Vendor { releases: calendar(), fixes, customers: [] }, 60, filter)
-  rows.flat_map(row => row.delays.map(it => "{row.fix.id} in {it.line.label()}"))
+  rows.flat_map(row => row.delays.map(it => "{row.fix.id} in {it.line.major}.{it.line.minor}"))
 }
 
 test "a filter keeps the delays behind the fixes that it picks" {

@@ -115,7 +115,7 @@ view DelayRow(row: FixDelays) {
 
 view Bar(delay: Delay) {
   <span class="wait" class.is-open={delay.is_open()} data-tip={describe(delay)}>
-    <span class="version">{delay.line.label()}</span>
+    <span class="version">{shown.labels.line(delay.line)}</span>
     <span class="track">
       <span class="bar" style.width="{delay.days * 100 / max(1, @longest_wait)}%"></span>
     </span>
@@ -126,7 +126,8 @@ view Bar(delay: Delay) {
 }
 
 fn describe(delay: Delay) -> Text {
-  start = "{delay.source.version.label()} had it on {shown.date_text(delay.source.published)}"
-  arrival = delay.arrival else return "{start}, and {delay.line.label()} is still waiting"
-  "{start}, and {arrival.version.label()} on {shown.date_text(arrival.published)}"
+  start = "{delay.source.name} had it on {shown.date_text(delay.source.published)}"
+  arrival =
+    delay.arrival else return "{start}, and {shown.labels.line(delay.line)} is still waiting"
+  "{start}, and {arrival.name} on {shown.date_text(arrival.published)}"
 }

@@ -141,7 +141,12 @@ fn plain_cell(cell: Str) -> Text {
 }
 
 // A row of the wrong length may have lost a plan, or had a title or a list split at a comma.
-fn by_column(row: RawRow, positions: Map<Text, Size>, width: Size, separator: csv.Separator) -> Row {
+fn by_column(
+  row: RawRow,
+  positions: Map<Text, Size>,
+  width: Size,
+  separator: csv.Separator,
+) -> Row {
   // No cell is ever dropped without a word, whatever is in it.
   claim if row.cells is :split(cells) and cells.size > width { not result.faults.is_empty() }
 

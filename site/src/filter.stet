@@ -17,10 +17,12 @@ pub fn Filter.picks_fixes(self) -> Bool { not Filter { ..self, from: none, to: n
 pub fn Filter.picks_upgrades(self) -> Bool { @from is not none or @to is not none }
 
 // A pick outlasts a change of date, so it can name a release that isn't out yet.
-pub fn Filter.first_unpublished(self, releases: [Release], day: Day) -> Version? {
+pub fn Filter.first_unpublished(self, releases: [Release], day: Day) -> Release? {
   picked = releases.filter(it => @from == it.version or @to == it.version)
-  picked.first_where(it => not it.is_out(day))?.version
+  picked.first_where(it => not it.is_out(day))
 }
+
+pub fn Filter.picked_fix(self, fixes: [Fix]) -> Fix? { fixes.first_where(it => @fix_id == it.id) }
 
 pub fn Filter.admits_upgrade(self, upgrade: Upgrade) -> Bool {
   (@from is none or @from == upgrade.from) and (@to is none or @to == upgrade.to)

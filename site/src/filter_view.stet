@@ -3,6 +3,7 @@ import icons { Icon }
 import ./affected { count_affected }
 import ./filter { Filter }
 import ./fixes { Severity }
+import ./releases { Upgrade }
 import ./shown
 import ./state { set_filter, toggled }
 
@@ -73,8 +74,8 @@ pub view ActiveFilters() {
     if filter.module is some(module) {
       <Chip label={module} without={Filter { ..filter, module: none }}/>
     }
-    if filter.fix_id is some(id) {
-      <Chip label="FIX-{id}" without={Filter { ..filter, fix_id: none }}/>
+    if filter.picked_fix(shown.vendor.fixes) is some(fix) {
+      <Chip label={fix.label()} without={Filter { ..filter, fix_id: none }}/>
     }
     if not filter.is_empty() {
       <button class="link" on.click={set_filter(Filter {})}>"Clear filters"</button>
@@ -84,9 +85,9 @@ pub view ActiveFilters() {
 
 fn picked_upgrades(filter: Filter) -> Text? {
   match (filter.from, filter.to) {
-    (some(from), some(to)) => "{from.label()} → {to.label()}"
-    (some(from), none) => "From {from.label()}"
-    (none, some(to)) => "To {to.label()}"
+    (some(from), some(to)) => shown.labels.upgrade(Upgrade { from, to })
+    (some(from), none) => "From {shown.labels.release(from)}"
+    (none, some(to)) => "To {shown.labels.release(to)}"
     (none, none) => none
   }
 }

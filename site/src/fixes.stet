@@ -13,9 +13,10 @@ pub table Severity | label: Str {
 pub type Module = Text
 
 // `faulty_lines` are those that were written with the bug. `repairs` has the first patch of each
-// line to carry the fix, and the line's later patches keep it.
+// line to carry the fix, and the line's later patches keep it. `written_id` has any leading zeros.
 pub data Fix {
   key id: Int,
+  written_id: Text,
   title: Text,
   severity: Severity,
   module: Module,
@@ -23,7 +24,7 @@ pub data Fix {
   repairs: List<Version>,
 }
 
-pub fn Fix.label(self) -> Text { "FIX-{@id}" }
+pub fn Fix.label(self) -> Text { "FIX-{@written_id}" }
 
 pub fn Fix.has_bug(self, version: Version) -> Bool { @faulty_lines.has(version.line) }
 

@@ -17,7 +17,7 @@ const most_releases = 500
 const most_rows_in_view = 23
 
 // A column has room for its heading, and for as many fixes as could be lost.
-live patch_digits = "{shown.vendor.releases.map(it => it.version.patch).max() else 0}".size
+live patch_digits = shown.vendor.releases.map(it => it.patch_label().size - 1).max() else 0
 live digits = max(max(2, @patch_digits), "{shown.vendor.fixes.size}".size)
 
 live cells = cells_on(shown.vendor, state.day, state.filter)
@@ -29,7 +29,9 @@ live stops = stops_among(@cells.keys())
 live cursor = if @stops.has(@last_focused) { @last_focused } else { @stops.first() else Pick {} }
 
 fn id_of(pick: Pick) -> HtmlName {
-  "pick-{pick.from?.label() else "any"}-{pick.to?.label() else "any"}"
+  from = pick.from.map(it => shown.labels.release(it)) else "any"
+  to = pick.to.map(it => shown.labels.release(it)) else "any"
+  "pick-{from}-{to}"
 }
 
 fn move_cursor(event: KeyEvent) {
@@ -88,7 +90,7 @@ view Grid() {
                 <tr>
                   if i == 0 {
                     <th class="line from" scope="rowgroup" rowspan={releases.size}>
-                      <span>"From {line.label()}"</span>
+                      <span>"From {shown.labels.line(line)}"</span>
                     </th>
                   }
                   <PatchHeading release={from} is_row={true}/>
@@ -114,7 +116,7 @@ view ColumnHeadings() {
           scope="colgroup"
           colspan={@columns.count(it => it.version.line == line)}
         >
-          <div><span>"To {line.label()}"</span></div>
+          <div><span>"To {shown.labels.line(line)}"</span></div>
         </th>
       }
     </tr>
@@ -126,7 +128,7 @@ view ColumnHeadings() {
 
 view PatchHeading(release: Release, is_row: Bool) {
   pick = if is_row { Pick { from: release.version } } else { Pick { to: release.version } }
-  label = "Upgrades {if is_row { "from" } else { "to" }} {release.version.label()}"
+  label = "Upgrades {if is_row { "from" } else { "to" }} {release.name}"
 
   <th
     class="patch"
@@ -135,7 +137,7 @@ view PatchHeading(release: Release, is_row: Bool) {
     class.starts-line={not is_row and starts_line(release)}
   >
     <PickButton pick={pick} label={label} disabled={not @stops.has(pick)}>
-      ".{release.version.patch}"
+      {release.patch_label()}
     </PickButton>
   </th>
 }
@@ -158,7 +160,7 @@ view Square(from: Release, to: Release) {
         class="square heat-{heat_of(cell.lost).name}"
         class.has-customers={cell.customers > 0}
         class.is-dimmed={not state.filter.admits_upgrade(upgrade)}
-        data-upgrade={upgrade.label()}
+        data-upgrade={shown.labels.upgrade(upgrade)}
       >
         if cell.lost > 0 { "{cell.lost}" }
       </PickButton>
@@ -185,7 +187,7 @@ view PickButton(pick: Pick, label: Str, children: view(), ...button) {
 }
 
 fn describe(upgrade: Upgrade, cell: Cell) -> Text {
-  loses = "{upgrade.label()} loses {cell.lost.with_noun("fix", "fixes")}"
+  loses = "{shown.labels.upgrade(upgrade)} loses {cell.lost.with_noun("fix", "fixes")}"
   if cell.customers == 0 { return loses }
   "{loses}, affecting {cell.customers.with_noun("customer", "customers")}"
 }

@@ -4,6 +4,7 @@ import csv
 import time
 import ./customers { Customer, Installation, Status }
 import ./files { Mistake, Source }
+import ./labels { Labels }
 import ./names { name_key }
 import ./reading { read_records }
 import ./records { Vendor }
@@ -38,10 +39,11 @@ pub fn read_vendor(releases_file: Str, fixes_file: Str, habits_file: Str) -> Ven
     }
   }
 
+  dated_rows = installations_file(rows.map(it => follow(it, releases)), Labels.of(releases))
   sources = [
     Source { name: "releases", text: releases_file },
     Source { name: "fixes", text: fixes_file },
-    Source { name: "dated rows", text: installations_file(rows.map(it => follow(it, releases))) },
+    Source { name: "dated rows", text: dated_rows },
   ]
   vendor = read_records(sources) catch refusal { fail refusal.mistakes[0] }
   for module in vendor.customers.flat_map(it => it.installations).flat_map(it => it.modules) {
@@ -53,7 +55,7 @@ pub fn read_vendor(releases_file: Str, fixes_file: Str, habits_file: Str) -> Ven
 
 fn read_release(row: ReleaseRow) -> Release {
   version = Version.parse(row.version) else refuse("{row.version} isn't a version")
-  Release { version, published: row.published.day_number() }
+  Release { version, name: row.version, published: row.published.day_number() }
 }
 
 fn follow(row: InstallationRow, releases: [Release]) -> Customer {
@@ -66,7 +68,8 @@ fn history_of(row: InstallationRow, releases: [Release]) -> List<Status> {
   line = find_line(row.line, releases)
   planned_line = row.planned_line.map(it => find_line(it, releases))
   if planned_line is some(planned) and planned <= line {
-    refuse("{row.customer} plans to go to {planned.label()}, which isn't newer than {row.line}")
+    name = Labels.of(releases).line(planned)
+    refuse("{row.customer} plans to go to {name}, which isn't newer than {row.line}")
   }
 
   own = releases.filter(it => it.version.line == line)
@@ -90,7 +93,7 @@ fn latest(releases: [Release], day: Day) -> Version? {
 
 // A version that matched nothing would read as no plan, no bug or no repair, so it's looked up.
 fn find_line(text: Str, releases: [Release]) -> Line {
-  lines_of(releases).first_where(it => it.label() == text) else refuse("{text} has no releases")
+  lines_of(releases).first_where(it => Line.parse(text) == it) else refuse("{text} has no releases")
 }
 
 fn refuse(what: Str) -> never { fail Mistake { what } }

@@ -8,7 +8,7 @@ pub fn version(text: Str) -> Version { Version.parse(text) else panic("that's no
 pub fn line(text: Str) -> Line { Line.parse(text) else panic("that's not a line") }
 
 pub fn release(text: Str, published: Day) -> Release {
-  Release { version: version(text), published }
+  Release { version: version(text), name: text, published }
 }
 
 pub fn upgrade(from: Str, to: Str) -> Upgrade { Upgrade { from: version(from), to: version(to) } }
@@ -22,6 +22,7 @@ pub fn fix(
 ) -> Fix {
   Fix {
     id,
+    written_id: "{id}",
     title: "A bug",
     severity,
     module,

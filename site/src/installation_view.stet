@@ -7,7 +7,7 @@ import ./delays { delay_for }
 import ./fix_view { FixTitle }
 import ./fixes { Fix }
 import ./grid { heat_of }
-import ./releases { Upgrade, Version, lines_of }
+import ./releases { Release, Upgrade, Version, lines_of }
 import ./report { worst_first }
 import ./shown
 import ./state
@@ -20,7 +20,7 @@ pub view InstallationAdvice(site: Installation, status: Status) {
   listed = @tried else status.planned else advice.recommended?.version
 
   <p class="facts">
-    "Runs " <b>{running.label()}</b> ", and relies on "
+    "Runs " <b>{shown.labels.release(running)}</b> ", and relies on "
     "{site.relied_on(shown.vendor.fixes, running).size.with_noun("fix", "fixes")} in "
     "{locale.list(site.modules)}."
   </p>
@@ -35,7 +35,7 @@ pub view InstallationAdvice(site: Installation, status: Status) {
         <div class="stretch">
           for release in advice.newer if release.version.line == line {
             <Stop
-              version={release.version}
+              release={release}
               lost={
                 site.losses(shown.vendor.fixes, Upgrade { from: running, to: release.version }).size
               }
@@ -58,7 +58,7 @@ view Verdict(running: Version, advice: Advice) {
   <div class="verdict" class.is-safe={advice.recommended is not none}>
     if advice.recommended is some(release) {
       <Icon name={icons.shield_check}/>
-      <h4>"Earliest safe release: {release.version.label()}"</h4>
+      <h4>"Earliest safe release: {release.name}"</h4>
       <p>
         "Published on {shown.date_text(release.published)}, it keeps every fix that they rely on. "
         {about_the_plan(advice.plan)}
@@ -66,7 +66,9 @@ view Verdict(running: Version, advice: Advice) {
     } else {
       <Icon name={icons.octagon_alert}/>
       <h4>"No safe release yet"</h4>
-      <p>"Every newer release loses a fix that they rely on, so stay on {running.label()}."</p>
+      <p>
+        "Every newer release loses a fix that they rely on, so stay on {shown.labels.release(running)}."
+      </p>
     }
   </div>
 }
@@ -74,32 +76,34 @@ view Verdict(running: Version, advice: Advice) {
 fn about_the_plan(plan: PlanAdvice) -> Text {
   match plan {
     :unplanned => "They have no upgrade planned."
-    :safe(planned) => "Their planned upgrade to {planned.label()} is safe."
-    :take_recommended(planned) => "Take it in place of the planned {planned.label()}."
+    :safe(planned) => "Their planned upgrade to {shown.labels.release(planned)} is safe."
+    :take_recommended(planned) => "Take it in place of the planned {shown.labels.release(planned)}."
     :go_straight_to(release) => {
-      version = release.version
-      "To reach {version.line.label()} as planned, go straight to {version.label()}."
+      line = shown.labels.line(release.version.line)
+      "To reach {line} as planned, go straight to {release.name}."
     }
-    :nothing_safe_in(line) => "They plan to reach {line.label()}, where nothing is safe yet."
+    :nothing_safe_in(line) =>
+      "They plan to reach {shown.labels.line(line)}, where nothing is safe yet."
   }
 }
 
 view NotBoth(warning: Warning) {
   upgrade = warning.upgrade
-  (first, line) = (upgrade.from.label(), upgrade.to.line.label())
+  (first, later) = (shown.labels.release(upgrade.from), shown.labels.release(upgrade.to))
+  line = shown.labels.line(upgrade.to.line)
 
   <div class="warning">
     <Icon name={icons.triangle_alert}/>
     <p>
-      <strong>"Take {first} or {upgrade.to.label()}, but not one after the other."</strong>
-      " {upgrade.label()} brings back {warning.lost.size.with_noun("bug", "bugs")}."
+      <strong>"Take {first} or {later}, but not one after the other."</strong>
+      " {first} → {later} brings back {warning.lost.size.with_noun("bug", "bugs")}."
     </p>
     <ul>
       for fix in warning.lost { <li><FixTitle fix={fix}/></li> }
     </ul>
     <p>
       if warning.onward is some(onward) {
-        "From {first}, the earliest safe release in {line} is {onward.version.label()}."
+        "From {first}, the earliest safe release in {line} is {onward.name}."
       } else {
         "From {first}, nothing in {line} is safe yet."
       }
@@ -108,7 +112,7 @@ view NotBoth(warning: Warning) {
 }
 
 view Stop(
-  version: Version,
+  release: Release,
   lost: Size,
   is_planned: Bool,
   is_recommended: Bool,
@@ -119,10 +123,10 @@ view Stop(
     class="plain stop heat-{heat_of(lost).name}"
     class.is-recommended={is_recommended}
     aria-pressed={is_shown}
-    data-stop={version.label()}
+    data-stop={release.name}
     on.click={on.press()}
   >
-    <b>{version.label()}</b>
+    <b>{release.name}</b>
     <small>
       if lost == 0 { "safe" } else { "loses {lost}" }
     </small>
@@ -135,9 +139,9 @@ view Losses(site: Installation, upgrade: Upgrade) {
 
   <div class="losses" aria-live="polite">
     if lost.is_empty() {
-      <h4>"{upgrade.label()} loses nothing that they rely on."</h4>
+      <h4>"{shown.labels.upgrade(upgrade)} loses nothing that they rely on."</h4>
     } else {
-      <h4>"{upgrade.label()} brings back {lost.size.with_noun("bug", "bugs")}"</h4>
+      <h4>"{shown.labels.upgrade(upgrade)} brings back {lost.size.with_noun("bug", "bugs")}"</h4>
       <ul>
         for fix in lost {
           <li><FixTitle fix={fix}>" · {where_repaired(fix, upgrade.to)}"</FixTitle></li>
@@ -151,7 +155,7 @@ fn where_repaired(fix: Fix, to: Version) -> Text {
   delay =
     delay_for(shown.vendor.releases, fix, to.line, state.day) else panic("a lost fix has a delay")
   match delay.arrival {
-    some(release) => "Repaired in {release.version.label()}"
-    none => "Not yet repaired in {to.line.label()}"
+    some(release) => "Repaired in {release.name}"
+    none => "Not yet repaired in {shown.labels.line(to.line)}"
   }
 }

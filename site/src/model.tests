@@ -42,6 +42,18 @@ fn line_rank(line: Line) -> Int { Int(line.major) * 100 + line.minor }
 
 fn rank(version: Version) -> Int { line_rank(version.line) * 100 + version.patch }
 
+// A release is written as its own row writes it, and a version as its lowest release does.
+fn Question.name(self, version: Version) -> Text {
+  @records.vendor.releases.first_where(it => it.version == version)?.name else panic("it's listed")
+}
+
+fn Question.line_name(self, line: Line) -> Text {
+  lowest =
+    @records.vendor.releases.filter(it => it.version.line == line).min_by(it => rank(it.version))
+  parts = (lowest?.name else panic("it has a release")).split('.').list()
+  "{parts[0]}.{parts[1]}"
+}
+
 fn Question.published(self, day: Day) -> List<Version> {
   @records.vendor.releases.filter(it => it.published <= day).map(it => it.version).sorted_by(rank)
 }
@@ -88,7 +100,7 @@ pub fn Question.rings(self) -> List<(Text, Text)> {
   for (from, to) in @upgrades() {
     count = count_names(all.filter(it => it.status.running == from and it.planned == to))
     if count == 0 { continue }
-    upgrade = "{from.label()} → {to.label()}"
+    upgrade = "{@name(from)} → {@name(to)}"
     fixes = lost(@fixes(), from, to).size.with_noun("fix", "fixes")
     customers = count.with_noun("customer", "customers")
     rings.push((upgrade, "{upgrade} loses {fixes}, affecting {customers}"))
@@ -146,7 +158,7 @@ pub fn Question.customer_rows(self) -> List<Text> {
     own = all.filter(it => it.name == customer.name)
     all_lost = own.flat_map(it => it.lost)
     worst = worst_first(all_lost).first()?.severity else continue
-    upgrades = own.map(it => "{it.status.running.label()} → {it.planned.label()}").join(" ")
+    upgrades = own.map(it => "{@name(it.status.running)} → {@name(it.planned)}").join(" ")
     advice = own.map(it => @recommendation(it.site, it.status)).join(" ")
     moves = own.map(it => @move_plan_to(it)).join(" ")
     count = Set.of(all_lost.map(it => it.id)).size
@@ -159,8 +171,8 @@ pub fn Question.customer_rows(self) -> List<Text> {
 // The rows of the download, below its headings.
 pub fn Question.csv_rows(self) -> List<Text> {
   @exposures().map(it => {
-    ids = worst_first(it.lost).map(fix => "FIX-{fix.id}").join(" ")
-    upgrade = "{it.status.running.label()},{it.planned.label()}"
+    ids = worst_first(it.lost).map(fix => "FIX-{fix.written_id}").join(" ")
+    upgrade = "{@name(it.status.running)},{@name(it.planned)}"
     advice = "{@recommendation(it.site, it.status)},{@move_plan_to(it)}"
     "{it.name},{it.site.site},{upgrade},{ids},{advice}"
   })
@@ -171,7 +183,8 @@ pub fn Question.csv_rows(self) -> List<Text> {
 fn Question.move_plan_to(self, exposure: Exposure) -> Text {
   fixes = lost(@used_by(exposure.site), exposure.status.running, exposure.planned)
   in_line = @published(@day).filter(it => it.line == exposure.planned.line)
-  in_line.first_where(it => fixes.all(fix => is_repaired(fix, it)))?.label() else "None yet"
+  in_line.first_where(it => fixes.all(fix => is_repaired(fix, it))).map(it => @name(it))
+    else "None yet"
 }
 
 fn worst_first(fixes: [Fix]) -> List<Fix> {
@@ -191,7 +204,7 @@ fn Question.safe_releases(self, site: Installation, status: Status) -> List<Vers
 }
 
 fn Question.recommendation(self, site: Installation, status: Status) -> Text {
-  @safe_releases(site, status).first()?.label() else "None yet"
+  @safe_releases(site, status).first().map(it => @name(it)) else "None yet"
 }
 
 // All that a customer's sheet says of one site, and the releases that it marks as recommended.
@@ -210,7 +223,7 @@ pub fn Question.sheet(self, customer: Customer) -> List<Section> {
       continue
     }
 
-    marked = @safe_releases(site, status).first().map(it => it.label())
+    marked = @safe_releases(site, status).first().map(it => @name(it))
     is_at_risk = status.planned is some(to) and lost(@used_by(site), status.running, to).size > 0
     badge = if is_at_risk { " Plan loses a fix" } else { "" }
     section = Section {
@@ -227,7 +240,7 @@ pub fn Question.sheet(self, customer: Customer) -> List<Section> {
 
 fn Question.facts(self, site: Installation, status: Status) -> Text {
   relied = @used_by(site).count(fix => is_repaired(fix, status.running)).with_noun("fix", "fixes")
-  "Runs {status.running.label()}, and relies on {relied} in {in_words(site.modules)}."
+  "Runs {@name(status.running)}, and relies on {relied} in {in_words(site.modules)}."
 }
 
 fn Question.advice(self, site: Installation, status: Status) -> Text {
@@ -238,7 +251,7 @@ fn Question.advice(self, site: Installation, status: Status) -> Text {
   parts.push("Fixes lost on each newer release. Click one to see which.")
   for to in @newer(status) {
     count = lost(@used_by(site), status.running, to).size
-    parts.push(if count == 0 { "{to.label()} safe" } else { "{to.label()} loses {count}" })
+    parts.push(if count == 0 { "{@name(to)} safe" } else { "{@name(to)} loses {count}" })
     if status.planned == to { parts.push("Planned") }
   }
 
@@ -253,22 +266,22 @@ fn Question.verdict(self, site: Installation, status: Status) -> Text {
   safe = @safe_releases(site, status)
   best = safe.first() else {
     reason = "Every newer release loses a fix that they rely on"
-    return "No safe release yet {reason}, so stay on {status.running.label()}."
+    return "No safe release yet {reason}, so stay on {@name(status.running)}."
   }
 
   release =
     @records.vendor.releases.first_where(it => it.version == best) else panic("it's published")
   keeps = "Published on {@short_date(release.published)}, it keeps every fix that they rely on."
-  "Earliest safe release: {best.label()} {keeps} {about_plan(status.planned, safe)}"
+  "Earliest safe release: {@name(best)} {keeps} {@about_plan(status.planned, safe)}"
 }
 
-fn about_plan(plan: Version?, safe: [Version]) -> Text {
+fn Question.about_plan(self, plan: Version?, safe: [Version]) -> Text {
   planned = plan else return "They have no upgrade planned."
-  if safe.has(planned) { return "Their planned upgrade to {planned.label()} is safe." }
-  line = planned.line.label()
+  if safe.has(planned) { return "Their planned upgrade to {@name(planned)} is safe." }
+  line = @line_name(planned.line)
   match safe.find_where(it => it.line == planned.line) {
-    some(0) => "Take it in place of the planned {planned.label()}."
-    some(i) => "To reach {line} as planned, go straight to {safe[i].label()}."
+    some(0) => "Take it in place of the planned {@name(planned)}."
+    some(i) => "To reach {line} as planned, go straight to {@name(safe[i])}."
     none => "They plan to reach {line}, where nothing is safe yet."
   }
 }
@@ -285,7 +298,7 @@ fn Question.warning(self, site: Installation, status: Status) -> Text? {
   fixes = worst_first(lost(@used_by(site), first, later).sorted_by(it => it.id))
   if fixes.is_empty() { return none }
 
-  (from, to, line) = (first.label(), later.label(), planned.line.label())
+  (from, to, line) = (@name(first), @name(later), @line_name(planned.line))
   onward = @published(@day)
     .first_where(it => it.line == planned.line and lost(@used_by(site), first, it).is_empty())
   [
@@ -293,22 +306,22 @@ fn Question.warning(self, site: Installation, status: Status) -> Text? {
     "{from} → {to} brings back {fixes.size.with_noun("bug", "bugs")}.",
     fixes.map(title_of).join(" "),
     match onward {
-      some(version) => "From {from}, the earliest safe release in {line} is {version.label()}."
+      some(version) => "From {from}, the earliest safe release in {line} is {@name(version)}."
       none => "From {from}, nothing in {line} is safe yet."
     },
   ].join(" ")
 }
 
 fn Question.losses(self, site: Installation, from: Version, to: Version) -> Text {
-  upgrade = "{from.label()} → {to.label()}"
+  upgrade = "{@name(from)} → {@name(to)}"
   fixes = worst_first(lost(@used_by(site), from, to))
   if fixes.is_empty() { return "{upgrade} loses nothing that they rely on." }
 
   var text = "{upgrade} brings back {fixes.size.with_noun("bug", "bugs")}"
   for fix in fixes {
     text.add(match @published(@day).first_where(it => it.line == to.line and is_repaired(fix, it)) {
-      some(repair) => " {title_of(fix)} · Repaired in {repair.label()}"
-      none => " {title_of(fix)} · Not yet repaired in {to.line.label()}"
+      some(repair) => " {title_of(fix)} · Repaired in {@name(repair)}"
+      none => " {title_of(fix)} · Not yet repaired in {@line_name(to.line)}"
     })
   }
 
@@ -343,7 +356,7 @@ pub fn Question.delays(self) -> (List<Text>, List<Text>) {
   var rows = List<Text>()
   for fix in @records.vendor.fixes {
     bars = waits.filter(it => it.fix.id == fix.id).map(it => {
-      "{it.line.label()} {in_days(it.days)}{if it.is_open { " so far" } else { "" }}"
+      "{@line_name(it.line)} {in_days(it.days)}{if it.is_open { " so far" } else { "" }}"
     })
 
     if bars.is_empty() { continue }
@@ -364,10 +377,10 @@ fn Question.dates_of(self, wait: Wait) -> Text {
     .sorted_by(it => it.published)
   source = repaired.first_where(it => line_rank(it.version.line) < line_rank(wait.line))
     else panic("an older line has it")
-  start = "{source.version.label()} had it on {@short_date(source.published)}"
+  start = "{source.name} had it on {@short_date(source.published)}"
   match repaired.first_where(it => it.version.line == wait.line) {
-    some(arrival) => "{start}, and {arrival.version.label()} on {@short_date(arrival.published)}"
-    none => "{start}, and {wait.line.label()} is still waiting"
+    some(arrival) => "{start}, and {arrival.name} on {@short_date(arrival.published)}"
+    none => "{start}, and {@line_name(wait.line)} is still waiting"
   }
 }
 
@@ -388,7 +401,7 @@ fn figures_for(waits: [Wait]) -> List<Text> {
 fn in_days(days: Int) -> Text { days.with_noun("day", "days") }
 
 fn title_of(fix: Fix) -> Text {
-  "{fix.title} FIX-{fix.id} · {fix.severity.label} · {fix.module}"
+  "{fix.title} FIX-{fix.written_id} · {fix.severity.label} · {fix.module}"
 }
 
 fn is_due(fix: Fix, line: Line, out: [Version]) -> Bool {

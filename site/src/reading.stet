@@ -8,6 +8,7 @@ import ./calendar { date_of }
 import ./customers { Customer, Installation, Status }
 import ./files { Mistake, RecordFile, Row, Source, tell_apart }
 import ./fixes { Fix, Module, Severity }
+import ./labels { Labels }
 import ./names { name_key }
 import ./records { Vendor }
 import ./releases { Day, Line, Release, Version }
@@ -35,29 +36,34 @@ pub fn read_records(sources: [Source]) -> Vendor fails Refusal {
 }
 
 // The releases, and their dates where those are known. It's whole unless some couldn't be read.
-data Catalog { dates: Map<Version, Day?>, lines: Set<Line>, is_whole: Bool }
+data Catalog { dates: Map<Version, Day?>, labels: Labels, is_whole: Bool }
 
 // Returns the releases in order of version.
 fn Catalog.releases(self) -> List<Release> {
   @dates.keys().sorted().map(version => Release {
     version,
+    name: @labels.release(version),
     published: @dates[version] else panic("a release with no date is a mistake"),
   })
 }
 
 fn Catalog.date_of(self, version: Version) -> Day? { try @dates.get(version) }
 
+// A release or a line in a row. It goes by the releases file's name for it, if that's known.
+data Named<T> { number: T, name: Text }
+
 fn read_releases(edit rows: List<Row>) -> Catalog {
-  var dates = Map<Version, Day?>(), positions = Map<Version, Size>()
+  var dates = Map<Version, Day?>(), names = Map<Version, Text>(), positions = Map<Version, Size>()
   for position in 0..rows.size {
     edit row = rows[position]
     named = read_version(edit row)
     published = read_day(edit row, "published")
-    version = named else continue
+    Named { number: version, name } = named else continue
     if positions.has(version) {
-      row.faults.push("{version.label()} is given twice.")
+      row.faults.push("{names[version]} is given twice.")
     } else {
       positions[version] = position
+      names[version] = name
       dates[version] = published
     }
   }
@@ -67,17 +73,17 @@ fn read_releases(edit rows: List<Row>) -> Catalog {
     (before, after) = (ordered[i - 1], ordered[i])
     (some(earlier), some(later)) = (dates[before], dates[after]) else continue
     if before.line == after.line and later < earlier {
-      rows[positions[after]].faults.push("{after.label()} can't come out before {before.label()}.")
+      rows[positions[after]].faults.push("{names[after]} can't come out before {names[before]}.")
     }
   }
 
   is_whole = not rows.is_empty() and rows.all(it => it.cells.has("version"))
-  Catalog { dates, lines: Set.of(ordered.map(it => it.line)), is_whole }
+  Catalog { dates, labels: Labels(names), is_whole }
 }
 
-fn read_version(edit row: Row) -> Version? {
+fn read_version(edit row: Row) -> Named<Version>? {
   text = try required(edit row, "version")
-  parse_version(edit row, text)
+  Named { number: try parse_version(edit row, text), name: text }
 }
 
 fn read_fixes(edit rows: List<Row>, catalog: Catalog, edit spellings: Spellings) -> List<Fix> {
@@ -91,6 +97,7 @@ fn read_fixes(edit rows: List<Row>, catalog: Catalog, edit spellings: Spellings)
     repairs = read_repairs(edit row, catalog, faulty)
     fixes.push(Fix {
       id: id else continue,
+      written_id: row.cells["id"],
       title: title else continue,
       severity: severity else continue,
       module: module else continue,
@@ -105,7 +112,7 @@ fn read_fixes(edit rows: List<Row>, catalog: Catalog, edit spellings: Spellings)
 fn read_id(edit row: Row, edit seen: Set<Int>) -> Int? {
   text = try required(edit row, "id")
   id = text.to_int() else return fault(edit row, "The id {text} isn't a whole number.")
-  if not seen.add(id) { row.faults.push("Fix {id} is given twice.") }
+  if not seen.add(id) { row.faults.push("Fix {text} is given twice.") }
   id
 }
 
@@ -119,21 +126,21 @@ fn read_faulty_lines(edit row: Row, catalog: Catalog) -> List<Line>? {
   cell = try required(edit row, "faulty_lines")
   words = cell.words().list()
   lines = words.filter_map(word => find_line(edit row, word, catalog))
-  note_repeats(edit row, lines.map(it => it.label()), "faulty_lines")
-  if lines.size == words.size { lines } else { none }
+  note_repeats(edit row, lines.map(it => it.name), "faulty_lines")
+  if lines.size == words.size { lines.map(it => it.number) } else { none }
 }
 
 fn read_repairs(edit row: Row, catalog: Catalog, faulty: List<Line>?) -> List<Version> {
   cell = Text(row.cells.get("repairs") else "")
   repairs = cell.words().list().filter_map(word => find_version(edit row, word, catalog))
-  note_repeats(edit row, repairs.map(it => it.label()), "repairs")
+  note_repeats(edit row, repairs.map(it => it.name), "repairs")
   for repair in repairs {
-    if faulty is some(lines) and not lines.has(repair.line) {
-      row.faults.push("It's repaired in {repair.label()}, whose line isn't listed as faulty.")
+    if faulty is some(lines) and not lines.has(repair.number.line) {
+      row.faults.push("It's repaired in {repair.name}, whose line isn't listed as faulty.")
     }
   }
 
-  repairs
+  repairs.map(it => it.number)
 }
 
 // What a site's rows have said so far. `modules` and `dates` have the numbers of the rows that said
@@ -215,23 +222,23 @@ fn read_status(edit row: Row, since: Day?, catalog: Catalog) -> Status? {
   running = read_running(edit row, since, catalog)
   plan = Text(row.cells.get("planned") else "")
   planned = if plan.is_empty() { none } else { find_published(edit row, plan, since, catalog) }
-  if running is some(from) and planned is some(to) and to <= from {
-    row.faults.push("The planned {to.label()} isn't newer than the running {from.label()}.")
+  if running is some(from) and planned is some(to) and to.number <= from.number {
+    row.faults.push("The planned {to.name} isn't newer than the running {from.name}.")
   }
 
-  Status { since: try since, running: try running, planned }
+  Status { since: try since, running: try running?.number, planned: planned?.number }
 }
 
-fn read_running(edit row: Row, since: Day?, catalog: Catalog) -> Version? {
+fn read_running(edit row: Row, since: Day?, catalog: Catalog) -> Named<Version>? {
   text = try required(edit row, "running")
   find_published(edit row, text, since, catalog)
 }
 
 // A release that a row runs or plans has to be out on the row's own date.
-fn find_published(edit row: Row, text: Str, since: Day?, catalog: Catalog) -> Version? {
+fn find_published(edit row: Row, text: Str, since: Day?, catalog: Catalog) -> Named<Version>? {
   version = try find_version(edit row, text, catalog)
-  if since is some(day) and catalog.date_of(version) is some(published) and day < published {
-    row.faults.push("{version.label()} isn't published until {date_of(published)}.")
+  if since is some(day) and catalog.date_of(version.number) is some(published) and day < published {
+    row.faults.push("{version.name} isn't published until {date_of(published)}.")
   }
 
   version
@@ -239,16 +246,21 @@ fn find_published(edit row: Row, text: Str, since: Day?, catalog: Catalog) -> Ve
 
 // A line or a release that matched nothing would read as no bug, no repair or no plan, so each is
 // looked up.
-fn find_line(edit row: Row, text: Str, catalog: Catalog) -> Line? {
+fn find_line(edit row: Row, text: Str, catalog: Catalog) -> Named<Line>? {
   line = Line.parse(text) else return fault(edit row, "{text} isn't a version such as 8.1.")
-  if catalog.lines.has(line) or not catalog.is_whole { return line }
-  fault(edit row, "{text} has no releases.")
+  name = catalog.labels.lines.get(line)
+  if name is none and catalog.is_whole { return fault(edit row, "{text} has no releases.") }
+  Named { number: line, name: name else text }
 }
 
-fn find_version(edit row: Row, text: Str, catalog: Catalog) -> Version? {
+fn find_version(edit row: Row, text: Str, catalog: Catalog) -> Named<Version>? {
   version = try parse_version(edit row, text)
-  if catalog.dates.has(version) or not catalog.is_whole { return version }
-  fault(edit row, "{text} isn't among the releases.")
+  name = catalog.labels.releases.get(version)
+  if name is none and catalog.is_whole {
+    return fault(edit row, "{text} isn't among the releases.")
+  }
+
+  Named { number: version, name: name else text }
 }
 
 fn parse_version(edit row: Row, text: Str) -> Version? {

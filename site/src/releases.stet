@@ -7,8 +7,6 @@ pub type Day = time.DayNumber
 pub data Line { major: u16, minor: u16 }
 pub Line is Ordered
 
-pub fn Line.label(self) -> Text { "{@major}.{@minor}" }
-
 pub fn Line.parse(text: Str) -> Line? {
   (major, rest) = text.cut('.')
   Line { major: try parse_part(major), minor: try parse_part(try rest) }
@@ -17,8 +15,6 @@ pub fn Line.parse(text: Str) -> Line? {
 // One patch of a line, such as 8.1.3.
 pub data Version { line: Line, patch: u16 }
 pub Version is Ordered
-
-pub fn Version.label(self) -> Text { "{@line.label()}.{@patch}" }
 
 pub fn Version.parse(text: Str) -> Version? {
   (line, patch) = text.cut_last('.')
@@ -33,13 +29,17 @@ pub proof fn versions_compare_by_number(a: Version, b: Version) {
   claim (a < b) == ((a.line.major, a.line.minor, a.patch) < (b.line.major, b.line.minor, b.patch))
 }
 
-pub data Release { key version: Version, published: Day }
+// `name` is the version as the releases file writes it, with any leading zeros.
+pub data Release { key version: Version, name: Text, published: Day }
+
+// The end of the name, as in ".3".
+pub fn Release.patch_label(self) -> Text {
+  ".{@name.cut_last('.').1 else panic("a release's name has three parts")}"
+}
 
 pub fn Release.is_out(self, day: Day) -> Bool { @published <= day }
 
 pub data Upgrade { from: Version, to: Version }
-
-pub fn Upgrade.label(self) -> Text { "{@from.label()} → {@to.label()}" }
 
 // Returns every move from one published release to a newer one.
 pub fn possible_upgrades(releases: [Release], day: Day) -> List<Upgrade> {

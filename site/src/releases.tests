@@ -1,7 +1,8 @@
 import ./helpers { line, release, upgrade, version }
 
-test "a version reads back as it was written" (written: Version) {
-  expect Version.parse(written.label()) == written
+test "a version is read by its numbers, with or without leading zeros" (written: Version) {
+  (line, zeros) = (written.line, each("", "0", "00000"))
+  expect Version.parse("{zeros}{line.major}.{zeros}{line.minor}.{zeros}{written.patch}") == written
 }
 
 test "other text isn't a version" {

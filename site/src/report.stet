@@ -5,6 +5,7 @@ import ./affected { affected_customers, comes_back, is_at_risk }
 import ./customers { Customer, Installation }
 import ./filter { Filter }
 import ./fixes { Fix }
+import ./labels { Labels }
 import ./records { Vendor }
 import ./releases { Day, Release, Upgrade }
 
@@ -144,7 +145,7 @@ fn risk_for(vendor: Vendor, site: Installation, day: Day, filter: Filter) -> Ris
 pub fn worst_first(fixes: [Fix]) -> List<Fix> { fixes.sorted_by(fix => Int(fix.severity)) }
 
 // A spreadsheet has a row for each installation, since that's what gets upgraded.
-pub fn as_csv(entries: [Entry]) -> Text {
+pub fn as_csv(entries: [Entry], labels: Labels) -> Text {
   var sheet = csv.Writer.for_people(',')
   sheet.write_row([
     "Customer",
@@ -160,11 +161,11 @@ pub fn as_csv(entries: [Entry]) -> Text {
       sheet.write_row([
         entry.name,
         risk.site,
-        risk.upgrade.from.label(),
-        risk.upgrade.to.label(),
+        labels.release(risk.upgrade.from),
+        labels.release(risk.upgrade.to),
         worst_first(risk.lost).map(it => it.label()).join(" "),
-        risk.recommended?.version.label() else "None yet",
-        risk.move_to?.version.label() else "None yet",
+        risk.recommended?.name else "None yet",
+        risk.move_to?.name else "None yet",
       ])
     }
   }

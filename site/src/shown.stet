@@ -5,6 +5,7 @@ import ./calendar
 import ./dataset { Dataset }
 import ./files { Mistake, Source }
 import ./keeping
+import ./labels { Labels }
 import ./reading { read_records }
 import ./records { Vendor }
 import ./releases { Day }
@@ -31,6 +32,7 @@ pub var mistakes = List<Mistake>()
 pub live dataset = @showing.dataset
 pub live trouble = @showing.trouble
 pub live vendor = @dataset.vendor
+pub live labels = Labels.of(@vendor.releases)
 pub live span = @dataset.span
 
 // As in "Nov 24", with the year too if the timeline has more than one.

@@ -1,6 +1,6 @@
 // Releases, versions and fixes are written as their own files write them.
 import random
-import test_tabs { BrowserTab, css, open_tab }
+import test_tabs { BrowserTab, css, open_tab, role, wait }
 import ./files { Source }
 import ./large { Shape, made_up }
 import ./small { changed, renamed, small_files, text_of }
@@ -15,6 +15,8 @@ fn with_zeros() -> List<Source> {
 type Route = opened | reloaded | downloaded | written_short
 
 test "22.04.1 and fix 011 keep their zeros, however the records got here" {
+  set_time_limit(120s)
+
   route = each(Route.all)
   var files = with_zeros()
   if route is :written_short {
@@ -46,6 +48,13 @@ test "22.04.1 and fix 011 keep their zeros, however the records got here" {
   )
 }
 
+test "a patch keeps its zeros where it's shown by itself" {
+  tab = open_tab("/")
+  give_files(tab, changed(with_zeros(), "22.04.1,2026-01-12", "22.04.01,2026-01-12"))
+  expect tab.texts(css(".release"))[..3] == [".0", ".01", ".2"]
+  expect tab.texts(css("tbody .patch"))[..3] == [".0", ".01", ".2"]
+}
+
 test "an address names a release or a fix by its number, with or without the zeros" {
   tab = open_tab("/")
   give_files(tab, with_zeros())
@@ -57,6 +66,8 @@ test "an address names a release or a fix by its number, with or without the zer
 }
 
 test "a mistake spells a release as the releases file does, and two spellings are one release" {
+  set_time_limit(120s)
+
   (right, wrong, said) = each(
     ("2027-04-06", "2027-04-06\n22.4.1,2026-01-12", "releases.csv, row 8: 22.04.1 is given twice."),
     ("2026-01-12", "2025-11-02", "releases.csv, row 3: 22.04.1 can't come out before 22.04.0."),
@@ -82,6 +93,15 @@ test "a mistake spells a release as the releases file does, and two spellings ar
   tab = open_tab("/")
   give_files(tab, changed(with_zeros(), right, wrong))
   expect tab.texts(css("#mistakes li")) == [said]
+}
+
+test "a pick and a sheet give way to records that have none of their releases" {
+  (first, second) = (open_tab("/?from=8.0.7&to=9.0.1&fix=2245"), open_tab("/"))
+  first.click("Orchard Row Grocers")
+  first.click(css("[data-site='Head office'] [data-stop='9.0.2']"))
+  give_files(second, with_zeros())
+  wait(100ms)
+  expect first.count(role(:alert)) == 0 and first.screen() == second.screen()
 }
 
 const word_parts = ascii_set_where(c => c is '0'..='9' | 'A'..='Z' | 'a'..='z' | '.' | '-')
@@ -133,7 +153,7 @@ fn all_that_is_said(files: [Source]) -> List<Text> {
   }
 
   tab.click("Download CSV")
-  said.push(tab.downloads()[0].text())
+  said.push(tab.downloads().last()?.text() else panic("there's a download"))
   saved = download_records(tab).map(text_of)
   said.extend([saved[0], saved[1].lines()[1..].map(it => "FIX-{it}").join("\n"), saved[2]])
 

@@ -19,8 +19,8 @@ live filtered = if state.filter.is_empty() {
 }
 
 // The most characters in a label to the left of the track, and in a release's.
-live longest_tick = longest(lines_of(shown.vendor.releases).map(it => it.label()) + ["{@peak}"])
-live longest_patch = longest(shown.vendor.releases.map(it => ".{it.version.patch}"))
+live longest_tick = longest(shown.labels.lines.values() + ["{@peak}"])
+live longest_patch = longest(shown.vendor.releases.map(it => it.patch_label()))
 
 fn longest(labels: [Text]) -> Size { labels.map(it => it.char_count()).max() else 0 }
 
@@ -86,12 +86,12 @@ view Lane(line: Line) {
     shown.vendor.releases.filter(it => it.version.line == line and it.published >= shown.span.first)
 
   <div class="lane" aria-hidden="true">
-    <span class="tick">{line.label()}</span>
+    <span class="tick">{shown.labels.line(line)}</span>
     for i, release in releases {
       room = releases.get(i + 1).map(next => percent_of(next.published - release.published))
       <Spot day={release.published} room={room else 100.0} length={@longest_patch}>
         <span class="release" class.is-out={release.is_out(state.day)}>
-          <span class="if-room">".{release.version.patch}"</span>
+          <span class="if-room">{release.patch_label()}</span>
         </span>
       </Spot>
     }

@@ -4,37 +4,37 @@ import ./calendar { date_of }
 import ./customers { Customer }
 import ./files { Kind }
 import ./fixes { Fix }
+import ./labels { Labels }
 import ./records { Vendor }
 import ./releases { Release }
 
 pub fn file_of(vendor: Vendor, kind: Kind) -> Text {
+  labels = Labels.of(vendor.releases)
   match kind {
     :releases => as_file(kind, vendor.releases.map(release_row))
-    :fixes => as_file(kind, vendor.fixes.map(fix_row))
-    :installations => installations_file(vendor.customers)
+    :fixes => as_file(kind, vendor.fixes.map(it => fix_row(it, labels)))
+    :installations => installations_file(vendor.customers, labels)
   }
 }
 
-pub fn installations_file(customers: [Customer]) -> Text {
-  as_file(:installations, customers.flat_map(customer_rows))
+pub fn installations_file(customers: [Customer], labels: Labels) -> Text {
+  as_file(:installations, customers.flat_map(it => customer_rows(it, labels)))
 }
 
-fn release_row(release: Release) -> List<Text> {
-  [release.version.label(), "{date_of(release.published)}"]
-}
+fn release_row(release: Release) -> List<Text> { [release.name, "{date_of(release.published)}"] }
 
-fn fix_row(fix: Fix) -> List<Text> {
+fn fix_row(fix: Fix, labels: Labels) -> List<Text> {
   [
-    "{fix.id}",
+    fix.written_id,
     fix.severity.name,
     fix.module,
     fix.title,
-    fix.faulty_lines.map(it => it.label()).join(" "),
-    fix.repairs.map(it => it.label()).join(" "),
+    fix.faulty_lines.map(it => labels.line(it)).join(" "),
+    fix.repairs.map(it => labels.release(it)).join(" "),
   ]
 }
 
-fn customer_rows(customer: Customer) -> List<List<Text>> {
+fn customer_rows(customer: Customer, labels: Labels) -> List<List<Text>> {
   var rows = List<List<Text>>()
   for site in customer.installations {
     for status in site.history {
@@ -43,8 +43,8 @@ fn customer_rows(customer: Customer) -> List<List<Text>> {
         site.site,
         site.modules.join(";"),
         "{date_of(status.since)}",
-        status.running.label(),
-        status.planned?.label() else "",
+        labels.release(status.running),
+        status.planned.map(it => labels.release(it)) else "",
       ])
     }
   }
