@@ -1,6 +1,6 @@
 import csv
 import test_tabs { BrowserTab, css, open_tab }
-import ./targets { choice, square }
+import ./targets { choice, marked_on_page, square }
 
 with test_tabs
 
@@ -183,6 +183,75 @@ test "the table and the download give the same advice for every installation" {
   saved = csv.decode<Saved>(tab.downloads()[0].text(), ',')
     .map(it => (it.customer, "{it.running} → {it.planned}, {it.safe}, {it.move_to}"))
   expect advice_on_every_page(tab).sorted_by(it => it.0) == saved.sorted_by(it => it.0)
+}
+
+fn marked_on_every_page(tab: BrowserTab) -> List<Text> {
+  var marked = marked_on_page(tab)
+  while tab.count("Next page") > 0 and not tab.is_disabled("Next page") {
+    tab.click("Next page")
+    marked.append(marked_on_page(tab))
+  }
+
+  marked.sorted()
+}
+
+fn downloaded_lines(tab: BrowserTab) -> List<Text> {
+  tab.click("Download CSV")
+  tab.downloads()[0].text().replace("\u{feff}", "").lines().map(it => Text(it))
+}
+
+test "the table marks two releases that spoil each other, and the download says what they lose" {
+  tab = open_tab("/")
+  expect tab.texts(css("#customer-count")) == ["34 customers, each counted once"]
+  expect marked_on_every_page(tab) == [
+    "Bellwether Mills 8.0.7 → 9.0.1",
+    "Larkspur Farms 8.0.7 → 9.0.1",
+    "Orchard Row Grocers 8.0.7 → 9.0.1",
+    "Pennyroyal Teas 8.1.3 → 9.0.0",
+  ]
+
+  lines = downloaded_lines(tab)
+  expect lines.size == 1 + 37
+  expect lines.filter(it => not it.ends_with(",") or it.starts_with("Bramble")).sorted() == [
+    "Bellwether Mills,Retail,8.0.7,9.0.1,FIX-2245,8.0.8,9.0.2,FIX-2288",
+    "Bramble Hotels,Head office,8.0.8,9.0.1,FIX-2231 FIX-2245 FIX-2288,None yet,None yet,",
+    "Customer,Site,Running,Planned,Fixes lost,Earliest safe release,Move plan to,Lost if both are taken",
+    "Larkspur Farms,Americas,8.0.7,9.0.1,FIX-2218 FIX-2245,8.0.8,9.0.2,FIX-2259 FIX-2288",
+    "Orchard Row Grocers,Head office,8.0.7,9.0.1,FIX-2218 FIX-2245,8.0.8,9.0.2,FIX-2259",
+    "Pennyroyal Teas,Head office,8.1.3,9.0.0,FIX-2185 FIX-2152,8.1.4,9.0.1,FIX-2218 FIX-2245",
+  ]
+}
+
+test "a filter hides neither the mark nor its fixes" {
+  tab = open_tab("/?module=ledger")
+  expect marked_on_every_page(tab).has("Orchard Row Grocers 8.0.7 → 9.0.1")
+  expect downloaded_lines(tab)
+    .has("Orchard Row Grocers,Head office,8.0.7,9.0.1,FIX-2245,8.0.8,9.0.2,FIX-2259")
+}
+
+test "the marks follow the date" {
+  tab = open_tab("/?date=2026-12-31")
+  spoiled = downloaded_lines(tab)[1..]
+    .map(it => it.split(',').list().map(cell => Text(cell)))
+    .filter(it => it.last() != "")
+    .sorted()
+  expect spoiled.map(it => "{it[0]}/{it[1]}/{it[7]}") == [
+    "Dunmore Timber/Asia Pacific/FIX-2311",
+    "Meridian Ferries/Head office/FIX-2311",
+    "Pennyroyal Teas/Head office/FIX-2284 FIX-2288",
+  ]
+  expect marked_on_every_page(tab) == spoiled.map(it => "{it[0]} {it[2]} → {it[3]}")
+}
+
+test "a mark names its two releases, and words by the table explain it while there is one" {
+  tab = open_tab("/?from=8.1.3&to=9.0.0")
+  expect tab.name_of(css("#customers td:last-child .mark"))
+    == "Take 8.1.4 or 9.0.1, but not one after the other"
+  expect tab.texts(css("#mark-key")) == [
+    "Take one of the two marked releases, but not one after the other, which would bring back a bug.",
+  ]
+  tab.visit("/?from=7.4.11&to=8.0.7")
+  expect tab.count(css("#mark-key, #customers .mark")) == 0
 }
 
 test "the last page stays filled when the date shortens the list" {

@@ -26,3 +26,19 @@ pub fn touches(a: BoundingBox, b: BoundingBox) -> Bool {
   grown = BoundingBox { x: a.x - 1.0, y: a.y - 1.0, width: a.width + 2.0, height: a.height + 2.0 }
   grown.overlaps(b)
 }
+
+// The customer and the upgrade of each line on this page of the table whose two releases are marked.
+pub fn marked_on_page(tab: BrowserTab) -> List<Text> {
+  var marked = List<Text>()
+  for i, name in tab.texts(css("#customers .name")) {
+    row = "#customers tbody tr:nth-child({i + 1})"
+    if tab.count(css("{row} .mark")) == 0 { continue }
+    for line, upgrade in tab.texts(css("{row} > :nth-child(2) div")) {
+      marks = [5, 6].map(it => tab.count(css("{row} > :nth-child({it}) div:nth-child({line + 1}) .mark")))
+      expect marks == [0, 0] or marks == [1, 1]
+      if marks == [1, 1] { marked.push("{name} {upgrade}") }
+    }
+  }
+
+  marked
+}
