@@ -7,16 +7,21 @@ import ./model { Question, Records }
 import ./reading { read_records }
 import ./sample { first_day, last_day, opening_day }
 import ./small { small_files }
-import ./targets { choice, give_files, headline, square }
+import ./targets { choice, give_files, headline, marked_on_page, square }
 import ./timeline { step_path }
 
 with test_tabs
 
-fn rows_on_every_page(tab: BrowserTab) -> List<Text> {
-  var rows = List<Text>()
+// Returns the table's rows, and its marked lines.
+fn rows_on_every_page(tab: BrowserTab) -> (List<Text>, List<Text>) {
+  var rows = List<Text>(), marked = List<Text>()
   loop {
     rows.extend(tab.texts(css("#customers tbody tr")))
-    if tab.count("Next page") == 0 or tab.is_disabled("Next page") { return rows.sorted() }
+    marked.append(marked_on_page(tab))
+    if tab.count("Next page") == 0 or tab.is_disabled("Next page") {
+      return (rows.sorted(), marked.sorted())
+    }
+
     tab.click("Next page")
   }
 }
@@ -49,7 +54,7 @@ fn expect_same_grid(tab: BrowserTab, question: Question) {
 
 fn expect_same_customers(tab: BrowserTab, question: Question) {
   rows = question.customer_rows()
-  expect rows_on_every_page(tab) == rows
+  expect rows_on_every_page(tab) == (rows, question.marked())
   if rows.is_empty() { return }
   expect tab.texts(css("#customer-count"))
     == ["{rows.size.with_noun("customer", "customers")}, each counted once"]
@@ -190,6 +195,30 @@ test "they and every sheet agree with it for opened records" {
   }
 
   expect_agreement(tab, question)
+  for customer in vendor.customers {
+    tab.type("Find any customer", customer.name)
+    tab.press("enter")
+    expect tab.texts(css("[data-site]")) == question.sheet(customer).map(it => it.text)
+    tab.click("Close")
+  }
+}
+
+// Few customers have many sites, so a mark has to be on the right one of a row's lines.
+test "the marks, the download and the sheets agree with it on which releases spoil each other" {
+  set_time_limit(120s)
+
+  shape = Shape { lines: 3, patches: 5, fixes: 6, modules: 2, sites: 40, customers: 9 }
+  files = made_up(shape, seed: u64(each(3, 5, 8)))
+  vendor = read_records(files)
+  records = Frozen.of(Records { vendor, modules: [], days: 1100, shows_years: true })
+  question = Question { day: day_of("2027-03-01"), module: each(none, some("Module 01")), records }
+  listed = question.csv_rows().size
+  expect 0 < question.marked().size < listed
+
+  tab = open_tab("/")
+  give_files(tab, files)
+  if question.module is some(module) { tab.click(choice(module)) }
+  expect_same_customers(tab, question)
   for customer in vendor.customers {
     tab.type("Find any customer", customer.name)
     tab.press("enter")

@@ -174,8 +174,17 @@ pub fn Question.csv_rows(self) -> List<Text> {
     ids = worst_first(it.lost).map(fix => "FIX-{fix.written_id}").join(" ")
     upgrade = "{@name(it.status.running)},{@name(it.planned)}"
     advice = "{@recommendation(it.site, it.status)},{@move_plan_to(it)}"
-    "{it.name},{it.site.site},{upgrade},{ids},{advice}"
+    both = (@spoiled(it.site, it.status)?.2 else []).map(fix => "FIX-{fix.written_id}").join(" ")
+    "{it.name},{it.site.site},{upgrade},{ids},{advice},{both}"
   })
+}
+
+// The customer and the upgrade of each listed installation whose sheet has a warning.
+pub fn Question.marked(self) -> List<Text> {
+  @exposures()
+    .filter(it => @warning(it.site, it.status) is not none)
+    .map(it => "{it.name} {@name(it.status.running)} → {@name(it.planned)}")
+    .sorted()
 }
 
 // The lowest published release of the planned version that repairs all that the plan loses, whether
@@ -286,7 +295,8 @@ fn Question.about_plan(self, plan: Version?, safe: [Version]) -> Text {
   }
 }
 
-fn Question.warning(self, site: Installation, status: Status) -> Text? {
+// The two releases that a sheet advises, and the fixes lost between them, if there are any.
+fn Question.spoiled(self, site: Installation, status: Status) -> (Version, Version, List<Fix>)? {
   safe = @safe_releases(site, status)
   (first, planned) = (try safe.first(), try status.planned)
   later = if safe.has(planned) {
@@ -296,11 +306,14 @@ fn Question.warning(self, site: Installation, status: Status) -> Text? {
   }
 
   fixes = worst_first(lost(@used_by(site), first, later).sorted_by(it => it.id))
-  if fixes.is_empty() { return none }
+  if fixes.is_empty() { none } else { (first, later, fixes) }
+}
 
-  (from, to, line) = (@name(first), @name(later), @line_name(planned.line))
+fn Question.warning(self, site: Installation, status: Status) -> Text? {
+  (first, later, fixes) = try @spoiled(site, status)
+  (from, to, line) = (@name(first), @name(later), @line_name(later.line))
   onward = @published(@day)
-    .first_where(it => it.line == planned.line and lost(@used_by(site), first, it).is_empty())
+    .first_where(it => it.line == later.line and lost(@used_by(site), first, it).is_empty())
   [
     "Take {from} or {to}, but not one after the other.",
     "{from} → {to} brings back {fixes.size.with_noun("bug", "bugs")}.",

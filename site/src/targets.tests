@@ -30,6 +30,7 @@ pub fn touches(a: BoundingBox, b: BoundingBox) -> Bool {
 // The customer and the upgrade of each line on this page of the table whose two releases are marked.
 pub fn marked_on_page(tab: BrowserTab) -> List<Text> {
   var marked = List<Text>()
+  if tab.count(css("#customers .mark")) == 0 { return marked }
   for i, name in tab.texts(css("#customers .name")) {
     row = "#customers tbody tr:nth-child({i + 1})"
     if tab.count(css("{row} .mark")) == 0 { continue }
