@@ -142,7 +142,7 @@ fn PlanAdvice.later_release(self) -> Version? {
 pub data Warning { upgrade: Upgrade, lost: List<Fix>, onward: Release? }
 
 // What someone who takes `first` and then `later` has to be told.
-spec fn is_right_warning(
+pub spec fn is_right_warning(
   answer: Warning?,
   vendor: Vendor,
   site: Installation,

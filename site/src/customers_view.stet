@@ -4,6 +4,7 @@ import fields
 import icons { Icon }
 import extra/data_table { Column, Query }
 import extra/data_table/pagination { Pagination }
+import ./advice { Warning }
 import ./affected { is_planned }
 import ./calendar { date_of }
 import ./customer_view { CustomerFinder }
@@ -73,6 +74,13 @@ pub view AffectedCustomers() {
           }
         }
       </data_table.Table>
+      if @entries.any(entry => entry.risks.any(it => it.warning is not none)) {
+        <p id="mark-key">
+          <Icon name={icons.triangle_alert}/>
+          "Take one of the two marked releases, but not one after the other, "
+          "which would bring back a bug."
+        </p>
+      }
       <footer>
         <p id="customer-count">
           "{@entries.size.with_noun("customer", "customers")}, each counted once"
@@ -129,15 +137,29 @@ view EntryCell(entry: Entry, row: Row, field: Str) {
       <span class="pip severity-{row.worst.name}"></span>{row.worst.label}
     </span>
     "lost" => "{row.lost}"
-    "safe" => for risk in entry.risks { <Recommendation answer={risk.recommended}/> }
-    else => for risk in entry.risks { <Recommendation answer={risk.move_to}/> }
+    "safe" => for risk in entry.risks {
+      <Recommendation answer={risk.recommended} warning={risk.warning}/>
+    }
+    else => for risk in entry.risks {
+      <Recommendation answer={risk.move_to} warning={risk.warning}/>
+    }
   }
 }
 
-view Recommendation(answer: Release?) {
-  if answer is some(release) {
-    <div class="version success">{release.name}</div>
-  } else {
-    <div class="version muted">"None yet"</div>
+view Recommendation(answer: Release?, warning: Warning?) {
+  match (answer, warning) {
+    (none, _) => <div class="version muted">"None yet"</div>
+    (some(release), none) => <div class="version success">{release.name}</div>
+    (some(release), some(spoiled)) => <div class="version warning">
+      {release.name}
+      <span class="mark" role="img" aria-label={not_both(spoiled)}>
+        <Icon name={icons.triangle_alert}/>
+      </span>
+    </div>
   }
+}
+
+fn not_both(warning: Warning) -> Text {
+  first = shown.labels.release(warning.upgrade.from)
+  "Take {first} or {shown.labels.release(warning.upgrade.to)}, but not one after the other"
 }

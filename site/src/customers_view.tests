@@ -166,14 +166,13 @@ test "the download has every page of the list, under the same filters" {
     ]
 }
 
-test "the download ends with where to move each installation's plan" {
-  tab = open_tab("/?date=2026-12-31")
-  tab.click("Download CSV")
-  lines = tab.downloads()[0].text().replace("\u{feff}", "").lines().map(it => Text(it))
-  expect lines[0] == "Customer,Site,Running,Planned,Fixes lost,Earliest safe release,Move plan to"
+test "the download says where to move each installation's plan" {
+  lines = downloaded_lines(open_tab("/?date=2026-12-31"))
+  expect lines[0]
+    == "Customer,Site,Running,Planned,Fixes lost,Earliest safe release,Move plan to,Lost if both are taken"
   expect lines.filter(it => it.starts_with("Tamarack")) == [
-    "Tamarack Paper,Head office,8.1.5,9.0.2,FIX-2284 FIX-2288,None yet,None yet",
-    "Tamarack Paper,Retail,7.4.13,9.0.2,FIX-2259,8.0.9,9.0.3",
+    "Tamarack Paper,Head office,8.1.5,9.0.2,FIX-2284 FIX-2288,None yet,None yet,",
+    "Tamarack Paper,Retail,7.4.13,9.0.2,FIX-2259,8.0.9,9.0.3,",
   ]
 }
 

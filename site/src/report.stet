@@ -1,6 +1,6 @@
 // The list of affected customers, with what each one would lose and where it could go instead.
 import csv
-import ./advice { earliest_safe, is_right_move, is_right_recommendation, move_for }
+import ./advice { Warning, advice_for, earliest_safe, is_right_move, is_right_recommendation, is_right_warning, move_for }
 import ./affected { affected_customers, comes_back, is_at_risk }
 import ./customers { Customer, Installation }
 import ./filter { Filter }
@@ -10,13 +10,15 @@ import ./records { Vendor }
 import ./releases { Day, Release, Upgrade }
 
 // An installation whose next upgrade loses fixes. `lost` has those that pass the filter.
-// `move_to` is the release to book in place of the planned one, in the same line.
+// `move_to` is the release to book in place of the planned one, in the same line. `warning` is the
+// sheet's, for when the recommended release and that one spoil each other.
 pub data Risk {
   key site: Text,
   upgrade: Upgrade,
   lost: List<Fix>,
   recommended: Release?,
   move_to: Release?,
+  warning: Warning?,
 }
 
 // `lost` has each fix once, even if several installations would lose it, with the worst first.
@@ -36,6 +38,17 @@ spec fn is_right_risk(
     and risk.lost == vendor.fixes.filter(fix => comes_back(fix, site, day, filter))
     and is_right_recommendation(risk.recommended, vendor, site, status.running, day, none)
     and is_right_move(risk.move_to, vendor, site, risk.upgrade, day)
+    and risk.warning == advice_for(vendor, site, status, day).warning
+    and warns_of_its_releases(risk, vendor, site, day)
+}
+
+// Whoever reads two releases in the list is warned exactly when taking both would lose a fix.
+spec fn warns_of_its_releases(risk: Risk, vendor: Vendor, site: Installation, day: Day) -> Bool {
+  match (risk.recommended, risk.move_to) {
+    (some(first), some(later)) =>
+      is_right_warning(risk.warning, vendor, site, first.version, later.version, day)
+    else => risk.warning is none
+  }
 }
 
 // An entry has a line for each installation at risk, in order, and for no other.
@@ -132,13 +145,16 @@ fn risk_for(vendor: Vendor, site: Installation, day: Day, filter: Filter) -> Ris
   }
 
   if not is_at_risk(site, vendor.fixes, day, filter) { return none }
-  upgrade = try (try site.status_on(day)).next_upgrade()
+  current = try site.status_on(day)
+  upgrade = try current.next_upgrade()
+  advice = advice_for(vendor, site, current, day)
   Risk {
     site: site.site,
     upgrade,
     lost: vendor.fixes.filter(fix => filter.admits_fix(fix) and site.would_lose(fix, upgrade)),
-    recommended: earliest_safe(vendor.releases, vendor.fixes, site, upgrade.from, day),
+    recommended: advice.recommended,
     move_to: move_for(vendor, site, upgrade, day),
+    warning: advice.warning,
   }
 }
 
@@ -155,6 +171,7 @@ pub fn as_csv(entries: [Entry], labels: Labels) -> Text {
     "Fixes lost",
     "Earliest safe release",
     "Move plan to",
+    "Lost if both are taken",
   ])
   for entry in entries {
     for risk in entry.risks {
@@ -163,9 +180,10 @@ pub fn as_csv(entries: [Entry], labels: Labels) -> Text {
         risk.site,
         labels.release(risk.upgrade.from),
         labels.release(risk.upgrade.to),
-        worst_first(risk.lost).map(it => it.label()).join(" "),
+        as_cell(worst_first(risk.lost)),
         risk.recommended?.name else "None yet",
         risk.move_to?.name else "None yet",
+        as_cell(risk.warning?.lost else []),
       ])
     }
   }
@@ -173,3 +191,5 @@ pub fn as_csv(entries: [Entry], labels: Labels) -> Text {
   // Excel needs this mark to read the file as UTF-8.
   "\u{feff}{sheet.take_text()}"
 }
+
+fn as_cell(fixes: [Fix]) -> Text { fixes.map(it => it.label()).join(" ") }
