@@ -2,7 +2,7 @@
 import test_tabs { BoundingBox, BrowserTab, css, open_tab }
 import ./files { Source }
 import ./large { Shape, large, made_up }
-import ./small { changed, small_files, text_of }
+import ./small { changed, renamed, small_files, text_of }
 import ./targets { give_files, touches }
 
 with test_tabs
@@ -58,14 +58,7 @@ test "the small records are tidy at each width, and their months have years" {
   expect tab.texts(css(".month")).has("Jul 2026")
 }
 
-// The rows are cards up to 768 px, and the panel is narrowest just above 1120.
-test "the table fits its panel from 360 px up, and its last column can be read" {
-  set_time_limit(240s)
-
-  var widths: List<Int> = [700, 768, 769, 1120, 1121, 1130, 1400, 2560]
-  for width in 360..1500 by 60 { widths.push(width) }
-
-  tab = if each(true, false) { open_tab("/") } else { opened(small_files()) }
+fn expect_table_to_fit(tab: BrowserTab, widths: [Int]) {
   for width in widths {
     tab.resize(width, 900)
     expect not tab.overflows_horizontally(css("html, #customers, #customers :is(div, th, td)"))
@@ -83,8 +76,42 @@ test "the table fits its panel from 360 px up, and its last column can be read" 
     moves = tab.bounding_boxes(css("#customers td:last-child div"))
     upgrades = tab.bounding_boxes(css("#customers td:nth-child(2) div"))
     expect moves.map(it => it.height.round()) == upgrades.map(it => it.height.round())
-    expect moves.all(it => panel.x < it.x and it.x + it.width < panel.x + panel.width)
+
+    // A mark is as high as its line's type, so this also says that the type can be read.
+    mark = css("#customers .mark svg")
+    marks = if tab.count(mark) > 0 { tab.bounding_boxes(mark) } else { [] }
+    expect marks.all(it => it.height >= 11.0)
+    expect (moves + marks).all(it => panel.x < it.x and it.x + it.width < panel.x + panel.width)
   }
+}
+
+// The rows are cards up to 768 px, and the panel is narrowest just above 1120.
+test "the table fits its panel from 360 px up, and its last column can be read" {
+  set_time_limit(240s)
+
+  var widths: List<Int> = [700, 768, 769, 1120, 1121, 1130, 1400, 2560]
+  for width in 360..1500 by 60 { widths.push(width) }
+
+  expect_table_to_fit(if each(true, false) { open_tab("/") } else { opened(small_files()) }, widths)
+}
+
+const ticket_widths: List<Int> = [360, 700, 1121, 1160, 1200, 1400]
+
+test "so it does with the sample's marked rows" {
+  set_time_limit(120s)
+
+  tab = open_tab(each("/?from=8.0.7", "/?to=9.0.0"))
+  expect tab.count(css("#customers .mark")) > 0
+  expect_table_to_fit(tab, ticket_widths)
+}
+
+test "so it does with releases as long as 10.0.19042" {
+  set_time_limit(120s)
+
+  pairs = [("2.9.", "10.0.1904"), ("2.10.", "11.0.2262"), ("2.9", "10.0"), ("2.10", "11.0")]
+  tab = opened(renamed(small_files(), pairs))
+  expect tab.texts(css("#customers .version"))[0] == "10.0.19042 → 11.0.22621"
+  expect_table_to_fit(tab, ticket_widths)
 }
 
 test "the large records are tidy at each width" {
