@@ -114,6 +114,27 @@ test "so it does with releases as long as 10.0.19042" {
   expect_table_to_fit(tab, ticket_widths)
 }
 
+// Port is marked here. It shares its row with Depot, which has a release in both columns too.
+test "so it does with marked releases of any length, and a name isn't broken to make room" {
+  set_time_limit(240s)
+
+  digits = each(0, 1, 2, 4, 7, 11)
+  [major, minor, patch] =
+    [2, 1, 0].map(it => "0".repeat((digits + it) / 3)) else panic("there are three")
+  var files = changed(small_files(), "Port,cold chain", "Port,Cold Chain;Routing")
+  files = changed(files, "2027-04-06", "2026-04-06")
+  for (line, long) in [("2.9", "{major}2.{minor}09"), ("2.10", "{major}2.{minor}10")] {
+    files[0].text = text_of(files[0]).replace("{line}.", "{long}.{patch}")
+  }
+
+  tab = opened(files)
+  expect tab.count(css("#customers .mark")) == 2
+  for width in ticket_widths + [480, 768, 769, 900, 1120, 1300, 2560] {
+    expect_table_to_fit(tab, [width])
+    expect tab.bounding_box(css("#customers .name")).width >= 56.0
+  }
+}
+
 test "the large records are tidy at each width" {
   set_time_limit(240s)
 
