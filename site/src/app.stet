@@ -10,6 +10,9 @@ import ./shown
 import ./state
 import ./timeline_view { Timeline }
 
+// The table of customers makes room for this many characters in a release.
+live longest_release = shown.vendor.releases.map(it => it.name.size).max() else 0
+
 view Page() {
   <header class="masthead">
     <div class="page-width">
@@ -26,7 +29,7 @@ view Page() {
   <main class="page-width">
     <RecordsBar/>
     <FilterBar/>
-    <div class="panels" key={shown.generation}>
+    <div class="panels" key={shown.generation} style.--release-length={@longest_release}>
       <UpgradeGrid/>
       <div class="stack"><AffectedCustomers/><Delays/></div>
     </div>

@@ -67,7 +67,7 @@ pub view AffectedCustomers() {
     if @entries.is_empty() {
       <p class="nothing">{why_nobody()}</p>
     } else {
-      <data_table.Table table={@table} label="Affected customers">
+      <data_table.Table table={@table} label="Affected customers" class="affected">
         view cell(row, field) {
           if @entries.first_where(it => it.name == row.name) is some(entry) {
             <EntryCell entry={entry} row={row} field={field}/>

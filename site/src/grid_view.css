@@ -8,7 +8,7 @@ tbody .patch { left: calc(var(--corner) / 2); }
 
 table {
   width: 100%;
-  min-width: calc(3.2rem + var(--column-count) * (var(--digits) * 0.528rem));
+  min-width: calc(max(3.2rem, var(--corner)) + var(--column-count) * (var(--digits) * 0.528rem));
   max-width: calc(var(--corner) + var(--column-count) * 5rem);
   margin-right: auto;
   direction: ltr;

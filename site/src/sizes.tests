@@ -58,7 +58,7 @@ test "the small records are tidy at each width, and their months have years" {
   expect tab.texts(css(".month")).has("Jul 2026")
 }
 
-fn expect_table_to_fit(tab: BrowserTab, widths: [Int]) {
+fn expect_table_to_fit(tab: BrowserTab, widths: [Int], may_wrap: Bool = false) {
   for width in widths {
     tab.resize(width, 900)
     expect not tab.overflows_horizontally(css("html, #customers, #customers :is(div, th, td)"))
@@ -75,7 +75,7 @@ fn expect_table_to_fit(tab: BrowserTab, widths: [Int]) {
     panel = tab.bounding_box(css("#customers"))
     moves = tab.bounding_boxes(css("#customers td:last-child div"))
     upgrades = tab.bounding_boxes(css("#customers td:nth-child(2) div"))
-    expect moves.map(it => it.height.round()) == upgrades.map(it => it.height.round())
+    expect may_wrap or moves.map(it => it.height.round()) == upgrades.map(it => it.height.round())
 
     // A mark is as high as its line's type, so this also says that the type can be read.
     mark = css("#customers .mark svg")
@@ -130,7 +130,8 @@ test "so it does with marked releases of any length, and a name isn't broken to 
   tab = opened(files)
   expect tab.count(css("#customers .mark")) == 2
   for width in ticket_widths + [480, 768, 769, 900, 1120, 1300, 2560] {
-    expect_table_to_fit(tab, [width])
+    // A phone's card has no columns to keep in step, and no room for the longest upgrades.
+    expect_table_to_fit(tab, [width], may_wrap: digits >= 7 and width <= 480)
     expect tab.bounding_box(css("#customers .name")).width >= 56.0
   }
 }
