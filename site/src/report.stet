@@ -1,6 +1,9 @@
 // The list of affected customers, with what each one would lose and where it could go instead.
 import csv
-import ./advice { Warning, advice_for, earliest_safe, is_right_move, is_right_recommendation, is_right_warning, move_for }
+import ./advice {
+  Warning, advice_for, earliest_safe, is_right_move, is_right_recommendation, is_right_warning,
+  move_for,
+}
 import ./affected { affected_customers, comes_back, is_at_risk }
 import ./customers { Customer, Installation }
 import ./filter { Filter }

@@ -27,7 +27,8 @@ pub fn touches(a: BoundingBox, b: BoundingBox) -> Bool {
   grown.overlaps(b)
 }
 
-// The customer and the upgrade of each line on this page of the table whose two releases are marked.
+// The customer and the upgrade of each line on this page of the table whose two releases are
+// marked.
 pub fn marked_on_page(tab: BrowserTab) -> List<Text> {
   var marked = List<Text>()
   if tab.count(css("#customers .mark")) == 0 { return marked }
@@ -35,7 +36,8 @@ pub fn marked_on_page(tab: BrowserTab) -> List<Text> {
     row = "#customers tbody tr:nth-child({i + 1})"
     if tab.count(css("{row} .mark")) == 0 { continue }
     for line, upgrade in tab.texts(css("{row} > :nth-child(2) div")) {
-      marks = [5, 6].map(it => tab.count(css("{row} > :nth-child({it}) div:nth-child({line + 1}) .mark")))
+      marks =
+        [5, 6].map(it => tab.count(css("{row} > :nth-child({it}) div:nth-child({line + 1}) .mark")))
       expect marks == [0, 0] or marks == [1, 1]
       if marks == [1, 1] { marked.push("{name} {upgrade}") }
     }
