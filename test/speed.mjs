@@ -1,5 +1,5 @@
 #!/usr/bin/env node
-// Times the built page in Chromium, with 60 releases, 300 fixes and 1,000 sites over three years.
+// Times the built page in Chromium, with up to 500 releases, 300 fixes and 1,000 sites.
 // A page test can't do this, since its clock is simulated.
 import { spawn } from "node:child_process";
 import { mkdtempSync, readFileSync, writeFileSync } from "node:fs";
@@ -8,9 +8,16 @@ import { createServer } from "node:http";
 import { tmpdir } from "node:os";
 import { extname, join } from "node:path";
 
-const limits = { opening: 5000, step: 1000 };
+const limitsFor = (releases) => ({ opening: 5000, step: releases <= 60 ? 1000 : 3000 });
+const mostInGrid = 100;
 const range = (size) => [...Array(size).keys()];
 const date = (day) => new Date(Date.UTC(2023, 0, 1 + day)).toISOString().slice(0, 10);
+
+const filesOf = (releases, fixes, rows) => ({
+  "releases.csv": ["version,published", ...releases],
+  "fixes.csv": ["id,severity,module,title,faulty_lines,repairs", ...fixes],
+  "installations.csv": ["customer,site,modules,since,running,planned", ...rows],
+});
 
 // `repairOf` gives the patch of a line that first has a fix. Every site plans a newer line.
 function recordsOf({ customers, modulesPerSite, repairOf }) {
@@ -28,18 +35,29 @@ function recordsOf({ customers, modulesPerSite, repairOf }) {
     const since = date(patch * 117 + 40 + (site % 110));
     return `Customer ${site % customers},Site ${site},${modules},${since},${lines[line]}.${patch},${plan}`;
   }));
-  return {
-    "releases.csv": ["version,published", ...releases],
-    "fixes.csv": ["id,severity,module,title,faulty_lines,repairs", ...fixes],
-    "installations.csv": ["customer,site,modules,since,running,planned", ...rows],
-  };
+  return filesOf(releases, fixes, rows);
 }
 
-const shapes = {
-  "the ticket's": { customers: 600, modulesPerSite: 4, repairOf: (id, line) => Math.min(9, (id % 9) + (id * line) % 3) },
+// Ten versions, whose releases are a week apart from 2016-01-04. One fix comes halfway through each.
+function weeklyRecords(patches) {
+  const lines = range(10).map((line) => `1.${line}`);
+  const releases = lines.flatMap((name, line) =>
+    range(patches).map((patch) => `${name}.${patch},${date((line * patches + patch) * 7 - 2554)}`));
+  const repairs = lines.map((name) => `${name}.${patches / 2}`);
+  return filesOf(
+    releases,
+    [`1,high,Tax,A bug,${lines.join(" ")},${repairs.join(" ")}`],
+    [`Acme,Main,Tax,2026-01-01,${repairs[0]},1.1.0`],
+  );
+}
+
+const sets = {
+  "the ticket's": recordsOf({ customers: 600, modulesPerSite: 4, repairOf: (id, line) => Math.min(9, (id % 9) + (id * line) % 3) }),
   // No search ends early here, since few fixes are lost, and those are the last.
-  "every module, few losses": { customers: 1000, modulesPerSite: 20, repairOf: (id, line) => (id < 295 ? 0 : 4 + line) },
-  "one customer, many losses": { customers: 1, modulesPerSite: 20, repairOf: (id, line) => (line ? 9 : 0) },
+  "every module, few losses": recordsOf({ customers: 1000, modulesPerSite: 20, repairOf: (id, line) => (id < 295 ? 0 : 4 + line) }),
+  "one customer, many losses": recordsOf({ customers: 1, modulesPerSite: 20, repairOf: (id, line) => (line ? 9 : 0) }),
+  "weekly releases, as many as the grid has": weeklyRecords(mostInGrid / 10),
+  "500 weekly releases": weeklyRecords(50),
 };
 
 const folder = mkdtempSync(join(tmpdir(), "speed-"));
@@ -83,7 +101,7 @@ const find = (selector) => `document.querySelector(${JSON.stringify(selector)})`
 const click = (selector) => () => run(`${find(selector)}.click()`);
 const slide = (day) => () => run(`{
   const slider = ${find("input[type=range]")};
-  slider.value = ${day};
+  slider.value = (Date.parse("${date(day)}") - Date.parse(${find("input[type=date]")}.min)) / 86_400_000;
   slider.dispatchEvent(new Event("input", { bubbles: true }));
 }`);
 
@@ -108,22 +126,29 @@ try {
   await until(find("#open-records"));
 
   // Each set has the same three paths, so this also chooses the same files again.
-  for (const [name, shape] of Object.entries(shapes)) {
+  for (const [name, records] of Object.entries(sets)) {
     console.log(name);
-    const files = Object.entries(recordsOf(shape)).map(([file, rows]) => {
+    const files = Object.entries(records).map(([file, rows]) => {
       writeFileSync(join(folder, file), rows.join("\n"));
       return join(folder, file);
     });
+    const releases = records["releases.csv"].length - 1;
+    const limits = limitsFor(releases);
     const { objectId } = await run(find("input[type=file]"));
-    const counted = `${find("#introduction")}.textContent.replace(",000", "000").includes("and ${shape.customers} customer")`;
-    await time("opening", limits.opening, () => call("DOM.setFileInputFiles", { files, objectId }), counted);
 
+    // The last set left a date in the address, and opening this one clears it.
+    const isOpen = `!location.search && ${find("#introduction")}.textContent.includes("have ${releases} releases")`;
+    await time("opening", limits.opening, () => call("DOM.setFileInputFiles", { files, objectId }), isOpen);
+
+    const hasGrid = releases <= mostInGrid || (await run(`!!${find("[role=grid]")}`)).value;
+    const lettingGo = ["letting go of it", click(".picked"), `!${find(".picked")}`];
     for (const [what, step, condition] of [
-      ["a date", slide(1000), `location.search.includes("${date(1000)}")`],
-      ["a square", click(".square.has-customers"), find("#picked-square")],
-      ["letting go of it", click(".picked"), `!${find(".picked")}`],
+      ["a date", slide(1100), `location.search.includes("${date(1100)}")`],
+      ...(hasGrid ? [["a square", click(".square.has-customers"), find("#picked-square")], lettingGo] : []),
+      ["a severity", click("[data-choice=Low]"), find(".picked")],
+      lettingGo,
       ["a module", click("[aria-label=Module] button:not(.is-empty)"), find(".picked")],
-      ["letting go of it", click(".picked"), `!${find(".picked")}`],
+      lettingGo,
       ["a customer", click("#customers .name"), find("dialog .verdict")],
       ["closing the sheet", click("dialog [aria-label=Close]"), `!${find("dialog")}`],
       ["an earlier date", slide(700), `location.search.includes("${date(700)}")`],
