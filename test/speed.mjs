@@ -51,12 +51,40 @@ function weeklyRecords(patches) {
   );
 }
 
+// 300 fixes that are faulty in every version, and 1,000 sites that use every module. All run the
+// oldest version's last patch, so each has nearly every release to search. A repair of -1 is none.
+function longRecords({ versions, patches, repairOf }) {
+  const lines = range(versions).map((line) => `${1 + Math.floor(line / 12)}.${line % 12}`);
+  const releases = lines.flatMap((name, line) =>
+    range(patches).map((patch) => `${name}.${patch},${date(patch * versions + line)}`));
+  const fixes = range(300).map((id) => {
+    const repairs = lines.map((name, line) => `${name}.${line ? repairOf(id, line) : 0}`).filter((it) => !it.endsWith("-1"));
+    return `${id},${id % 2 ? "low" : "high"},Module ${id % 20},Bug ${id},${lines.join(" ")},${repairs.join(" ")}`;
+  });
+  const modules = range(20).map((i) => `Module ${i}`).join(";");
+  const rows = range(1000).flatMap((site) => range(5).map((row) => {
+    const plan = `${lines[1 + (site + row) % (versions - 1)]}.${site % patches}`;
+    return `Customer ${site},Site,${modules},${date(500 + row * 110 + (site % 100))},${lines[0]}.${patches - 1},${plan}`;
+  }));
+  return filesOf(releases, fixes, rows);
+}
+
+// Each version gets the fixes a few at a time, and never gets one in eight.
+const scattered = (patches) => (id, line) => ((id * 7 + line * 3) % 8 ? (id + line) % patches : -1);
+const onlyTheLast = (id) => (id < 295 ? 0 : -1);
+
 const sets = {
   "the ticket's": recordsOf({ customers: 600, modulesPerSite: 4, repairOf: (id, line) => Math.min(9, (id % 9) + (id * line) % 3) }),
   // No search ends early here, since few fixes are lost, and those are the last.
   "every module, few losses": recordsOf({ customers: 1000, modulesPerSite: 20, repairOf: (id, line) => (id < 295 ? 0 : 4 + line) }),
   "one customer, many losses": recordsOf({ customers: 1, modulesPerSite: 20, repairOf: (id, line) => (line ? 9 : 0) }),
   "weekly releases, as many as the grid has": weeklyRecords(mostInGrid / 10),
+  "a full grid of ten versions": longRecords({ versions: 10, patches: mostInGrid / 10, repairOf: scattered(10) }),
+  "a full grid of single releases": longRecords({ versions: mostInGrid, patches: 1, repairOf: scattered(1) }),
+  "500 releases, scattered losses": longRecords({ versions: 10, patches: 50, repairOf: scattered(50) }),
+  "500 releases, few losses": longRecords({ versions: 10, patches: 50, repairOf: onlyTheLast }),
+  "100 versions, scattered losses": longRecords({ versions: 100, patches: 5, repairOf: scattered(5) }),
+  "500 versions, few losses": longRecords({ versions: 500, patches: 1, repairOf: onlyTheLast }),
   "500 weekly releases": weeklyRecords(50),
 };
 
@@ -141,6 +169,7 @@ try {
     await time("opening", limits.opening, () => call("DOM.setFileInputFiles", { files, objectId }), isOpen);
 
     const hasGrid = releases <= mostInGrid || (await run(`!!${find("[role=grid]")}`)).value;
+    const hasMoreDelays = records["fixes.csv"].length > 7;
     const lettingGo = ["letting go of it", click(".picked"), `!${find(".picked")}`];
     for (const [what, step, condition] of [
       ["a date", slide(1100), `location.search.includes("${date(1100)}")`],
@@ -149,8 +178,11 @@ try {
       lettingGo,
       ["a module", click("[aria-label=Module] button:not(.is-empty)"), find(".picked")],
       lettingGo,
+      ["a fix", click("[data-fix] button"), find(".picked")],
+      lettingGo,
       ["a customer", click("#customers .name"), find("dialog .verdict")],
       ["closing the sheet", click("dialog [aria-label=Close]"), `!${find("dialog")}`],
+      ...(hasMoreDelays ? [["every delay", click("#delays .more"), `${find("#delays .more")}.textContent.includes("fewer")`]] : []),
       ["an earlier date", slide(700), `location.search.includes("${date(700)}")`],
     ]) await time(what, limits.step, step, condition);
   }
