@@ -57,6 +57,9 @@ tbody tr:first-child > * { border-top: 1px solid var(--rule); }
   transition: background-color 150ms, opacity 150ms;
 }
 
+/* Thousands of squares that fade at once freeze the tab for seconds. */
+.is-tall .square { transition: none; }
+
 button.square { min-height: 0; padding: 0; font-size: inherit; }
 button.square:hover { z-index: 1; outline: 2px solid var(--primary); opacity: 1; }
 button.square[aria-pressed="true"] { z-index: 1; outline: 3px solid var(--primary); outline-offset: 1px; }

@@ -10,8 +10,8 @@ import ./state
 live rows: List<Release> = shown.vendor.releases[..shown.vendor.releases.size - 1]
 live columns: List<Release> = shown.vendor.releases[1..]
 
-// The grid grows with the square of this, and a few thousand releases would crash the tab.
-const most_releases = 500
+// The grid grows with the square of this, and with a few hundred releases a click takes a minute.
+const most_releases = 100
 
 // A window that's 47rem high holds this many rows.
 const most_rows_in_view = 23

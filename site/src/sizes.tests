@@ -1,9 +1,10 @@
 // The layout, with records of many sizes.
 import test_tabs { BoundingBox, BrowserTab, css, open_tab }
-import ./files { Source }
+import ./calendar { date_of, day_of }
+import ./files { Kind, Source }
 import ./large { Shape, large, made_up }
-import ./small { changed, renamed, small_files, text_of }
-import ./targets { give_files, touches }
+import ./small { changed, files_of, renamed, small_files, text_of }
+import ./targets { give_files, headline, touches }
 
 with test_tabs
 
@@ -177,9 +178,37 @@ test "with too many releases for a grid, the page says so and gives its other an
   added = List.filled_by(2994, i => "\n1.{i / 1000}.{i % 1000},2025-11-03").join("")
   tab = opened(changed(small_files(), "2027-04-06", "2027-04-06{added}"))
   expect tab.has_text(css("#introduction"), "3,000 releases")
-  expect tab.is_visible("The grid of upgrades can't be drawn for more than 500 releases.")
+  expect tab.is_visible("The grid of upgrades can't be drawn for more than 100 releases.")
   expect tab.texts(css("#customer-count")) == ["1 customer, each counted once"]
   expect tab.texts(css("[data-fix='11'] .wait")) == ["2.10 28 days"]
+}
+
+test "the grid is drawn for 100 releases, and left out for 101" {
+  set_time_limit(120s)
+
+  size = each(100, 101)
+  added = List.filled_by(size - 6, i => "\n1.0.{i},2025-11-03").join("")
+  tab = opened(changed(small_files(), "2027-04-06", "2027-04-06{added}"))
+  expect tab.count(css("[data-upgrade]")) == if size == 100 { 99 * 98 / 2 } else { 0 }
+}
+
+test "500 weekly releases give their advice" {
+  set_time_limit(120s)
+
+  lines = List.filled_by(10, i => "1.{i}")
+  first = day_of("2016-01-04")
+  releases = List.filled_by(500, i => "\n1.{i / 50}.{i % 50},{date_of(first + 7 * i)}").join("")
+  repairs = lines.map(it => "{it}.25").join(" ")
+  tab = opened(
+    files_of(
+      "{Kind.releases.headings}{releases}",
+      "{Kind.fixes.headings}\n1,high,Tax,A bug,{lines.join(" ")},{repairs}",
+      "{Kind.installations.headings}\nAcme,Main,Tax,2026-01-01,1.0.25,1.1.0",
+    )
+  )
+
+  expect tab.texts(headline()) == ["1 of 1 customers"]
+  expect tab.texts(css("#customers tbody tr")) == ["Acme 1.0.25 → 1.1.0 High 1 1.0.26 1.1.25"]
 }
 
 test "thousands of mistakes are counted, and the last can be scrolled to" {
