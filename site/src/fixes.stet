@@ -23,17 +23,24 @@ pub data Fix {
   faulty_lines: List<Line>,
   repairs: List<Version>,
 }
+  // There can be hundreds of lines, so these are searched by halves.
+  where faulty_lines.is_sorted() and repairs.is_sorted()
 
 pub fn Fix.label(self) -> Text { "FIX-{@written_id}" }
 
-pub fn Fix.has_bug(self, version: Version) -> Bool { @faulty_lines.has(version.line) }
+pub fn Fix.has_bug(self, version: Version) -> Bool {
+  claim result == @faulty_lines.has(version.line)
+
+  @faulty_lines.get(@faulty_lines.partition_point(it => it < version.line)) == version.line
+}
 
 pub fn Fix.has_repair(self, version: Version) -> Bool {
   claim result == any repair in @repairs {
     repair.line == version.line and repair.patch <= version.patch
   }
 
-  @repairs.any(repair => repair.line == version.line and repair <= version)
+  first = @repairs.get(@repairs.partition_point(it => it.line < version.line)) else return false
+  first.line == version.line and first.patch <= version.patch
 }
 
 // A bug that the old release never had is a new bug and not a lost fix, so the old release has to

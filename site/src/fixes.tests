@@ -22,3 +22,9 @@ test "a repair in one line does nothing for the next" {
   expect lost_on([skipped], upgrade("1.0.2", "2.0.0")).is_empty()
   expect lost_on([skipped], upgrade("1.0.2", "3.0.9")) == [skipped]
 }
+
+test "the first of a line's two repairs counts" {
+  twice = fix(1, "1.0 2.0", "2.0.5 1.0.2 2.0.3")
+  expect twice.is_lost_on(upgrade("1.0.2", "2.0.2"))
+  expect not twice.is_lost_on(upgrade("1.0.2", "2.0.3"))
+}

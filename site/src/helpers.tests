@@ -26,8 +26,8 @@ pub fn fix(
     title: "A bug",
     severity,
     module,
-    faulty_lines: faulty.words().list().map(line),
-    repairs: repaired.words().list().map(version),
+    faulty_lines: faulty.words().list().map(line).sorted(),
+    repairs: repaired.words().list().map(version).sorted(),
   }
 }
 

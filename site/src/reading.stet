@@ -127,7 +127,7 @@ fn read_faulty_lines(edit row: Row, catalog: Catalog) -> List<Line>? {
   words = cell.words().list()
   lines = words.filter_map(word => find_line(edit row, word, catalog))
   note_repeats(edit row, lines.map(it => it.name), "faulty_lines")
-  if lines.size == words.size { lines.map(it => it.number) } else { none }
+  if lines.size == words.size { lines.map(it => it.number).sorted() } else { none }
 }
 
 fn read_repairs(edit row: Row, catalog: Catalog, faulty: List<Line>?) -> List<Version> {
@@ -140,7 +140,7 @@ fn read_repairs(edit row: Row, catalog: Catalog, faulty: List<Line>?) -> List<Ve
     }
   }
 
-  repairs.map(it => it.number)
+  repairs.map(it => it.number).sorted()
 }
 
 // What a site's rows have said so far. `modules` and `dates` have the numbers of the rows that said

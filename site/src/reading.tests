@@ -29,6 +29,11 @@ test "a site's rows are gathered in order of date, and it may go back or plan a 
     == [status(day_of("2026-02-10"), "2.10.1"), status(day_of("2026-03-04"), "2.9.1", "2.9.2")]
 }
 
+test "a fix's versions and repairs may come in any order" {
+  shuffled = changed(small_files(), "2.9 2.10,2.9.2 2.10.2", "2.10 2.9,2.10.2 2.9.2")
+  expect read_records(shuffled) == read_records(small_files())
+}
+
 test "customers, sites and modules keep their first spelling, with the fixes read first" {
   var files =
     changed(small_files(), "Depot,Cold Chain;Routing,2026-03", "Dépôt,ROUTING;cold chain;,2026-03")
