@@ -42,12 +42,26 @@ pub fn earliest_safe(
     }
   }
 
-  // Judging a release is the slow part, so the search stops at the first that's safe.
-  releases
+  candidates = releases
     .filter(it => within is none or within == it.version.line)
     .filter(it => running < it.version and it.is_out(day))
     .sorted_by(it => it.version)
-    .first_where(it => site.is_safe_on(fixes, Upgrade { from: running, to: it.version }))
+
+  // A release mostly loses what the one before it did, so each search starts at the last lost fix.
+  var start: Size = 0
+  for i, release in candidates {
+    invariant start <= fixes.size
+    invariant every passed in candidates[..i] {
+      not keeps_everything(fixes, site, running, passed.version)
+    }
+
+    upgrade = Upgrade { from: running, to: release.version }
+    start = fixes[start..].find_where(fix => site.would_lose(fix, upgrade)).map(it => start + it)
+      else fixes[..start].find_where(fix => site.would_lose(fix, upgrade))
+      else return release
+  }
+
+  none
 }
 
 // Rule 2 in full, for the claims of each function that hands a recommendation to the page.
