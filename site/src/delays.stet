@@ -65,20 +65,77 @@ pub fn delay_for(releases: [Release], fix: Fix, line: Line, day: Day) -> Delay? 
   }
 
   if not fix.faulty_lines.has(line) { return none }
-  out = releases.filter(it => it.is_out(day))
+  out = out_by_date(releases, day)
+  repaired = having(fix, out)
+  prove every it in out { known.has(it) }
+  prove every it in known { out.has(it) }
+  prove every it in repaired { known.has(it) and fix.has_repair(it.version) }
+  prove every it in known { repaired.has(it) == fix.has_repair(it.version) }
+  prove every past: Day {
+    if past < day {
+      is_waiting(releases, fix, line, past) == is_waiting_among(out, repaired, line, past)
+    }
+  }
+
+  delay_among(out, repaired, line, day)
+}
+
+spec fn is_by_date(releases: [Release]) -> Bool {
+  every later in 0..releases.size {
+    every earlier in 0..later { releases[earlier].published <= releases[later].published }
+  }
+}
+
+fn out_by_date(releases: [Release], day: Day) -> List<Release> {
+  claim is_by_date(result)
+  claim every it: Release { result.has(it) == (releases.has(it) and it.published <= day) }
+
+  releases.filter(it => it.is_out(day)).sorted_by(it => it.published)
+}
+
+fn having(fix: Fix, releases: [Release]) -> List<Release> {
+  claim if is_by_date(releases) { is_by_date(result) }
+  claim every it: Release {
+    result.has(it) == (releases.has(it) and fix.has_repair(it.version))
+  }
+
+  releases.filter(it => fix.has_repair(it.version))
+}
+
+spec fn is_waiting_among(out: [Release], repaired: [Release], line: Line, day: Day) -> Bool {
+  out.any(it => it.published <= day and it.version.line == line)
+    and repaired.any(it => it.published <= day and it.version.line < line)
+    and not repaired.any(it => it.published <= day and it.version.line == line)
+}
+
+// `out` has the published releases in order of date, and `repaired` those of them that have the
+// fix. Both serve for all of a fix's lines.
+fn delay_among(out: [Release], repaired: [Release], line: Line, day: Day) -> Delay? {
+  proved require is_by_date(out) and is_by_date(repaired)
+  proved require repaired.all(it => it.published <= day)
+  claim (result is not none)
+    == (out.any(it => it.version.line == line) and repaired.any(it => it.version.line < line))
+  claim if result is some(delay) {
+    delay.line == line
+      and delay.source == first_out(repaired, it => it.version.line < line)
+      and delay.arrival == first_out(repaired, it => it.version.line == line)
+  }
+
+  claim if result is some(delay) {
+    ended = delay.arrival?.published else day
+    every past: Day {
+      (past < day and is_waiting_among(out, repaired, line, past))
+        == (ended - delay.days <= past < ended)
+    }
+  }
+
   launch = try first_out(out, it => it.version.line == line)
-  source = try first_out(out, it => it.version.line < line and fix.has_repair(it.version))
-  arrival = first_out(out, it => it.version.line == line and fix.has_repair(it.version))
+  source = try first_out(repaired, it => it.version.line < line)
+  arrival = first_out(repaired, it => it.version.line == line)
 
   // A line can't be late before it exists, and one that had the fix first didn't wait at all.
   start = max(source.published, launch.published)
   end = arrival?.published else day
-  prove every past: Day {
-    if past < day {
-      is_waiting(releases, fix, line, past) == (start <= past < end)
-    }
-  }
-
   Delay { line, source, arrival, days: max(0, end - start) }
 }
 
@@ -89,7 +146,13 @@ pub proof fn a_lost_fix_has_a_delay(releases: [Release], fix: Fix, upgrade: Upgr
 }
 
 fn first_out(releases: [Release], is_wanted: fn(Release) -> Bool) -> Release? {
-  releases.filter(is_wanted).min_by(it => it.published)
+  claim (result is none) == not releases.any(is_wanted)
+  claim if result is some(first) { releases.has(first) and is_wanted(first) }
+  claim if result is some(first) and is_by_date(releases) {
+    every other in releases { not is_wanted(other) or first.published <= other.published }
+  }
+
+  releases.first_where(is_wanted)
 }
 
 // A fix, and the wait for it in each newer line. There's at least one.
@@ -145,15 +208,42 @@ pub fn delays_on(vendor: Vendor, day: Day, filter: Filter) -> List<FixDelays> {
   upgrades = if filter.picks_upgrades() { possible_upgrades(vendor.releases, day) } else { [] }
   picked = upgrades.filter(it => filter.admits_upgrade(it))
   var found = List<FixDelays>()
-  for fix in vendor.fixes {
+  for at, fix in vendor.fixes {
+    invariant every other: Fix {
+      found.count(row => row.fix == other) <= vendor.fixes[..at].count(it => it == other)
+    }
+
+    invariant every done in vendor.fixes[..at] {
+      every line in done.faulty_lines {
+        if delay_for(vendor.releases, done, line, day) is some(delay)
+            and passes(vendor, done, line, day, filter) {
+          found.any(row => row.fix == done and row.delays.has(delay))
+        }
+      }
+    }
+
     if not filter.admits_fix(fix) { continue }
-    delays = fix.faulty_lines.sorted()
-      .filter(line => not filter.picks_upgrades() or is_lost_into(line, fix, picked))
-      .filter_map(line => delay_for(vendor.releases, fix, line, day))
+    delays = delays_of(vendor.releases, fix, day)
+      .filter(it => not filter.picks_upgrades() or is_lost_into(it.line, fix, picked))
+    prove every line in fix.faulty_lines {
+      if delay_for(vendor.releases, fix, line, day) is some(delay)
+          and passes(vendor, fix, line, day, filter) {
+        delays.has(delay)
+      }
+    }
+
     if not delays.is_empty() { found.push(FixDelays { fix, delays }) }
   }
 
   found
+}
+
+fn delays_of(releases: [Release], fix: Fix, day: Day) -> List<Delay> {
+  claim result == fix.faulty_lines.filter_map(line => delay_for(releases, fix, line, day))
+
+  out = out_by_date(releases, day)
+  repaired = having(fix, out)
+  fix.faulty_lines.filter_map(line => delay_among(out, repaired, line, day))
 }
 
 fn is_lost_into(line: Line, fix: Fix, upgrades: [Upgrade]) -> Bool {
