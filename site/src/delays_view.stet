@@ -10,6 +10,9 @@ import ./state { set_filter, toggled }
 
 const short_list_size = 6
 
+// With more bars than this, the rest of the list is drawn as it's scrolled to.
+const most_bars_at_once = 5000
+
 // A wait never shrinks, so the last day has the longest bar. Every date shares that scale.
 live longest_wait =
   delays_on(shown.vendor, shown.span.last, Filter {}).map(it => it.longest()).max() else 0
@@ -24,6 +27,7 @@ fn customers_losing(fix: Fix) -> Size {
 
 pub view Delays() {
   var shows_all = false
+  live is_long = @rows.size > short_list_size and @rows.sum(it => it.delays.size) > most_bars_at_once
 
   <section class="panel" id="delays" aria-labelledby="delays-title">
     <header>
@@ -38,9 +42,11 @@ pub view Delays() {
       <Summary/>
       <ul>
         for i, row in @rows key row.fix.id {
-          if @shows_all or i < short_list_size or state.filter.fix_id == row.fix.id {
-            <DelayRow row={row}/>
-          }
+          is_added = if @shows_all { not @is_long } else { state.filter.fix_id == row.fix.id }
+          if i < short_list_size or is_added { <DelayRow row={row}/> }
+        }
+        if @shows_all and @is_long {
+          for row in @rows[short_list_size..] key row.fix.id row_height 600 { <DelayRow row={row}/> }
         }
       </ul>
       if @rows.size > short_list_size {

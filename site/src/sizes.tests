@@ -211,6 +211,23 @@ test "500 weekly releases give their advice" {
   expect tab.texts(css("#customers tbody tr")) == ["Acme 1.0.25 → 1.1.0 High 1 1.0.26 1.1.25"]
 }
 
+test "each of the delays of a hundred versions can be scrolled to" {
+  set_time_limit(120s)
+
+  shape = Shape { lines: 101, patches: 1, fixes: 80, modules: 2, sites: 2, customers: 2 }
+  tab = opened(made_up(shape))
+  tab.click("Show all 80 fixes")
+  expect tab.count(css("[data-fix]")) < 80
+  var seen = Set<Text>()
+  for _ in 0..80 {
+    for title in tab.texts(css("[data-fix] .title")) { _ = seen.add(title) }
+
+    tab.scroll_by(css("html"), 0.0, 1500.0)
+  }
+
+  expect seen.size == 80
+}
+
 test "thousands of mistakes are counted, and the last can be scrolled to" {
   set_time_limit(120s)
 
