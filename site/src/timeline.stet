@@ -23,6 +23,8 @@ pub fn daily_counts(vendor: Vendor, filter: Filter, first: Day, last: Day) -> Li
   var counts = List<Size>()
   for day in first..=last {
     invariant counts.size == day - first
+
+    // The days so far have the headline's counts.
     invariant every i, count in counts { count == count_affected(vendor, first + i, filter) }
 
     prove every i, customer in vendor.customers {
