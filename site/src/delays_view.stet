@@ -27,7 +27,8 @@ fn customers_losing(fix: Fix) -> Size {
 
 pub view Delays() {
   var shows_all = false
-  live is_long = @rows.size > short_list_size and @rows.sum(it => it.delays.size) > most_bars_at_once
+  live is_long =
+    @rows.size > short_list_size and @rows.sum(it => it.delays.size) > most_bars_at_once
 
   <section class="panel" id="delays" aria-labelledby="delays-title">
     <header>
@@ -46,7 +47,9 @@ pub view Delays() {
           if i < short_list_size or is_added { <DelayRow row={row}/> }
         }
         if @shows_all and @is_long {
-          for row in @rows[short_list_size..] key row.fix.id row_height 600 { <DelayRow row={row}/> }
+          for row in @rows[short_list_size..] key row.fix.id row_height 600 {
+            <DelayRow row={row}/>
+          }
         }
       </ul>
       if @rows.size > short_list_size {
