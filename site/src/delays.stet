@@ -145,6 +145,7 @@ pub proof fn a_lost_fix_has_a_delay(releases: [Release], fix: Fix, upgrade: Upgr
   claim delay_for(releases, fix, upgrade.to.line, day) is not none
 }
 
+// Returns the wanted release that came out first, among releases that are in order of date.
 fn first_out(releases: [Release], is_wanted: fn(Release) -> Bool) -> Release? {
   claim (result is none) == not releases.any(is_wanted)
   claim if result is some(first) { releases.has(first) and is_wanted(first) }
@@ -238,6 +239,7 @@ pub fn delays_on(vendor: Vendor, day: Day, filter: Filter) -> List<FixDelays> {
   found
 }
 
+// Returns the delay of each of the fix's lines, and looks for its repaired releases just once.
 fn delays_of(releases: [Release], fix: Fix, day: Day) -> List<Delay> {
   claim result == fix.faulty_lines.filter_map(line => delay_for(releases, fix, line, day))
 
