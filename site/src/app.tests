@@ -7,24 +7,10 @@ import ./model { Question, Records }
 import ./reading { read_records }
 import ./sample { first_day, last_day, opening_day }
 import ./small { small_files }
-import ./targets { choice, give_files, headline, marked_on_page, square }
+import ./targets { choice, expect_same_sheets, headline, opened, read_table, square }
 import ./timeline { step_path }
 
 with test_tabs
-
-// Returns the table's rows, and its marked lines.
-fn rows_on_every_page(tab: BrowserTab) -> (List<Text>, List<Text>) {
-  var rows = List<Text>(), marked = List<Text>()
-  loop {
-    rows.extend(tab.texts(css("#customers tbody tr")))
-    marked.append(marked_on_page(tab))
-    if tab.count("Next page") == 0 or tab.is_disabled("Next page") {
-      return (rows.sorted(), marked.sorted())
-    }
-
-    tab.click("Next page")
-  }
-}
 
 fn expect_agreement(tab: BrowserTab, question: Question) {
   expect tab.texts(headline()) == [question.headline()]
@@ -54,7 +40,8 @@ fn expect_same_grid(tab: BrowserTab, question: Question) {
 
 fn expect_same_customers(tab: BrowserTab, question: Question) {
   rows = question.customer_rows()
-  expect rows_on_every_page(tab) == (rows, question.marked())
+  listed = read_table(tab)
+  expect (listed.rows.sorted(), listed.marked()) == (rows, question.marked())
   if rows.is_empty() { return }
   expect tab.texts(css("#customer-count"))
     == ["{rows.size.with_noun("customer", "customers")}, each counted once"]
@@ -185,8 +172,7 @@ test "they and every sheet agree with it for opened records" {
   records = Records { vendor, modules: modules.map(it => Text(it)), days: 1100, shows_years: true }
   date = dates[each(0, 1)]
   question = Question { day: day_of(date), records: Frozen.of(records) }
-  tab = open_tab("/")
-  give_files(tab, files)
+  tab = opened(files)
   tab.visit("/?date={date}")
   if each(true, false) {
     tab.click(choice(modules[1]))
@@ -195,12 +181,7 @@ test "they and every sheet agree with it for opened records" {
   }
 
   expect_agreement(tab, question)
-  for customer in vendor.customers {
-    tab.type("Find any customer", customer.name)
-    tab.press("enter")
-    expect tab.texts(css("[data-site]")) == question.sheet(customer).map(it => it.text)
-    tab.click("Close")
-  }
+  _ = expect_same_sheets(tab, question)
 }
 
 // Few customers have many sites, so a mark has to be on the right one of a row's lines.
@@ -215,16 +196,10 @@ test "the marks, the download and the sheets agree with it on which releases spo
   listed = question.csv_rows().size
   expect 0 < question.marked().size < listed
 
-  tab = open_tab("/")
-  give_files(tab, files)
+  tab = opened(files)
   if question.module is some(module) { tab.click(choice(module)) }
   expect_same_customers(tab, question)
-  for customer in vendor.customers {
-    tab.type("Find any customer", customer.name)
-    tab.press("enter")
-    expect tab.texts(css("[data-site]")) == question.sheet(customer).map(it => it.text)
-    tab.click("Close")
-  }
+  _ = expect_same_sheets(tab, question)
 }
 
 test "clicking and typing at random never breaks the page" {
@@ -236,8 +211,7 @@ test "clicking and typing at random never breaks the page" {
 test "nor does it with opened records" {
   set_time_limit(120s)
 
-  tab = open_tab("/")
-  give_files(tab, small_files())
+  tab = opened(small_files())
   tab.run_random_steps(40)
 }
 

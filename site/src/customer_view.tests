@@ -4,7 +4,7 @@ import ./calendar { day_of }
 import ./large { Shape, made_up }
 import ./model { Question }
 import ./sample { opening_day, vendor }
-import ./targets { give_files, headline }
+import ./targets { expect_same_sheets, headline, open_sheet, opened }
 
 with test_tabs
 
@@ -128,8 +128,7 @@ test "a customer who isn't affected can be found by name" {
   tab = open_tab("/")
   tab.type("Find any customer", "nobody")
   expect tab.is_visible("No customer has that name")
-  tab.type("Find any customer", "driftwood cafes")
-  tab.press("enter")
+  open_sheet(tab, "driftwood cafes")
   expect tab.texts(css("#customer-name")) == ["Driftwood Cafés"]
   expect tab.count(css(".badge")) == 0
   tab.back()
@@ -258,18 +257,9 @@ test "on the opening day 24 of the 95 installations have a warning, and the head
   set_time_limit(480s)
 
   tab = open_tab("/")
-  var sites = 0, verdicts = List<Text>()
-  for customer in vendor.customers {
-    tab.type("Find any customer", customer.name)
-    tab.press("enter")
-    sections = tab.texts(css("[data-site]"))
-    expect sections == Question { day: opening_day }.sheet(customer).map(it => it.text)
-    sites += sections.size
-    verdicts.extend(tab.texts(css(".verdict:has(+ .warning)")))
-    tab.click("Close")
-  }
-
-  expect (verdicts.size, sites) == (24, 95)
+  sheets = expect_same_sheets(tab, Question { day: opening_day })
+  verdicts = sheets.flat_map(it => it.warned_verdicts)
+  expect (verdicts.size, sheets.sum(it => it.sites.size)) == (24, 95)
   expect verdicts.count(it => it.contains("Their planned upgrade")) == 20
   expect verdicts.count(it => it.contains("go straight to")) == 4
   expect tab.texts(headline()) == ["34 of 60 customers"]
@@ -304,8 +294,7 @@ test "every customer's sheet agrees with a plain model, whatever the filters" {
 test "each of a customer's many sites can be scrolled to" {
   set_time_limit(120s)
 
-  tab = open_tab("/")
-  give_files(tab, made_up(Shape {
+  tab = opened(made_up(Shape {
     lines: 2,
     patches: 2,
     fixes: 4,

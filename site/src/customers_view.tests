@@ -1,10 +1,8 @@
 import csv
 import test_tabs { BrowserTab, css, open_tab }
-import ./targets { choice, marked_on_page, square }
+import ./targets { choice, read_table, rows, square }
 
 with test_tabs
-
-fn rows() -> Text { css("#customers tbody tr") }
 
 test "the customers with most at stake come first" {
   tab = open_tab("/")
@@ -42,28 +40,9 @@ test "a filter changes the losses that are listed, and not the advice" {
   ]
 }
 
-// The lines under "Next upgrade", "Earliest safe" and "Move plan to", for each row on this page.
-fn advice_on_page(tab: BrowserTab) -> List<(Text, Text)> {
-  var found = List<(Text, Text)>()
-  for i, name in tab.texts(css("#customers .name")) {
-    row = "#customers tbody tr:nth-child({i + 1})"
-    [upgrades, safe, moves] = [2, 5, 6].map(it => tab.texts(css("{row} > :nth-child({it}) div")))
-      else panic("there are three")
-    expect safe.size == upgrades.size and moves.size == upgrades.size
-    for line, upgrade in upgrades { found.push((name, "{upgrade}, {safe[line]}, {moves[line]}")) }
-  }
-
-  found
-}
-
-fn advice_on_every_page(tab: BrowserTab) -> List<(Text, Text)> {
-  var found = advice_on_page(tab)
-  while tab.count("Next page") > 0 and not tab.is_disabled("Next page") {
-    tab.click("Next page")
-    found.append(advice_on_page(tab))
-  }
-
-  found
+// Each line of the table, as its customer and its advice.
+fn advice_in_table(tab: BrowserTab) -> List<(Text, Text)> {
+  read_table(tab).lines.map(it => (it.customer, "{it.upgrade}, {it.safe}, {it.move_to}"))
 }
 
 fn lines_for(advice: [(Text, Text)], name: Str) -> List<Text> {
@@ -71,7 +50,7 @@ fn lines_for(advice: [(Text, Text)], name: Str) -> List<Text> {
 }
 
 test "a plan is moved to the first release of its version that has the last of its repairs" {
-  advice = advice_on_every_page(open_tab("/"))
+  advice = advice_in_table(open_tab("/"))
   expect lines_for(advice, "Ironbridge Castings") == ["7.4.12 → 8.1.3, 8.0.8, 8.1.4"]
   expect lines_for(advice, "Redfern Logistics") == ["7.4.12 → 9.0.0, 8.0.8, 9.0.2"]
   expect lines_for(advice, "Cinder Peak Mining").has("7.4.12 → 8.0.6, 8.0.8, 8.0.8")
@@ -80,7 +59,7 @@ test "a plan is moved to the first release of its version that has the last of i
 }
 
 test "a plan has nowhere to move to while its version lacks a repair, and each site has a line" {
-  advice = advice_on_every_page(open_tab("/?date=2026-12-31"))
+  advice = advice_in_table(open_tab("/?date=2026-12-31"))
   expect lines_for(advice, "Kestrel Couriers") == ["8.0.9 → 9.0.3, 8.1.5, None yet"]
   expect lines_for(advice, "Tamarack Paper")
     == ["8.1.5 → 9.0.2, None yet, None yet", "7.4.13 → 9.0.2, 8.0.9, 9.0.3"]
@@ -89,7 +68,7 @@ test "a plan has nowhere to move to while its version lacks a repair, and each s
 test "a square leaves one line for each installation that plans it" {
   tab = open_tab("/")
   tab.click(square("7.4.11 → 8.0.7"))
-  advice = advice_on_every_page(tab)
+  advice = advice_in_table(tab)
   expect advice.map(it => it.0).sorted()
     == ["Gannet Air Cargo", "Nettlefold Cycles", "Stillwater Optics"]
   expect advice.all(it => it.1 == "7.4.11 → 8.0.7, 7.4.12, 8.0.8")
@@ -181,17 +160,7 @@ test "the table and the download give the same advice for every installation" {
   tab.click("Download CSV")
   saved = csv.decode<Saved>(tab.downloads()[0].text(), ',')
     .map(it => (it.customer, "{it.running} → {it.planned}, {it.safe}, {it.move_to}"))
-  expect advice_on_every_page(tab).sorted_by(it => it.0) == saved.sorted_by(it => it.0)
-}
-
-fn marked_on_every_page(tab: BrowserTab) -> List<Text> {
-  var marked = marked_on_page(tab)
-  while tab.count("Next page") > 0 and not tab.is_disabled("Next page") {
-    tab.click("Next page")
-    marked.append(marked_on_page(tab))
-  }
-
-  marked.sorted()
+  expect advice_in_table(tab).sorted_by(it => it.0) == saved.sorted_by(it => it.0)
 }
 
 fn downloaded_lines(tab: BrowserTab) -> List<Text> {
@@ -202,7 +171,7 @@ fn downloaded_lines(tab: BrowserTab) -> List<Text> {
 test "the table marks two releases that spoil each other, and the download says what they lose" {
   tab = open_tab("/")
   expect tab.texts(css("#customer-count")) == ["34 customers, each counted once"]
-  expect marked_on_every_page(tab) == [
+  expect read_table(tab).marked() == [
     "Bellwether Mills 8.0.7 → 9.0.1",
     "Larkspur Farms 8.0.7 → 9.0.1",
     "Orchard Row Grocers 8.0.7 → 9.0.1",
@@ -223,7 +192,7 @@ test "the table marks two releases that spoil each other, and the download says 
 
 test "a filter hides neither the mark nor its fixes" {
   tab = open_tab("/?module=ledger")
-  expect marked_on_every_page(tab).has("Orchard Row Grocers 8.0.7 → 9.0.1")
+  expect read_table(tab).marked().has("Orchard Row Grocers 8.0.7 → 9.0.1")
   expect downloaded_lines(tab)
     .has("Orchard Row Grocers,Head office,8.0.7,9.0.1,FIX-2245,8.0.8,9.0.2,FIX-2259")
 }
@@ -239,7 +208,7 @@ test "the marks follow the date" {
     "Meridian Ferries/Head office/FIX-2311",
     "Pennyroyal Teas/Head office/FIX-2284 FIX-2288",
   ]
-  expect marked_on_every_page(tab) == spoiled.map(it => "{it[0]} {it[2]} → {it[3]}")
+  expect read_table(tab).marked() == spoiled.map(it => "{it[0]} {it[2]} → {it[3]}")
 }
 
 test "a mark names its two releases, and words by the table explain it while there is one" {

@@ -1,6 +1,6 @@
 import test_tabs { BrowserTab, TabStorageArea, css, open_blank_tab, open_tab, wait }
 import ./small { changed, small_files }
-import ./targets { choice, give_files, headline }
+import ./targets { choice, give_files, headline, opened, rows }
 
 with test_tabs
 
@@ -15,8 +15,7 @@ fn shows_the_sample(tab: BrowserTab) -> Bool {
 }
 
 test "records and choices survive a reload, until the sample is asked for" {
-  tab = open_tab("/")
-  give_files(tab, small_files())
+  tab = opened(small_files())
   tab.type("As of", "2026-03-05")
   tab.click(choice("Cold Chain"))
   tab.click("Acme Haulage")
@@ -25,8 +24,7 @@ test "records and choices survive a reload, until the sample is asked for" {
   expect tab.has_text(css("dialog header"), "As of Mar 5, 2026")
   tab.click("Close")
   expect tab.texts(css(".picked")) == ["Cold Chain"]
-  expect tab.texts(css("#customers tbody tr"))
-    == ["Acme Haulage 2.9.1 → 2.10.0 Critical 1 2.9.2 2.10.1"]
+  expect tab.texts(rows()) == ["Acme Haulage 2.9.1 → 2.10.0 Critical 1 2.9.2 2.10.1"]
   expect all_stored(tab).contains("Acme") and tab.count(css("#trouble")) == 0
 
   tab.type("Find any customer", "Acme Haulage")
@@ -115,8 +113,7 @@ test "two tabs show the same records, whichever changes them" {
 }
 
 test "a reload on a later day opens on that day" {
-  tab = open_tab("/")
-  give_files(tab, small_files())
+  tab = opened(small_files())
   tab.hide()
   wait(24h)
   tab.show()

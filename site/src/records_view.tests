@@ -3,19 +3,13 @@ import test_tabs { BrowserTab, css, open_tab, role, wait }
 import ./files { Source }
 import ./sample
 import ./small { changed, files_of, small_files, small_with, text_of, with_four_mistakes }
-import ./targets { choice, download_records, give_files, headline, square }
+import ./targets {
+  choice, download_records, give_files, headline, open_sheet, opened, rows, square,
+}
 
 with test_tabs
 
-fn open_small() -> BrowserTab {
-  tab = open_tab("/")
-  give_files(tab, small_files())
-  tab
-}
-
 fn go_to(tab: BrowserTab, date: Str) { tab.type("As of", date) }
-
-fn rows() -> Text { css("#customers tbody tr") }
 
 fn as_from_excel(file: Source, name: Str) -> Source {
   var sheet = csv.Writer.for_programs(',')
@@ -61,7 +55,7 @@ test "opened records take the sample's place, as of today and with no filter" {
 }
 
 test "opened records answer for other dates" {
-  tab = open_small()
+  tab = opened(small_files())
   for (date, said) in [
     ("2025-11-03", "0 of 0"), ("2026-01-14", "0 of 1"), ("2026-01-15", "1 of 2"),
   ] {
@@ -86,13 +80,8 @@ test "opened records answer for other dates" {
   expect tab.texts(role(:alert)).has("The records run from Nov 3, 2025 to Apr 6, 2027.")
 }
 
-fn open_sheet(tab: BrowserTab, name: Str) {
-  tab.type("Find any customer", name)
-  tab.press("enter")
-}
-
 test "a sheet advises and warns from opened records" {
-  tab = open_small()
+  tab = opened(small_files())
   open_sheet(tab, "Birch")
   expect tab.texts(css(".verdict")) == [
     "Earliest safe release: 2.9.2 Published on Mar 2, 2026, it keeps every fix that they rely on. Their planned upgrade to 2.10.1 is safe.",
@@ -107,7 +96,7 @@ test "a sheet advises and warns from opened records" {
 }
 
 test "a site can go back to an older release, and plan a patch of its own version" {
-  tab = open_small()
+  tab = opened(small_files())
   open_sheet(tab, "Cove")
   expect tab.has_text(css(".facts"), "Runs 2.9.1,")
   expect tab.texts(css(".stop.is-recommended")) == ["2.9.2 safe Planned"]
@@ -120,7 +109,7 @@ test "a site can go back to an older release, and plan a patch of its own versio
 }
 
 test "files with mistakes are refused, and open once they're corrected" {
-  tab = open_small()
+  tab = opened(small_files())
   tab.click(choice("Routing"))
   before = tab.texts(css(".masthead, .filters, .panels"))
   give_files(tab, with_four_mistakes())
@@ -197,14 +186,12 @@ test "changing records stops the playing, and leaves nothing of the last ones" {
 
 test "records of one release, out today or later, open on that day with no year in their dates" {
   (date, said) = each(("2027-03-01", "Mar 1."), ("2049-12-31", "Dec 31."))
-  tab = open_tab("/")
-  give_files(
-    tab,
+  tab = opened(
     files_of(
       "version,published\n1.0.0,{date}",
       "id,severity,module,title,faulty_lines,repairs\n9223372036854775807,LOW,Tax,A bug,1.0,1.0.0",
       "customer,site,modules,since,running,planned\nAcme,Shop,Tax,{date},1.0.0,",
-    ),
+    )
   )
   expect tab.has_text(css("#introduction"), "1 release, 1 fix and 1 customer.")
   expect tab.has_text(css("#headline"), "plans on {said}")
@@ -217,8 +204,7 @@ test "records of one release, out today or later, open on that day with no year 
 test "module buttons go by the alphabet, and each has an address of its own" {
   added = ["zoning", "Écrans", "a_b", "A-b"].map(it => Text(it))
   fixes = List.filled_by(added.size, i => "\n{i},low,{added[i]},A bug,2.9,").join("")
-  tab = open_tab("/")
-  give_files(tab, changed(small_files(), "faulty_lines,repairs", "faulty_lines,repairs{fixes}"))
+  tab = opened(changed(small_files(), "faulty_lines,repairs", "faulty_lines,repairs{fixes}"))
   expect tab.texts(css("[aria-label=Module] button")).join(", ")
     == "a_b 0, A-b 0, Cold Chain 1, Écrans 0, Routing 1, zoning 0"
   for module in added {
@@ -272,8 +258,7 @@ test "the sample's records, downloaded and opened, give the sample's answers" {
 }
 
 test "opened records come back the same, with a name that looks like a formula" {
-  tab = open_tab("/")
-  give_files(tab, changed(small_files(), "Birch Grocers", `"=Birch, ""the"" Grocers"`))
+  tab = opened(changed(small_files(), "Birch Grocers", `"=Birch, ""the"" Grocers"`))
   open_sheet(tab, "Birch")
   before = tab.screen()
   tab.click("Close")
@@ -292,8 +277,7 @@ const two_surnames = """
   """
 
 test "Weiß and Weiss are two customers, on the page, in a download and after a reload" {
-  tab = open_tab("/")
-  give_files(tab, small_with(two_surnames))
+  tab = opened(small_with(two_surnames))
   if each(true, false) { tab.reload() }
   expect tab.texts(headline()) == ["1 of 2 customers"]
   tab.click("Download CSV")
@@ -305,15 +289,13 @@ test "Weiß and Weiss are two customers, on the page, in a download and after a 
 test "the finder opens the surname that's typed, whichever comes first in the file" {
   (typed, name) = each(("weiß", "Weiß GmbH"), ("Weiss", "Weiss GmbH"), ("WEISS GMBH", "Weiss GmbH"))
   lines = two_surnames.lines()
-  tab = open_tab("/")
-  give_files(tab, small_with(each([0, 1, 2], [0, 2, 1]).map(it => Text(lines[it])).join("\n")))
+  tab = opened(small_with(each([0, 1, 2], [0, 2, 1]).map(it => Text(lines[it])).join("\n")))
   open_sheet(tab, typed)
   expect tab.texts(css("#customer-name")) == [name]
 }
 
 test "Maße and Masse are two modules, each with a button and an address" {
-  tab = open_tab("/")
-  give_files(tab, changed(changed(small_files(), ",Routing,A", ",Maße,A"), ",routing,", ",Masse,"))
+  tab = opened(changed(changed(small_files(), ",Routing,A", ",Maße,A"), ",routing,", ",Masse,"))
   expect tab.count(css("[aria-label=Module] button")) == 3
   for module in ["Maße", "Masse"] {
     tab.click(choice(module))
@@ -323,8 +305,7 @@ test "Maße and Masse are two modules, each with a button and an address" {
 }
 
 test "an address that was shared with ss for a module's ß still picks that module" {
-  tab = open_tab("/")
-  give_files(tab, changed(small_files(), ",Routing,A", ",Straße,A"))
+  tab = opened(changed(small_files(), ",Routing,A", ",Straße,A"))
   tab.visit("/?module=strasse")
   expect tab.texts(css(".picked")) == ["Straße"]
 }

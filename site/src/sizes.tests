@@ -1,10 +1,10 @@
 // The layout, with records of many sizes.
 import test_tabs { BoundingBox, BrowserTab, css, open_tab }
 import ./calendar { date_of, day_of }
-import ./files { Kind, Source }
+import ./files { Kind }
 import ./large { Shape, large, made_up }
 import ./small { changed, files_of, renamed, small_files, text_of }
-import ./targets { give_files, headline, touches }
+import ./targets { give_files, headline, opened, rows, touches }
 
 with test_tabs
 
@@ -34,13 +34,6 @@ fn expect_tidy_at_each_width(tab: BrowserTab) {
   }
 }
 
-fn opened(files: [Source]) -> BrowserTab {
-  tab = open_tab("/")
-  give_files(tab, files)
-  expect tab.is_visible("Back to the sample")
-  tab
-}
-
 test "the sample is tidy at each width, and keeps all of its timeline's labels" {
   set_time_limit(120s)
 
@@ -67,7 +60,7 @@ fn expect_table_to_fit(tab: BrowserTab, widths: [Int], may_wrap: Bool = false) {
     // A card draws each heading from an attribute, which isn't part of the page's text.
     if width <= 768 {
       expect tab.count(css("#customers td:last-child[data-label='Move plan to']"))
-        == tab.count(css("#customers tbody tr"))
+        == tab.count(rows())
     } else {
       expect tab.texts(css("#customers thead th")).last() == "Move plan to"
     }
@@ -157,12 +150,9 @@ test "fifty years, long version numbers and long names are tidy at each width" {
   set_time_limit(120s)
 
   var files = changed(changed(small_files(), "2025-11-03", "2000-01-01"), "2027-04", "2049-12")
-  for (short, long) in [("2.10", "2026.10"), ("10.2", "10.65535")] {
-    files = files.map(it => Source { ..it, text: text_of(it).replace(short, long) })
-  }
-
+  files = renamed(files, [("2.10", "2026.10"), ("10.2", "10.65535")])
   for word in ["Acme", "Depot", "Routing", "Invoicing", "Alarms"] {
-    files = files.map(it => Source { ..it, text: text_of(it).replace(word, word.repeat(15)) })
+    files = renamed(files, [(word, word.repeat(15)[..])])
   }
 
   tab = opened(files)
@@ -208,7 +198,7 @@ test "500 weekly releases give their advice" {
   )
 
   expect tab.texts(headline()) == ["1 of 1 customers"]
-  expect tab.texts(css("#customers tbody tr")) == ["Acme 1.0.25 → 1.1.0 High 1 1.0.26 1.1.25"]
+  expect tab.texts(rows()) == ["Acme 1.0.25 → 1.1.0 High 1 1.0.26 1.1.25"]
 }
 
 test "each of the delays of a hundred versions can be scrolled to" {

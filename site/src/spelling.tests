@@ -4,7 +4,7 @@ import test_tabs { BrowserTab, css, open_tab, role, wait }
 import ./files { Source }
 import ./large { Shape, made_up }
 import ./small { changed, renamed, small_files, text_of }
-import ./targets { download_records, give_files, square }
+import ./targets { download_records, give_files, opened, rows, square }
 
 with test_tabs
 
@@ -23,12 +23,11 @@ test "22.04.1 and fix 011 keep their zeros, however the records got here" {
     files[2].text = text_of(files[2]).replace("22.04.1", "22.4.1")
   }
 
-  tab = open_tab("/")
-  give_files(tab, files)
+  tab = opened(files)
   if route is :reloaded { tab.reload() }
   if route is :downloaded { give_files(tab, download_records(tab)) }
 
-  expect tab.texts(css("#customers tbody tr")) == [
+  expect tab.texts(rows()) == [
     "Acme Haulage 22.04.2 → 24.04.1 22.04.1 → 24.04.0 Critical 2 None yet 22.04.2 None yet 24.04.1",
   ]
   tab.click("Download CSV")
@@ -49,15 +48,13 @@ test "22.04.1 and fix 011 keep their zeros, however the records got here" {
 }
 
 test "a patch keeps its zeros where it's shown by itself" {
-  tab = open_tab("/")
-  give_files(tab, changed(with_zeros(), "22.04.1,2026-01-12", "22.04.01,2026-01-12"))
+  tab = opened(changed(with_zeros(), "22.04.1,2026-01-12", "22.04.01,2026-01-12"))
   expect tab.texts(css(".release"))[..3] == [".0", ".01", ".2"]
   expect tab.texts(css("tbody .patch"))[..3] == [".0", ".01", ".2"]
 }
 
 test "an address names a release or a fix by its number, with or without the zeros" {
-  tab = open_tab("/")
-  give_files(tab, with_zeros())
+  tab = opened(with_zeros())
   tab.click(square("22.04.1 → 24.04.0"))
   tab.click(css("[data-fix='11'] button"))
   expect tab.address() == "/?from=22.04.1&to=24.04.0&fix=011"
@@ -145,8 +142,7 @@ fn padded(file: Source, seed: u64) -> Source {
 
 // All that the page says and downloads, under each kind of pick and on each sheet.
 fn all_that_is_said(files: [Source]) -> List<Text> {
-  tab = open_tab("/")
-  give_files(tab, files)
+  tab = opened(files)
   var said = tab.texts(css(".lane .tick"))
   for part in ["thead th:last-child", "tbody:first-of-type tr:first-child td:last-child"] {
     said.push(tab.name_of(css("[role=grid] {part} button")))
@@ -171,10 +167,6 @@ fn all_that_is_said(files: [Source]) -> List<Text> {
   tab.click("Back to the sample")
   tab.close()
   said
-}
-
-fn square_in_corner() -> Text {
-  css("tbody:first-of-type tr:first-child td:last-child .square")
 }
 
 test "zeros change nothing but the spelling, which is always that of the releases and fixes" {
