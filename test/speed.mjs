@@ -74,7 +74,7 @@ const scattered = (patches) => (id, line) => ((id * 7 + line * 3) % 8 ? (id + li
 const onlyTheLast = (id) => (id < 295 ? 0 : -1);
 
 const sets = {
-  "the ticket's": recordsOf({ customers: 600, modulesPerSite: 4, repairOf: (id, line) => Math.min(9, (id % 9) + (id * line) % 3) }),
+  "600 customers, a few modules each": recordsOf({ customers: 600, modulesPerSite: 4, repairOf: (id, line) => Math.min(9, (id % 9) + (id * line) % 3) }),
   // No search ends early here, since few fixes are lost, and those are the last.
   "every module, few losses": recordsOf({ customers: 1000, modulesPerSite: 20, repairOf: (id, line) => (id < 295 ? 0 : 4 + line) }),
   "one customer, many losses": recordsOf({ customers: 1, modulesPerSite: 20, repairOf: (id, line) => (line ? 9 : 0) }),

@@ -57,7 +57,7 @@ test "the grid, the customers and the delays agree with a plain model" {
   expect_agreement(open_tab("/?date=2026-{date}"), Question { day: day_of("2026-{date}") })
 }
 
-test "they agree with it under a severity, a module or both" {
+test "the page agrees with the model under a severity, a module or both" {
   set_time_limit(120s)
 
   question = Question {
@@ -73,7 +73,7 @@ test "they agree with it under a severity, a module or both" {
 }
 
 // The last square is one that customers plan and that loses nothing.
-test "they agree with it under a picked square" {
+test "the page agrees with the model under a picked square" {
   set_time_limit(120s)
 
   (from, to) =
@@ -83,7 +83,7 @@ test "they agree with it under a picked square" {
   expect_agreement(tab, Question { day: opening_day, from: version(from), to: version(to) })
 }
 
-test "they agree with it under a picked row" {
+test "the page agrees with the model under a picked row" {
   set_time_limit(120s)
 
   from = each("7.4.12", "8.0.8", "9.0.1")
@@ -92,7 +92,7 @@ test "they agree with it under a picked row" {
   expect_agreement(tab, Question { day: opening_day, from: version(from) })
 }
 
-test "they agree with it under a picked column" {
+test "the page agrees with the model under a picked column" {
   set_time_limit(120s)
 
   to = each("8.0.7", "8.1.4", "9.0.2")
@@ -101,7 +101,7 @@ test "they agree with it under a picked column" {
   expect_agreement(tab, Question { day: opening_day, to: version(to) })
 }
 
-test "they agree with it under a picked fix" {
+test "the page agrees with the model under a picked fix" {
   set_time_limit(120s)
 
   id = each(2231, 2259, 2288)
@@ -111,7 +111,7 @@ test "they agree with it under a picked fix" {
 }
 
 // In the last two, the fix is outside the module, and the picked release isn't out yet.
-test "they agree with it when picks and filters are combined" {
+test "the page agrees with the model when picks and filters are combined" {
   set_time_limit(120s)
 
   today = Question { day: opening_day }
@@ -140,7 +140,7 @@ fn counts_by_day(question: Question) -> List<Size> {
   )
 }
 
-test "the timeline's chart agrees with it on every day, under a row, a column or a fix" {
+test "the timeline's chart agrees with the model on every day, under a row, a column or a fix" {
   set_time_limit(120s)
 
   everyone = Question { day: first_day }
@@ -158,7 +158,7 @@ test "the timeline's chart agrees with it on every day, under a row, a column or
 }
 
 // The made-up sites go back and forth, and their lines launch in any order.
-test "they and every sheet agree with it for opened records" {
+test "the page and every sheet agree with the model for opened records" {
   set_time_limit(120s)
 
   shape = Shape { lines: 3, patches: 3, fixes: 9, modules: 2, sites: 10, customers: 7 }
@@ -185,7 +185,7 @@ test "they and every sheet agree with it for opened records" {
 }
 
 // Few customers have many sites, so a mark has to be on the right one of a row's lines.
-test "the marks, the download and the sheets agree with it on which releases spoil each other" {
+test "the marks, the download and the sheets agree with the model on releases that spoil each other" {
   set_time_limit(120s)
 
   shape = Shape { lines: 3, patches: 5, fixes: 6, modules: 2, sites: 40, customers: 9 }
@@ -208,7 +208,7 @@ test "clicking and typing at random never breaks the page" {
   open_tab("/").run_random_steps(60)
 }
 
-test "nor does it with opened records" {
+test "clicking and typing at random never breaks the page with opened records" {
   set_time_limit(120s)
 
   tab = opened(small_files())

@@ -62,7 +62,7 @@ test "a release isn't recommended, or even listed, before the day that it's publ
   expect tab.has_text(in_head_office(".verdict"), "Take it in place of the planned 8.1.4.")
 }
 
-test "nor is it named as the way to the version that they plan to reach" {
+test "an unpublished release isn't named as the way to the version that a customer plans to reach" {
   tab = open_tab("/?customer=Amberline+Foods&date=2026-11-30")
   expect tab.texts(in_head_office(".verdict p")) == [
     "Published on Nov 3, it keeps every fix that they rely on. They plan to reach 8.1, where nothing is safe yet.",
@@ -179,7 +179,7 @@ test "a patch that would spoil a safe plan gets a warning, whatever is filtered 
   expect tab.texts(warning_at("Retail")) == [warning]
 }
 
-test "a patch that would spoil the release to go straight to gets one too" {
+test "a patch that would spoil the release to go straight to gets a warning" {
   warning = [
     "Take 8.1.4 or 9.0.1, but not one after the other. 8.1.4 → 9.0.1 brings back 2 bugs.",
     "A canceled transfer never returns its stock FIX-2218 · High · Inventory",

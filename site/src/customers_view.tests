@@ -74,7 +74,7 @@ test "a square leaves one line for each installation that plans it" {
   expect advice.all(it => it.1 == "7.4.11 → 8.0.7, 7.4.12, 8.0.8")
 }
 
-test "the last column looks like the one before it, and doesn't sort the table" {
+test "Move plan to looks like Earliest safe, and doesn't sort the table" {
   tab = open_tab("/?from=8.0.8&to=8.1.4")
   expect tab.texts(css("#customers thead th")).last() == "Move plan to"
   expect tab.texts(css("#customers th button")) == ["Customer", "Worst", "Lost"]

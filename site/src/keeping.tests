@@ -47,7 +47,7 @@ test "with its storage full, the page opens records, says so, and brings back no
   expect shows_the_sample(tab) and tab.count(css("#trouble")) == 0
 }
 
-test "the warning goes once records have been kept" {
+test "the warning about full storage goes once records have been kept" {
   tab = open_tab("/")
   tab.set_storage_full(true)
   give_files(tab, small_files())
@@ -84,7 +84,7 @@ const kept_with_an_early_plan = [
   `\"Cove Fisheries\",\"Main\",\"Cold Chain;Invoicing\",\"2026-03-04\",\"2.9.1\",\"2.9.2\"\r\n"]`,
 ].join("")
 
-test "records that were kept with an early plan still open, and it starts with its release" {
+test "records that were kept with an early plan still open, and the plan starts with its release" {
   (date, said) = each(
     ("2025-11-30", "This is the newest release."),
     ("2025-12-01", "Their planned upgrade to 2.10.0 is safe."),

@@ -1,4 +1,4 @@
-// Records that are made from a seed, at the ticket's large size or another.
+// Records of any size, which are made up from a seed.
 import random
 import ./calendar { date_of, day_of }
 import ./files { Kind, Source }
@@ -6,6 +6,7 @@ import ./small { files_of }
 
 pub data Shape { lines: Int, patches: Int, fixes: Int, modules: Int, sites: Int, customers: Int }
 
+// The most records for which README.md promises that a click takes under a second.
 pub const large = Shape {
   lines: 6,
   patches: 10,

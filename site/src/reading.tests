@@ -197,7 +197,7 @@ test "a comma among a fix's repairs is refused, though the cell that it pushes o
     == ["fixes.csv, row 3: It has too many cells. Put quotes around any that has a comma."]
 }
 
-test "so is a semicolon among a site's modules, where semicolons separate the cells" {
+test "a semicolon among a site's modules is refused, where semicolons separate the cells" {
   installations = """
     customer;site;since;running;planned;modules;notes
     Acme;Depot;2026-03-05;2.9.2;2.10.1;Cold Chain;Routing;

@@ -5,7 +5,7 @@ test "a version is read by its numbers, with or without leading zeros" (written:
   expect Version.parse("{zeros}{line.major}.{zeros}{line.minor}.{zeros}{written.patch}") == written
 }
 
-test "other text isn't a version" {
+test "text that isn't three numbers from 0 to 65535 isn't a version" {
   expect Version.parse(each("", "8", "8.1", "8.1.", "8.1.x", "8.1.-2", "8.1.2.3", "8.1.70000"))
     is none
 }

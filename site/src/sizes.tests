@@ -89,27 +89,28 @@ test "the table fits its panel from 360 px up, and its last column can be read" 
   expect_table_to_fit(if each(true, false) { open_tab("/") } else { opened(small_files()) }, widths)
 }
 
-const ticket_widths: List<Int> = [360, 700, 1121, 1160, 1200, 1400]
+// A phone, a tablet, and the narrow panels that the table has when it's beside the grid.
+const tight_widths: List<Int> = [360, 700, 1121, 1160, 1200, 1400]
 
-test "so it does with the sample's marked rows" {
+test "the table fits its panel with the sample's marked rows" {
   set_time_limit(120s)
 
   tab = open_tab(each("/?from=8.0.7", "/?to=9.0.0"))
   expect tab.count(css("#customers .mark")) > 0
-  expect_table_to_fit(tab, ticket_widths)
+  expect_table_to_fit(tab, tight_widths)
 }
 
-test "so it does with releases as long as 10.0.19042" {
+test "the table fits its panel with releases as long as 10.0.19042" {
   set_time_limit(120s)
 
   pairs = [("2.9.", "10.0.1904"), ("2.10.", "11.0.2262"), ("2.9", "10.0"), ("2.10", "11.0")]
   tab = opened(renamed(small_files(), pairs))
   expect tab.texts(css("#customers .version"))[0] == "10.0.19042 → 11.0.22621"
-  expect_table_to_fit(tab, ticket_widths)
+  expect_table_to_fit(tab, tight_widths)
 }
 
 // Port is marked here. It shares its row with Depot, which has a release in both columns too.
-test "so it does with marked releases of any length, and a name isn't broken to make room" {
+test "the table fits its panel with marked releases of any length, without breaking a name" {
   set_time_limit(240s)
 
   digits = each(0, 1, 2, 4, 7, 11)
@@ -123,7 +124,7 @@ test "so it does with marked releases of any length, and a name isn't broken to 
 
   tab = opened(files)
   expect tab.count(css("#customers .mark")) == 2
-  for width in ticket_widths + [480, 768, 769, 900, 1120, 1300, 2560] {
+  for width in tight_widths + [480, 768, 769, 900, 1120, 1300, 2560] {
     // A phone's card has no columns to keep in step, and no room for the longest upgrades.
     expect_table_to_fit(tab, [width], may_wrap: digits >= 7 and width <= 480)
     expect tab.bounding_box(css("#customers .name")).width >= 56.0

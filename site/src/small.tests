@@ -1,4 +1,4 @@
-// The ticket's small records, and ways to change them.
+// Records that are small enough to check by hand, and ways to change them.
 import ./files { Source }
 
 const releases_text = """
