@@ -1,6 +1,6 @@
 import test_tabs { css, open_tab, role }
 import ./model
-import ./targets { choice, square, touches }
+import ./targets { choice, headline, square, touches }
 import ./sample
 
 with test_tabs
@@ -57,6 +57,13 @@ test "a heading picks its whole row or column, unless its release isn't out" {
   expect tab.is_disabled("Upgrades to 8.0.9")
 }
 
+test "a picked column gets a chip, and leaves the customers who plan to go there" {
+  tab = open_tab("/")
+  tab.click("Upgrades to 9.0.1")
+  expect tab.texts(css(".picked")) == ["To 9.0.1"]
+  expect tab.texts(headline()) == ["17 of 60 customers"]
+}
+
 test "the squares count only the chosen severity and module" {
   tab = open_tab("/")
   tab.click(choice("Critical"))
@@ -82,6 +89,14 @@ test "the arrows move among squares and headings, past releases that aren't out"
   expect tab.is_focused(role(:button, "Upgrades from 8.0.3"))
   tab.press("up")
   expect tab.is_focused(role(:button, "Upgrades from 7.4.12"))
+}
+
+test "an arrow with Ctrl doesn't move about the grid" {
+  tab = open_tab("/")
+  tab.press_in(square("7.4.12 → 8.0.3"), "ctrl+right")
+  expect tab.is_focused(square("7.4.12 → 8.0.3"))
+  tab.press("right")
+  expect tab.is_focused(square("7.4.12 → 8.0.4"))
 }
 
 test "the grid keeps one stop for Tab, even when the date takes its square away" {

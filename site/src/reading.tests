@@ -2,7 +2,9 @@ import csv
 import ./calendar { day_of }
 import ./files { Kind }
 import ./helpers { status }
-import ./small { changed, files_of, small_files, small_with, text_of, with_four_mistakes }
+import ./small {
+  changed, files_of, small_files, small_with, text_of, tied_files, with_four_mistakes,
+}
 import ./writing { file_of }
 
 fn mistakes_in(files: [Source]) -> List<Text> {
@@ -258,6 +260,24 @@ test "without the releases, the other files are checked for all but which releas
   expect mistakes_in(with_four_mistakes()[1..]).map(it => Text(it.cut(':').0))
     == ["-", "fixes.csv, row 3", "installations.csv, row 9"]
   expect mistakes_with("version,", "name,") == ["releases.csv: It has no column called version."]
+}
+
+test "a mistake spells a release as its own row does only if there are no releases to go by" {
+  files = changed(tied_files(), "1.0.1,3.0.0", "1.00.1,01.0.0")
+  expect mistakes_in(files)
+    == ["installations.csv, row 2: The planned 1.0.0 isn't newer than the running 1.0.1."]
+  expect mistakes_in(files[1..]) == [
+    "-: The releases are missing. Their headings are version, published.",
+    "installations.csv, row 2: The planned 01.0.0 isn't newer than the running 1.00.1.",
+  ]
+}
+
+test "a part of a release's number may be 65535, and no more" {
+  last = "1.0.0,2026-01-05"
+  expect read_records(changed(tied_files(), last, "{last}\n3.0.65535,2026-04-06")).releases.size
+    == 9
+  expect mistakes_in(changed(tied_files(), last, "{last}\n3.0.65536,2026-04-06"))
+    == ["releases.csv, row 10: 3.0.65536 isn't a release such as 8.1.3."]
 }
 
 test "a plan is refused until the day that its release comes out, even a version's first" {

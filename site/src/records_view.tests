@@ -309,3 +309,14 @@ test "an address that was shared with ss for a module's ß still picks that modu
   tab.visit("/?module=strasse")
   expect tab.texts(css(".picked")) == ["Straße"]
 }
+
+test "Sign-in is sign_in in the sample's address, and sign-in once its records are opened" {
+  tab = open_tab("/")
+  tab.click(choice("Sign-in"))
+  expect tab.address() == "/?module=sign_in"
+  give_files(tab, download_records(tab))
+  tab.click(choice("Sign-in"))
+  expect tab.address() == "/?module=sign-in"
+  tab.visit("/?module=sign_in")
+  expect tab.is_visible("Back to the sample") and tab.count(css(".picked")) == 0
+}

@@ -68,3 +68,32 @@ pub fn with_four_mistakes() -> List<Source> {
 pub fn small_with(installations: Str) -> List<Source> {
   files_of(releases_text, fixes_text, installations)
 }
+
+const tied_releases = """
+  version,published
+  3.0.2,2026-03-02
+  3.0.1,2026-03-02
+  3.0.0,2026-01-19
+  2.0.1,2026-02-02
+  2.0.0,2026-01-05
+  1.0.2,2026-03-02
+  1.0.1,2026-02-02
+  1.0.0,2026-01-05
+  """
+
+const tied_fixes = """
+  id,severity,module,title,faulty_lines,repairs
+  40,high,Tax,Rates are stale,1.0 2.0 3.0,1.0.1 2.0.1 3.0.1
+  30,high,Tax,Totals are wrong,1.0 2.0 3.0,1.0.1 2.0.1 3.0.1
+  20,low,Tax,Dates are cut off,1.0 3.0,1.0.2
+  10,low,Tax,Labels overlap,1.0 3.0,1.0.2
+  """
+
+const tied_installations = """
+  customer,site,modules,since,running,planned
+  Acme,Main,Tax,2026-02-09,1.0.1,3.0.0
+  """
+
+// These releases tie on date and these fixes on severity. Both are listed from the highest down, so
+// the files' order and the numbers' give different answers.
+pub fn tied_files() -> List<Source> { files_of(tied_releases, tied_fixes, tied_installations) }
