@@ -21,6 +21,8 @@ spec fn is_waiting(releases: [Release], fix: Fix, line: Line, day: Day) -> Bool 
     )
 }
 
+// The claims here are the rule for a delay, and `Rollout.delay_in` works it out.
+//
 // Returns none if the line has nothing to wait for: it never had the bug, it isn't out yet, or no
 // older line has the fix. Releases after `day` aren't known yet, so they play no part.
 pub fn delay_for(releases: [Release], fix: Fix, line: Line, day: Day) -> Delay? {
@@ -29,6 +31,7 @@ pub fn delay_for(releases: [Release], fix: Fix, line: Line, day: Day) -> Delay? 
     == (fix.faulty_lines.has(line)
       and known.any(it => it.version.line == line)
       and known.any(it => it.version.line < line and fix.has_repair(it.version)))
+  claim if result is some(delay) { delay.line == line }
   claim if result is some(delay) {
     delay.is_open() == not known.any(it => it.version.line == line and fix.has_repair(it.version))
   }
@@ -64,79 +67,15 @@ pub fn delay_for(releases: [Release], fix: Fix, line: Line, day: Day) -> Delay? 
     }
   }
 
-  if not fix.faulty_lines.has(line) { return none }
-  out = out_by_date(releases, day)
-  repaired = having(fix, out)
-  prove every it in out { known.has(it) }
-  prove every it in known { out.has(it) }
-  prove every it in repaired { known.has(it) and fix.has_repair(it.version) }
-  prove every it in known { repaired.has(it) == fix.has_repair(it.version) }
+  // For the prover: a rollout has only the known releases, and they settle every earlier day.
   prove every past: Day {
     if past < day {
-      is_waiting(releases, fix, line, past) == is_waiting_among(out, repaired, line, past)
+      is_waiting(releases, fix, line, past) == is_waiting(known, fix, line, past)
     }
   }
 
-  delay_among(out, repaired, line, day)
-}
-
-spec fn is_by_date(releases: [Release]) -> Bool {
-  every later in 0..releases.size {
-    every earlier in 0..later { releases[earlier].published <= releases[later].published }
-  }
-}
-
-fn out_by_date(releases: [Release], day: Day) -> List<Release> {
-  claim is_by_date(result)
-  claim every it: Release { result.has(it) == (releases.has(it) and it.published <= day) }
-
-  releases.filter(it => it.is_out(day)).sorted_by(it => it.published)
-}
-
-fn having(fix: Fix, releases: [Release]) -> List<Release> {
-  claim if is_by_date(releases) { is_by_date(result) }
-  claim every it: Release {
-    result.has(it) == (releases.has(it) and fix.has_repair(it.version))
-  }
-
-  releases.filter(it => fix.has_repair(it.version))
-}
-
-spec fn is_waiting_among(out: [Release], repaired: [Release], line: Line, day: Day) -> Bool {
-  out.any(it => it.published <= day and it.version.line == line)
-    and repaired.any(it => it.published <= day and it.version.line < line)
-    and not repaired.any(it => it.published <= day and it.version.line == line)
-}
-
-// `out` has the published releases in order of date, and `repaired` those of them that have the
-// fix. Both serve for all of a fix's lines.
-fn delay_among(out: [Release], repaired: [Release], line: Line, day: Day) -> Delay? {
-  proved require is_by_date(out) and is_by_date(repaired)
-  proved require repaired.all(it => it.published <= day)
-  claim (result is not none)
-    == (out.any(it => it.version.line == line) and repaired.any(it => it.version.line < line))
-  claim if result is some(delay) {
-    delay.line == line
-      and delay.source == first_out(repaired, it => it.version.line < line)
-      and delay.arrival == first_out(repaired, it => it.version.line == line)
-  }
-
-  claim if result is some(delay) {
-    ended = delay.arrival?.published else day
-    every past: Day {
-      (past < day and is_waiting_among(out, repaired, line, past))
-        == (ended - delay.days <= past < ended)
-    }
-  }
-
-  launch = try first_out(out, it => it.version.line == line)
-  source = try first_out(repaired, it => it.version.line < line)
-  arrival = first_out(repaired, it => it.version.line == line)
-
-  // A line can't be late before it exists, and one that had the fix first didn't wait at all.
-  start = max(source.published, launch.published)
-  end = arrival?.published else day
-  Delay { line, source, arrival, days: max(0, end - start) }
+  if not fix.faulty_lines.has(line) { return none }
+  Rollout(releases, fix, day).delay_in(line)
 }
 
 // A lost fix never goes unexplained: the destination's line always has a delay for it.
@@ -145,15 +84,53 @@ pub proof fn a_lost_fix_has_a_delay(releases: [Release], fix: Fix, upgrade: Upgr
   claim delay_for(releases, fix, upgrade.to.line, day) is not none
 }
 
-// Returns the wanted release that came out first, among releases that are in order of date.
-fn first_out(releases: [Release], is_wanted: fn(Release) -> Bool) -> Release? {
-  claim (result is none) == not releases.any(is_wanted)
-  claim if result is some(first) { releases.has(first) and is_wanted(first) }
-  claim if result is some(first) and is_by_date(releases) {
-    every other in releases { not is_wanted(other) or first.published <= other.published }
+// How far a fix has got by `day`: the releases that are out, and those of them that have the fix.
+// Every delay is read from one of these. It's a value of its own for speed, since a fix can have
+// hundreds of lines, and they can share it.
+data Rollout { day: Day, published: List<Release>, repaired: List<Release> }
+
+// Both lists are in order of date. Releases of one day keep the records' order, which is by number,
+// so a delay names the lowest of them.
+fn Rollout.new(releases: [Release], fix: Fix, day: Day) -> Rollout {
+  // The claims from here to `earliest_where` add no rule. They're what `delay_for`'s proof needs.
+  spec known = releases.filter(it => it.published <= day)
+  claim result.day == day and is_by_date(result.published) and is_by_date(result.repaired)
+  claim result.published.all(it => known.has(it)) and known.all(it => result.published.has(it))
+  claim result.repaired.all(it => known.has(it) and fix.has_repair(it.version))
+  claim known.all(it => result.repaired.has(it) == fix.has_repair(it.version))
+
+  published = releases.filter(it => it.is_out(day)).sorted_by(it => it.published)
+  repaired = published.filter(it => fix.has_repair(it.version))
+  Rollout { day, published, repaired }
+}
+
+spec fn is_by_date(releases: [Release]) -> Bool {
+  every later in 0..releases.size {
+    every earlier in 0..later { releases[earlier].published <= releases[later].published }
+  }
+}
+
+// Returns the delay of a line that has the bug.
+fn Rollout.delay_in(self, line: Line) -> Delay? {
+  launch = try earliest_where(@published, it => it.version.line == line)
+  source = try earliest_where(@repaired, it => it.version.line < line)
+  arrival = earliest_where(@repaired, it => it.version.line == line)
+
+  // A line can't be late before it exists, and one that had the fix first didn't wait at all.
+  start = max(source.published, launch.published)
+  end = arrival?.published else @day
+  Delay { line, source, arrival, days: max(0, end - start) }
+}
+
+// Returns the wanted release that came out first.
+fn earliest_where(by_date: [Release], is_wanted: fn(Release) -> Bool) -> Release? {
+  claim (result is none) == not by_date.any(is_wanted)
+  claim if result is some(first) { by_date.has(first) and is_wanted(first) }
+  claim if result is some(first) and is_by_date(by_date) {
+    every other in by_date { not is_wanted(other) or first.published <= other.published }
   }
 
-  releases.first_where(is_wanted)
+  by_date.first_where(is_wanted)
 }
 
 // A fix, and the wait for it in each newer line. There's at least one.
@@ -165,6 +142,7 @@ pub fn FixDelays.longest(self) -> Size {
   @delays.map(it => it.days).max() else panic("a row has a delay")
 }
 
+// The filter lets this line's delay for this fix through.
 spec fn passes(vendor: Vendor, fix: Fix, line: Line, day: Day, filter: Filter) -> Bool {
   is_picked = possible_upgrades(vendor.releases, day).any(it => {
     (filter.from is none or filter.from == it.from)
@@ -206,48 +184,52 @@ pub fn delays_on(vendor: Vendor, day: Day, filter: Filter) -> List<FixDelays> {
     }
   }
 
-  upgrades = if filter.picks_upgrades() { possible_upgrades(vendor.releases, day) } else { [] }
-  picked = upgrades.filter(it => filter.admits_upgrade(it))
-  var found = List<FixDelays>()
-  for at, fix in vendor.fixes {
-    invariant every other: Fix {
-      found.count(row => row.fix == other) <= vendor.fixes[..at].count(it => it == other)
-    }
-
-    invariant every done in vendor.fixes[..at] {
-      every line in done.faulty_lines {
-        if delay_for(vendor.releases, done, line, day) is some(delay)
-            and passes(vendor, done, line, day, filter) {
-          found.any(row => row.fix == done and row.delays.has(delay))
-        }
-      }
-    }
-
-    if not filter.admits_fix(fix) { continue }
-    delays = delays_of(vendor.releases, fix, day)
-      .filter(it => not filter.picks_upgrades() or is_lost_into(it.line, fix, picked))
-    prove every line in fix.faulty_lines {
-      if delay_for(vendor.releases, fix, line, day) is some(delay)
-          and passes(vendor, fix, line, day, filter) {
-        delays.has(delay)
-      }
-    }
-
-    if not delays.is_empty() { found.push(FixDelays { fix, delays }) }
+  picked = picked_upgrades(vendor, day, filter)
+  var rows = List<FixDelays>()
+  for fix in vendor.fixes {
+    delays = passing_delays(vendor, fix, day, filter, picked)
+    if not delays.is_empty() { rows.push(FixDelays { fix, delays }) }
   }
 
-  found
+  rows
 }
 
-// Returns the delay of each of the fix's lines, and looks for its repaired releases just once.
-fn delays_of(releases: [Release], fix: Fix, day: Day) -> List<Delay> {
-  claim result == fix.faulty_lines.filter_map(line => delay_for(releases, fix, line, day))
-
-  out = out_by_date(releases, day)
-  repaired = having(fix, out)
-  fix.faulty_lines.filter_map(line => delay_among(out, repaired, line, day))
+// There can be a hundred thousand upgrades, so they're listed only if the filter picks some.
+fn picked_upgrades(vendor: Vendor, day: Day, filter: Filter) -> List<Upgrade> {
+  if not filter.picks_upgrades() { return [] }
+  possible_upgrades(vendor.releases, day).filter(it => filter.admits_upgrade(it))
 }
 
+// Returns one fix's delays that pass the filter. `picked` is found once for all the fixes.
+fn passing_delays(
+  vendor: Vendor,
+  fix: Fix,
+  day: Day,
+  filter: Filter,
+  picked: [Upgrade],
+) -> List<Delay> {
+  // These are `delays_on`'s first two claims for a single fix, so that its loop needs no proof.
+  proved require picked == picked_upgrades(vendor, day, filter)
+  claim every delay in result {
+    delay_for(vendor.releases, fix, delay.line, day) == delay
+      and passes(vendor, fix, delay.line, day, filter)
+  }
+
+  claim every line in fix.faulty_lines {
+    if delay_for(vendor.releases, fix, line, day) is some(delay)
+        and passes(vendor, fix, line, day, filter) {
+      result.has(delay)
+    }
+  }
+
+  if not filter.admits_fix(fix) { return [] }
+  rollout = Rollout(vendor.releases, fix, day)
+  fix.faulty_lines
+    .filter_map(line => rollout.delay_in(line))
+    .filter(it => not filter.picks_upgrades() or is_lost_into(it.line, fix, picked))
+}
+
+// Whether one of the upgrades goes to the line, and loses the fix.
 fn is_lost_into(line: Line, fix: Fix, upgrades: [Upgrade]) -> Bool {
   upgrades.any(it => it.to.line == line and fix.is_lost_on(it))
 }
