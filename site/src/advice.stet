@@ -1,6 +1,6 @@
 // Which release to recommend to an installation.
 import ./customers { Installation, Status }
-import ./fixes { Fix }
+import ./fixes { Fix, worst_first_then_by_number }
 import ./records { Vendor }
 import ./releases { Day, Line, Release, Upgrade, Version }
 
@@ -294,7 +294,7 @@ fn warning_for(vendor: Vendor, site: Installation, upgrade: Upgrade, day: Day) -
   line = upgrade.to.line
   Warning {
     upgrade,
-    lost: lost.sorted_by(fix => (Int(fix.severity), fix.id)),
+    lost: worst_first_then_by_number(lost),
     onward: earliest_safe(vendor.releases, vendor.fixes, site, upgrade.from, day, within: line),
   }
 }

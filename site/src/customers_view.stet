@@ -11,9 +11,10 @@ import ./customer_view { CustomerFinder }
 import ./filter_view { ActiveFilters }
 import ./fixes { Severity }
 import ./releases { Release }
-import ./report { Entry, as_csv, report_on }
+import ./report { Entry, report_on }
 import ./shown
 import ./state
+import ./writing { report_file }
 
 const page_size = 7
 
@@ -102,7 +103,7 @@ pub view AffectedCustomers() {
 
 fn download() {
   Files.download(
-    File([as_csv(@entries, shown.labels)], "affected-customers-{date_of(state.day)}.csv")
+    File([report_file(@entries, shown.labels)], "affected-customers-{date_of(state.day)}.csv")
   )
 }
 

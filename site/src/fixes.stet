@@ -68,3 +68,11 @@ pub fn lost_on(fixes: [Fix], upgrade: Upgrade) -> List<Fix> {
 
   fixes.filter(fix => fix.is_lost_on(upgrade))
 }
+
+// Fixes of one severity stay in the file's order. That's how a plan's losses are listed.
+pub fn worst_first(fixes: [Fix]) -> List<Fix> { fixes.sorted_by(fix => Int(fix.severity)) }
+
+// Fixes of one severity go by number instead. That's how a warning's are listed (rule 5).
+pub fn worst_first_then_by_number(fixes: [Fix]) -> List<Fix> {
+  fixes.sorted_by(fix => (Int(fix.severity), fix.id))
+}

@@ -52,7 +52,6 @@ pub fn cells_on(vendor: Vendor, day: Day, filter: Filter) -> Map<Upgrade, Cell> 
 }
 
 fn cell_for(vendor: Vendor, day: Day, filter: Filter, upgrade: Upgrade) -> Cell {
-  claim result.lost == vendor.fixes.count(fix => fix.is_lost_on(upgrade) and filter.admits_fix(fix))
   claim is_right_cell(result, vendor, day, filter, upgrade)
 
   Cell {

@@ -5,10 +5,9 @@ import ./advice { Advice, PlanAdvice, Warning, advice_for }
 import ./customers { Installation, Status }
 import ./delays { delay_for }
 import ./fix_view { FixTitle }
-import ./fixes { Fix }
+import ./fixes { Fix, worst_first }
 import ./grid { heat_of }
 import ./releases { Release, Upgrade, Version, lines_of }
-import ./report { worst_first }
 import ./shown
 import ./state
 

@@ -1,14 +1,11 @@
 // The list of affected customers, with what each one would lose and where it could go instead.
-import csv
 import ./advice {
-  Warning, advice_for, earliest_safe, is_right_move, is_right_recommendation, is_right_warning,
-  move_for,
+  Warning, advice_for, is_right_move, is_right_recommendation, is_right_warning, move_for,
 }
 import ./affected { affected_customers, comes_back, is_at_risk }
 import ./customers { Customer, Installation }
 import ./filter { Filter }
-import ./fixes { Fix }
-import ./labels { Labels }
+import ./fixes { Fix, worst_first }
 import ./records { Vendor }
 import ./releases { Day, Release, Upgrade }
 
@@ -27,6 +24,7 @@ pub data Risk {
 // `lost` has each fix once, even if several installations would lose it, with the worst first.
 pub data Entry { key name: Text, risks: List<Risk>, lost: List<Fix> }
 
+// The filter decides which lost fixes are listed, and has no say in the advice.
 spec fn is_right_risk(
   risk: Risk,
   vendor: Vendor,
@@ -140,13 +138,6 @@ fn risk_for(vendor: Vendor, site: Installation, day: Day, filter: Filter) -> Ris
   claim (result is not none) == vendor.fixes.any(fix => comes_back(fix, site, day, filter))
   claim if result is some(risk) { is_right_risk(risk, vendor, site, day, filter) }
 
-  // A filter hides fixes from the list, but never from the advice.
-  claim if result is some(risk) {
-    site.status_on(day) is some(status)
-      and risk.recommended
-        == earliest_safe(vendor.releases, vendor.fixes, site, status.running, day)
-  }
-
   if not is_at_risk(site, vendor.fixes, day, filter) { return none }
   current = try site.status_on(day)
   upgrade = try current.next_upgrade()
@@ -160,39 +151,3 @@ fn risk_for(vendor: Vendor, site: Installation, day: Day, filter: Filter) -> Ris
     warning: advice.warning,
   }
 }
-
-pub fn worst_first(fixes: [Fix]) -> List<Fix> { fixes.sorted_by(fix => Int(fix.severity)) }
-
-// A spreadsheet has a row for each installation, since that's what gets upgraded.
-pub fn as_csv(entries: [Entry], labels: Labels) -> Text {
-  var sheet = csv.Writer.for_people(',')
-  sheet.write_row([
-    "Customer",
-    "Site",
-    "Running",
-    "Planned",
-    "Fixes lost",
-    "Earliest safe release",
-    "Move plan to",
-    "Lost if both are taken",
-  ])
-  for entry in entries {
-    for risk in entry.risks {
-      sheet.write_row([
-        entry.name,
-        risk.site,
-        labels.release(risk.upgrade.from),
-        labels.release(risk.upgrade.to),
-        as_cell(worst_first(risk.lost)),
-        risk.recommended?.name else "None yet",
-        risk.move_to?.name else "None yet",
-        as_cell(risk.warning?.lost else []),
-      ])
-    }
-  }
-
-  // Excel needs this mark to read the file as UTF-8.
-  "\u{feff}{sheet.take_text()}"
-}
-
-fn as_cell(fixes: [Fix]) -> Text { fixes.map(it => it.label()).join(" ") }

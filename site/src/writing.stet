@@ -1,24 +1,26 @@
-// Writes records as the three files that reading.stet reads.
+// Writes the CSV files that the page downloads: the three of records, which reading.stet reads, and
+// the list of affected customers.
 import csv
 import ./calendar { date_of }
 import ./customers { Customer }
 import ./files { Kind }
-import ./fixes { Fix }
+import ./fixes { Fix, worst_first }
 import ./labels { Labels }
 import ./records { Vendor }
 import ./releases { Release }
+import ./report { Entry, Risk }
 
 pub fn file_of(vendor: Vendor, kind: Kind) -> Text {
   labels = Labels.of(vendor.releases)
   match kind {
-    :releases => as_file(kind, vendor.releases.map(release_row))
-    :fixes => as_file(kind, vendor.fixes.map(it => fix_row(it, labels)))
+    :releases => as_file(kind.columns(), vendor.releases.map(release_row))
+    :fixes => as_file(kind.columns(), vendor.fixes.map(it => fix_row(it, labels)))
     :installations => installations_file(vendor.customers, labels)
   }
 }
 
 pub fn installations_file(customers: [Customer], labels: Labels) -> Text {
-  as_file(:installations, customers.flat_map(it => customer_rows(it, labels)))
+  as_file(Kind.installations.columns(), customers.flat_map(it => customer_rows(it, labels)))
 }
 
 fn release_row(release: Release) -> List<Text> { [release.name, "{date_of(release.published)}"] }
@@ -52,9 +54,41 @@ fn customer_rows(customer: Customer, labels: Labels) -> List<List<Text>> {
   rows
 }
 
-fn as_file(kind: Kind, rows: [List<Text>]) -> Text {
+const report_headings: List<Text> = [
+  "Customer",
+  "Site",
+  "Running",
+  "Planned",
+  "Fixes lost",
+  "Earliest safe release",
+  "Move plan to",
+  "Lost if both are taken",
+]
+
+// The list has a row for each installation, since that's what gets upgraded.
+pub fn report_file(entries: [Entry], labels: Labels) -> Text {
+  rows = entries.flat_map(entry => entry.risks.map(risk => risk_row(entry.name, risk, labels)))
+  as_file(report_headings, rows)
+}
+
+fn risk_row(customer: Str, risk: Risk, labels: Labels) -> List<Text> {
+  [
+    customer,
+    risk.site,
+    labels.release(risk.upgrade.from),
+    labels.release(risk.upgrade.to),
+    fixes_cell(worst_first(risk.lost)),
+    risk.recommended?.name else "None yet",
+    risk.move_to?.name else "None yet",
+    fixes_cell(risk.warning?.lost else []),
+  ]
+}
+
+fn fixes_cell(fixes: [Fix]) -> Text { fixes.map(it => it.label()).join(" ") }
+
+fn as_file(headings: [Text], rows: [List<Text>]) -> Text {
   var sheet = csv.Writer.for_people(',')
-  sheet.write_row(kind.columns())
+  sheet.write_row(headings)
   for row in rows { sheet.write_row(row) }
 
   // Excel needs this mark to read the file as UTF-8.
