@@ -1,8 +1,8 @@
 import ./fixes { Module }
-import ./helpers { fix, installation, line, release, status, version }
+import ./helpers { fix, installation, line, release, status, vendor_of, version }
 
 // These are out of order on purpose, and 3.0 gets the tax fix before 2.0 does.
-fn recommended(modules: List<Module>, running: Str, day: Day, within: Line? = none) -> Text? {
+fn recommended(modules: List<Module>, running: Str, day: Day, within: Line? = none) -> Version? {
   releases = [
     release("3.0.1", 30),
     release("1.0.0", 0),
@@ -13,23 +13,22 @@ fn recommended(modules: List<Module>, running: Str, day: Day, within: Line? = no
     release("1.0.2", 50),
   ]
   fixes = [fix(1, "1.0 2.0 3.0", "1.0.1 2.0.1 3.0.1", module: "Tax")]
-  found =
-    try earliest_safe(releases, fixes, installation(modules), version(running), day, within: within)
-  found.name
+  site = installation(modules)
+  earliest_safe(releases, fixes, site, version(running), day, within: within)?.version
 }
 
 test "nothing is recommended until a safe release is published" {
   expect recommended(["Tax"], "1.0.1", 29) is none
-  expect recommended(["Tax"], "1.0.1", 30) == "3.0.1"
+  expect recommended(["Tax"], "1.0.1", 30) == version("3.0.1")
 }
 
 test "the lowest safe version wins, even if a higher one came out first" {
-  expect recommended(["Tax"], "1.0.1", 40) == "2.0.1"
-  expect recommended(["Tax"], "1.0.1", 50) == "1.0.2"
+  expect recommended(["Tax"], "1.0.1", 40) == version("2.0.1")
+  expect recommended(["Tax"], "1.0.1", 50) == version("1.0.2")
 }
 
 test "a fix in an unused module doesn't hold anyone back" {
-  expect recommended(["Payroll"], "1.0.1", 29) == "2.0.0"
+  expect recommended(["Payroll"], "1.0.1", 29) == version("2.0.0")
 }
 
 test "the newest release has nowhere to go" {
@@ -37,7 +36,7 @@ test "the newest release has nowhere to go" {
 }
 
 test "the search can keep to the line that a customer wants" {
-  expect recommended(["Tax"], "1.0.1", 50, within: line("3.0")) == "3.0.1"
+  expect recommended(["Tax"], "1.0.1", 50, within: line("3.0")) == version("3.0.1")
   expect recommended(["Tax"], "1.0.1", 39, within: line("2.0")) is none
 }
 
@@ -58,7 +57,7 @@ fn warning_on(day: Day, modules: List<Module> = ["Tax"], planned: Str = "2.0.0")
     fix(9, "1.0 2.0", "1.0.1 2.0.2", severity: :low),
     fix(11, "1.0 2.0", "1.0.1 2.0.1", severity: :critical),
   ]
-  vendor = Vendor { releases, fixes, customers: [] }
+  vendor = vendor_of(releases, fixes)
   advice_for(vendor, installation(modules), status(0, "1.0.0", planned), day).warning
 }
 

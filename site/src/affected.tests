@@ -1,11 +1,11 @@
-import ./helpers { fix, installation, release, status, version }
+import ./helpers { fix, installation, release, status, vendor_of, version }
 
 // Acme has two installations at risk, Birch doesn't use the modules that are fixed, Cove has no
 // plan until day 20, and Dune is going to a release that has both fixes.
 fn small_vendor() -> Vendor {
-  Vendor {
-    releases: ["1.0.1", "1.0.2", "2.0.0", "2.0.1", "2.0.2"].map(it => release(it, 0)),
-    fixes: [
+  vendor_of(
+    ["1.0.1", "1.0.2", "2.0.0", "2.0.1", "2.0.2"].map(it => release(it, 0)),
+    [
       fix(1, "1.0 2.0", "1.0.1 2.0.2", severity: :critical, module: "Tax"),
       fix(2, "1.0 2.0", "1.0.1 2.0.1", severity: :low, module: "Payroll"),
     ],
@@ -20,7 +20,7 @@ fn small_vendor() -> Vendor {
       ]),
       customer("Dune", [installation(["Tax", "Payroll"], [status(0, "1.0.1", "2.0.2")])]),
     ],
-  }
+  )
 }
 
 fn customer(name: Str, installations: List<Installation>) -> Customer {

@@ -11,7 +11,7 @@ import ./state
 import ./timeline_view { Timeline }
 
 // The table of customers makes room for this many characters in a release.
-live longest_release = shown.vendor.releases.map(it => it.name.size).max() else 0
+live longest_release = shown.labels.releases.values().map(it => it.size).max() else 0
 
 view Page() {
   <header class="masthead">

@@ -7,7 +7,6 @@ import ./calendar { date_of }
 import ./dataset { Dataset, Span }
 import ./filter { Filter }
 import ./fixes { Module, Severity }
-import ./labels { Labels }
 import ./names { name_key }
 import ./records { Vendor }
 import ./releases { Day, Version }
@@ -58,7 +57,7 @@ fn read_version(text: Str, vendor: Vendor) -> Version? {
 }
 
 pub fn Choices.address(self, dataset: Dataset) -> Href {
-  labels = Labels.of(dataset.vendor.releases)
+  labels = dataset.vendor.labels
   var query = ""
   if @day != dataset.span.opening { url.add_param(edit query, "date", "{date_of(@day)}") }
   if @filter.from is some(from) { url.add_param(edit query, "from", labels.release(from)) }

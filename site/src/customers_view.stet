@@ -110,7 +110,7 @@ fn download() {
 fn why_nobody() -> Text {
   filter = state.filter
   if filter.first_unpublished(shown.vendor.releases, state.day) is some(release) {
-    return "{release.name} isn't published yet on this date."
+    return "{shown.labels.release(release.version)} isn't published yet on this date."
   }
 
   if filter.is_empty() {
@@ -150,9 +150,11 @@ view EntryCell(entry: Entry, row: Row, field: Str) {
 view Recommendation(answer: Release?, warning: Warning?) {
   match (answer, warning) {
     (none, _) => <div class="version muted">"None yet"</div>
-    (some(release), none) => <div class="version success">{release.name}</div>
+    (some(release), none) => <div class="version success">
+      {shown.labels.release(release.version)}
+    </div>
     (some(release), some(spoiled)) => <div class="version warning">
-      {release.name}
+      {shown.labels.release(release.version)}
       <span class="mark" role="img" aria-label={not_both(spoiled)}>
         <Icon name={icons.triangle_alert}/>
       </span>

@@ -1,4 +1,4 @@
-import ./helpers { fix, line, release, version }
+import ./helpers { fix, line, release, vendor_of, version }
 
 fn calendar() -> List<Release> {
   [
@@ -46,7 +46,7 @@ fn waits(filter: Filter) -> List<Text> {
     fix(2, "1.0 2.0", "1.0.2", module: "Payroll"),
     fix(3, "1.0", "1.0.1"),
   ]
-  rows = delays_on(Vendor { releases: calendar(), fixes, customers: [] }, 60, filter)
+  rows = delays_on(vendor_of(calendar(), fixes), 60, filter)
   rows.flat_map(row => row.delays.map(it => "{row.fix.id} in {it.line.major}.{it.line.minor}"))
 }
 
@@ -66,6 +66,6 @@ test "the median is the middle wait, or halfway between the middle two" {
 
 test "open waits are counted apart from closed ones" {
   fixes = [fix(1, "1.0 2.0 3.0", "1.0.1 2.0.1"), fix(2, "1.0 2.0", "1.0.2")]
-  rows = delays_on(Vendor { releases: calendar(), fixes, customers: [] }, 60, Filter {})
+  rows = delays_on(vendor_of(calendar(), fixes), 60, Filter {})
   expect summarize(rows) == DelaySummary { open_count: 2, longest_open: 30, median_closed: 14.0 }
 }

@@ -135,8 +135,9 @@ view Bar(delay: Delay) {
 }
 
 fn describe(delay: Delay) -> Text {
-  start = "{delay.source.name} had it on {shown.date_text(delay.source.published)}"
-  arrival =
-    delay.arrival else return "{start}, and {shown.labels.line(delay.line)} is still waiting"
-  "{start}, and {arrival.name} on {shown.date_text(arrival.published)}"
+  labels = shown.labels
+  source = delay.source
+  start = "{labels.release(source.version)} had it on {shown.date_text(source.published)}"
+  arrival = delay.arrival else return "{start}, and {labels.line(delay.line)} is still waiting"
+  "{start}, and {labels.release(arrival.version)} on {shown.date_text(arrival.published)}"
 }

@@ -17,7 +17,9 @@ const most_releases = 100
 const most_rows_in_view = 23
 
 // A column has room for its heading, and for as many fixes as could be lost.
-live patch_digits = shown.vendor.releases.map(it => it.patch_label().size - 1).max() else 0
+live patch_digits =
+  shown.vendor.releases.map(it => shown.labels.patch(it.version).size - 1).max() else 0
+
 live digits = max(max(2, @patch_digits), "{shown.vendor.fixes.size}".size)
 
 live cells = cells_on(shown.vendor, state.day, state.filter)
@@ -128,7 +130,7 @@ view ColumnHeadings() {
 
 view PatchHeading(release: Release, is_row: Bool) {
   pick = if is_row { Pick { from: release.version } } else { Pick { to: release.version } }
-  label = "Upgrades {if is_row { "from" } else { "to" }} {release.name}"
+  label = "Upgrades {if is_row { "from" } else { "to" }} {shown.labels.release(release.version)}"
 
   <th
     class="patch"
@@ -137,7 +139,7 @@ view PatchHeading(release: Release, is_row: Bool) {
     class.starts-line={not is_row and starts_line(release)}
   >
     <PickButton pick={pick} label={label} disabled={not @stops.has(pick)}>
-      {release.patch_label()}
+      {shown.labels.patch(release.version)}
     </PickButton>
   </th>
 }

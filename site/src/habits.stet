@@ -1,18 +1,13 @@
 // Reads the sample's three files. Its installations are written as habits, so their dated rows are
 // made up here, and then read as anyone's are.
 import csv
-import time
 import ./customers { Customer, Installation, Status }
 import ./files { Mistake, Source }
-import ./labels { Labels }
 import ./names { name_key }
-import ./reading { read_records }
+import ./reading { read_records, read_releases_alone }
 import ./records { Vendor }
 import ./releases { Day, Line, Release, Version, lines_of }
 import ./writing { installations_file }
-
-data ReleaseRow { version: Text, published: time.Date }
-ReleaseRow is csv.Csv
 
 // An installation's history is made up from its habits. It takes each patch of its own line
 // `patch_lag` days after that's published. It plans to move to the latest patch of `planned_line`
@@ -30,7 +25,8 @@ data InstallationRow {
 InstallationRow is csv.Csv
 
 pub fn read_vendor(releases_file: Str, fixes_file: Str, habits_file: Str) -> Vendor {
-  releases = csv.decode<ReleaseRow>(releases_file, ',').map(read_release)
+  releases_source = Source { name: "releases", text: releases_file }
+  catalog = read_releases_alone(releases_source) catch refusal { fail refusal.mistakes[0] }
   rows = csv.decode<InstallationRow>(habits_file, ',')
   var sites = Set<(Text, Text)>()
   for row in rows {
@@ -39,9 +35,9 @@ pub fn read_vendor(releases_file: Str, fixes_file: Str, habits_file: Str) -> Ven
     }
   }
 
-  dated_rows = installations_file(rows.map(it => follow(it, releases)), Labels.of(releases))
+  dated_rows = installations_file(rows.map(it => follow(it, catalog.releases)), catalog.labels)
   sources = [
-    Source { name: "releases", text: releases_file },
+    releases_source,
     Source { name: "fixes", text: fixes_file },
     Source { name: "dated rows", text: dated_rows },
   ]
@@ -51,11 +47,6 @@ pub fn read_vendor(releases_file: Str, fixes_file: Str, habits_file: Str) -> Ven
   }
 
   vendor
-}
-
-fn read_release(row: ReleaseRow) -> Release {
-  version = Version.parse(row.version) else refuse("{row.version} isn't a version")
-  Release { version, name: row.version, published: row.published.day_number() }
 }
 
 fn follow(row: InstallationRow, releases: [Release]) -> Customer {
@@ -68,8 +59,7 @@ fn history_of(row: InstallationRow, releases: [Release]) -> List<Status> {
   line = find_line(row.line, releases)
   planned_line = row.planned_line.map(it => find_line(it, releases))
   if planned_line is some(planned) and planned <= line {
-    name = Labels.of(releases).line(planned)
-    refuse("{row.customer} plans to go to {name}, which isn't newer than {row.line}")
+    refuse("{row.customer} plans to go to a version that isn't newer than {row.line}")
   }
 
   own = releases.filter(it => it.version.line == line)

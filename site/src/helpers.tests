@@ -1,6 +1,8 @@
 // Short ways to write the values that the rules' tests use.
-import ./customers { Installation, Status }
+import ./customers { Customer, Installation, Status }
 import ./fixes { Fix, Module, Severity }
+import ./labels { Labels }
+import ./records { Vendor }
 import ./releases { Day, Line, Release, Upgrade, Version }
 
 pub fn version(text: Str) -> Version { Version.parse(text) else panic("that's not a version") }
@@ -8,7 +10,7 @@ pub fn version(text: Str) -> Version { Version.parse(text) else panic("that's no
 pub fn line(text: Str) -> Line { Line.parse(text) else panic("that's not a line") }
 
 pub fn release(text: Str, published: Day) -> Release {
-  Release { version: version(text), name: text, published }
+  Release { version: version(text), published }
 }
 
 pub fn upgrade(from: Str, to: Str) -> Upgrade { Upgrade { from: version(from), to: version(to) } }
@@ -37,4 +39,13 @@ pub fn status(since: Day, running: Str, planned: Str = "") -> Status {
 
 pub fn installation(modules: List<Module>, history: List<Status> = []) -> Installation {
   Installation { site: "Production", modules, history }
+}
+
+// The rules go by numbers alone, so these records have no spellings.
+pub fn vendor_of(
+  releases: List<Release>,
+  fixes: List<Fix>,
+  customers: List<Customer> = [],
+) -> Vendor {
+  Vendor { releases, fixes, customers, labels: Labels(Map()) }
 }

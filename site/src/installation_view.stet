@@ -57,7 +57,7 @@ view Verdict(running: Version, advice: Advice) {
   <div class="verdict" class.is-safe={advice.recommended is not none}>
     if advice.recommended is some(release) {
       <Icon name={icons.shield_check}/>
-      <h4>"Earliest safe release: {release.name}"</h4>
+      <h4>"Earliest safe release: {shown.labels.release(release.version)}"</h4>
       <p>
         "Published on {shown.date_text(release.published)}, it keeps every fix that they rely on. "
         {about_the_plan(advice.plan)}
@@ -79,7 +79,7 @@ fn about_the_plan(plan: PlanAdvice) -> Text {
     :take_recommended(planned) => "Take it in place of the planned {shown.labels.release(planned)}."
     :go_straight_to(release) => {
       line = shown.labels.line(release.version.line)
-      "To reach {line} as planned, go straight to {release.name}."
+      "To reach {line} as planned, go straight to {shown.labels.release(release.version)}."
     }
     :nothing_safe_in(line) =>
       "They plan to reach {shown.labels.line(line)}, where nothing is safe yet."
@@ -102,7 +102,7 @@ view NotBoth(warning: Warning) {
     </ul>
     <p>
       if warning.onward is some(onward) {
-        "From {first}, the earliest safe release in {line} is {onward.name}."
+        "From {first}, the earliest safe release in {line} is {shown.labels.release(onward.version)}."
       } else {
         "From {first}, nothing in {line} is safe yet."
       }
@@ -118,14 +118,16 @@ view Stop(
   is_shown: Bool,
   on.press,
 ) {
+  label = shown.labels.release(release.version)
+
   <button
     class="plain stop heat-{heat_of(lost).name}"
     class.is-recommended={is_recommended}
     aria-pressed={is_shown}
-    data-stop={release.name}
+    data-stop={label}
     on.click={on.press()}
   >
-    <b>{release.name}</b>
+    <b>{label}</b>
     <small>
       if lost == 0 { "safe" } else { "loses {lost}" }
     </small>
@@ -154,7 +156,7 @@ fn where_repaired(fix: Fix, to: Version) -> Text {
   delay =
     delay_for(shown.vendor.releases, fix, to.line, state.day) else panic("a lost fix has a delay")
   match delay.arrival {
-    some(release) => "Repaired in {release.name}"
+    some(release) => "Repaired in {shown.labels.release(release.version)}"
     none => "Not yet repaired in {shown.labels.line(to.line)}"
   }
 }

@@ -1,6 +1,9 @@
-// How the releases file writes each release. A Version is only its numbers, by which it's matched
-// and ordered, so whatever shows one has to look it up here.
-import ./releases { Line, Release, Upgrade, Version }
+// How releases and lines are spelled, which is as in the releases file, with any leading zeros.
+//
+// This is the only place where a spelling is kept. The reader makes one Labels for a set of
+// records, and whatever shows or writes a release asks that: `vendor.labels`, or in a view
+// `shown.labels`.
+import ./releases { Line, Upgrade, Version }
 
 pub type Labels { pub readonly releases: Map<Version, Text>, pub readonly lines: Map<Line, Text> }
 
@@ -14,12 +17,13 @@ pub fn Labels.new(take names: Map<Version, Text>) -> Labels {
   Labels { releases: names, lines }
 }
 
-pub fn Labels.of(releases: [Release]) -> Labels {
-  Labels(Map.of(releases, it => (it.version, it.name)))
-}
-
 pub fn Labels.release(self, version: Version) -> Text {
   @releases.get(version) else panic("the records name only their own releases")
+}
+
+// The end of a release's label, as in ".3".
+pub fn Labels.patch(self, version: Version) -> Text {
+  ".{@release(version).cut_last('.').1 else panic("a release's label has three parts")}"
 }
 
 pub fn Labels.line(self, line: Line) -> Text {

@@ -42,15 +42,15 @@ fn line_rank(line: Line) -> Int { Int(line.major) * 100 + line.minor }
 
 fn rank(version: Version) -> Int { line_rank(version.line) * 100 + version.patch }
 
-// A release is written as its own row writes it, and a version as its lowest release does.
-fn Question.name(self, version: Version) -> Text {
-  @records.vendor.releases.first_where(it => it.version == version)?.name else panic("it's listed")
-}
+// A release is written as its own row writes it, and a version as its lowest release does. This
+// takes the rows' own words from the records, and leaves Labels' methods and its lines alone.
+fn Question.name(self, version: Version) -> Text { @records.vendor.labels.releases[version] }
 
 fn Question.line_name(self, line: Line) -> Text {
   lowest =
     @records.vendor.releases.filter(it => it.version.line == line).min_by(it => rank(it.version))
-  parts = (lowest?.name else panic("it has a release")).split('.').list()
+  name = @name(lowest?.version else panic("it has a release"))
+  parts = name.split('.').list()
   "{parts[0]}.{parts[1]}"
 }
 
@@ -390,9 +390,9 @@ fn Question.dates_of(self, wait: Wait) -> Text {
     .sorted_by(it => it.published)
   source = repaired.first_where(it => line_rank(it.version.line) < line_rank(wait.line))
     else panic("an older line has it")
-  start = "{source.name} had it on {@short_date(source.published)}"
+  start = "{@name(source.version)} had it on {@short_date(source.published)}"
   match repaired.first_where(it => it.version.line == wait.line) {
-    some(arrival) => "{start}, and {arrival.name} on {@short_date(arrival.published)}"
+    some(arrival) => "{start}, and {@name(arrival.version)} on {@short_date(arrival.published)}"
     none => "{start}, and {@line_name(wait.line)} is still waiting"
   }
 }

@@ -32,7 +32,19 @@ pub fn read_records(sources: [Source]) -> Vendor fails Refusal {
   mistakes =
     in_whole_files + releases_file.mistakes() + fixes_file.mistakes() + sites_file.mistakes()
   if not mistakes.is_empty() { fail Refusal { mistakes } }
-  Vendor { releases: catalog.releases(), fixes, customers }
+  Vendor { releases: catalog.releases(), fixes, customers, labels: catalog.labels }
+}
+
+// Reads a file of releases by itself, as records with no fixes and no customers.
+pub fn read_releases_alone(source: Source) -> Vendor fails Refusal {
+  (files, in_whole_files) = tell_apart([source])
+  var file = copy files.get(:releases) else RecordFile {}
+  catalog = read_releases(edit file.rows)
+
+  // A mistake that names no file says that one of the other two is missing.
+  mistakes = in_whole_files.filter(it => it.file is not none) + file.mistakes()
+  if not mistakes.is_empty() { fail Refusal { mistakes } }
+  Vendor { releases: catalog.releases(), fixes: [], customers: [], labels: catalog.labels }
 }
 
 // The releases, and their dates where those are known. It's whole unless some couldn't be read.
@@ -42,28 +54,37 @@ data Catalog { dates: Map<Version, Day?>, labels: Labels, is_whole: Bool }
 fn Catalog.releases(self) -> List<Release> {
   @dates.keys().sorted().map(version => Release {
     version,
-    name: @labels.release(version),
     published: @dates[version] else panic("a release with no date is a mistake"),
   })
 }
 
 fn Catalog.date_of(self, version: Version) -> Day? { try @dates.get(version) }
 
-// A release or a line in a row. It goes by the releases file's name for it, if that's known.
-data Named<T> { number: T, name: Text }
+// A release or a line that a row mentions, and the word that it has for it.
+data Mention<T> { number: T, word: Text }
+
+// A mistake spells a release as the releases file does. If that couldn't be read, it has only the
+// row's own word to go by.
+fn Catalog.release_label(self, release: Mention<Version>) -> Text {
+  @labels.releases.get(release.number) else release.word
+}
+
+fn Catalog.line_label(self, line: Mention<Line>) -> Text {
+  @labels.lines.get(line.number) else line.word
+}
 
 fn read_releases(edit rows: List<Row>) -> Catalog {
   var dates = Map<Version, Day?>(), names = Map<Version, Text>(), positions = Map<Version, Size>()
   for position in 0..rows.size {
     edit row = rows[position]
-    named = read_version(edit row)
+    mention = read_version(edit row)
     published = read_day(edit row, "published")
-    Named { number: version, name } = named else continue
+    Mention { number: version, word } = mention else continue
     if positions.has(version) {
       row.faults.push("{names[version]} is given twice.")
     } else {
       positions[version] = position
-      names[version] = name
+      names[version] = word
       dates[version] = published
     }
   }
@@ -81,9 +102,9 @@ fn read_releases(edit rows: List<Row>) -> Catalog {
   Catalog { dates, labels: Labels(names), is_whole }
 }
 
-fn read_version(edit row: Row) -> Named<Version>? {
+fn read_version(edit row: Row) -> Mention<Version>? {
   text = try required(edit row, "version")
-  Named { number: try parse_version(edit row, text), name: text }
+  Mention { number: try parse_version(edit row, text), word: text }
 }
 
 fn read_fixes(edit rows: List<Row>, catalog: Catalog, edit spellings: Spellings) -> List<Fix> {
@@ -126,17 +147,18 @@ fn read_faulty_lines(edit row: Row, catalog: Catalog) -> List<Line>? {
   cell = try required(edit row, "faulty_lines")
   words = cell.words().list()
   lines = words.filter_map(word => find_line(edit row, word, catalog))
-  note_repeats(edit row, lines.map(it => it.name), "faulty_lines")
+  note_repeats(edit row, lines.map(it => catalog.line_label(it)), "faulty_lines")
   if lines.size == words.size { lines.map(it => it.number).sorted() } else { none }
 }
 
 fn read_repairs(edit row: Row, catalog: Catalog, faulty: List<Line>?) -> List<Version> {
   cell = Text(row.cells.get("repairs") else "")
   repairs = cell.words().list().filter_map(word => find_version(edit row, word, catalog))
-  note_repeats(edit row, repairs.map(it => it.name), "repairs")
+  note_repeats(edit row, repairs.map(it => catalog.release_label(it)), "repairs")
   for repair in repairs {
     if faulty is some(lines) and not lines.has(repair.number.line) {
-      row.faults.push("It's repaired in {repair.name}, whose line isn't listed as faulty.")
+      label = catalog.release_label(repair)
+      row.faults.push("It's repaired in {label}, whose line isn't listed as faulty.")
     }
   }
 
@@ -223,22 +245,23 @@ fn read_status(edit row: Row, since: Day?, catalog: Catalog) -> Status? {
   plan = Text(row.cells.get("planned") else "")
   planned = if plan.is_empty() { none } else { find_published(edit row, plan, since, catalog) }
   if running is some(from) and planned is some(to) and to.number <= from.number {
-    row.faults.push("The planned {to.name} isn't newer than the running {from.name}.")
+    (to_label, from_label) = (catalog.release_label(to), catalog.release_label(from))
+    row.faults.push("The planned {to_label} isn't newer than the running {from_label}.")
   }
 
   Status { since: try since, running: try running?.number, planned: planned?.number }
 }
 
-fn read_running(edit row: Row, since: Day?, catalog: Catalog) -> Named<Version>? {
+fn read_running(edit row: Row, since: Day?, catalog: Catalog) -> Mention<Version>? {
   text = try required(edit row, "running")
   find_published(edit row, text, since, catalog)
 }
 
 // A release that a row runs or plans has to be out on the row's own date.
-fn find_published(edit row: Row, text: Str, since: Day?, catalog: Catalog) -> Named<Version>? {
+fn find_published(edit row: Row, text: Str, since: Day?, catalog: Catalog) -> Mention<Version>? {
   version = try find_version(edit row, text, catalog)
   if since is some(day) and catalog.date_of(version.number) is some(published) and day < published {
-    row.faults.push("{version.name} isn't published until {date_of(published)}.")
+    row.faults.push("{catalog.release_label(version)} isn't published until {date_of(published)}.")
   }
 
   version
@@ -246,21 +269,22 @@ fn find_published(edit row: Row, text: Str, since: Day?, catalog: Catalog) -> Na
 
 // A line or a release that matched nothing would read as no bug, no repair or no plan, so each is
 // looked up.
-fn find_line(edit row: Row, text: Str, catalog: Catalog) -> Named<Line>? {
+fn find_line(edit row: Row, text: Str, catalog: Catalog) -> Mention<Line>? {
   line = Line.parse(text) else return fault(edit row, "{text} isn't a version such as 8.1.")
-  name = catalog.labels.lines.get(line)
-  if name is none and catalog.is_whole { return fault(edit row, "{text} has no releases.") }
-  Named { number: line, name: name else text }
+  if catalog.is_whole and not catalog.labels.lines.has(line) {
+    return fault(edit row, "{text} has no releases.")
+  }
+
+  Mention { number: line, word: text }
 }
 
-fn find_version(edit row: Row, text: Str, catalog: Catalog) -> Named<Version>? {
+fn find_version(edit row: Row, text: Str, catalog: Catalog) -> Mention<Version>? {
   version = try parse_version(edit row, text)
-  name = catalog.labels.releases.get(version)
-  if name is none and catalog.is_whole {
+  if catalog.is_whole and not catalog.dates.has(version) {
     return fault(edit row, "{text} isn't among the releases.")
   }
 
-  Named { number: version, name: name else text }
+  Mention { number: version, word: text }
 }
 
 fn parse_version(edit row: Row, text: Str) -> Version? {

@@ -21,7 +21,8 @@ fn mistakes_with(right: Str, wrong: Str) -> List<Text> {
 
 test "a site's rows are gathered in order of date, and it may go back or plan a patch" {
   vendor = read_records(small_files())
-  expect vendor.releases.map(it => it.name).join(" ") == "2.9.0 2.9.1 2.9.2 2.10.0 2.10.1 2.10.2"
+  expect vendor.releases.map(it => vendor.labels.release(it.version)).join(" ")
+    == "2.9.0 2.9.1 2.9.2 2.10.0 2.10.1 2.10.2"
   expect vendor.fixes.map(it => it.severity) == [:critical, :high, :low]
   expect vendor.customers[0].installations[0].history == [
     status(day_of("2026-01-15"), "2.9.1", "2.10.0"),

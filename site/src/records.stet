@@ -2,12 +2,17 @@
 import unicode
 import ./customers { Customer, Status }
 import ./fixes { Fix }
+import ./labels { Labels }
 import ./releases { Day, Release, Version }
 
 // A customer has one record, however many installations it has. That's what lets a count of
 // records be a count of customers.
-pub data Vendor { releases: List<Release>, fixes: List<Fix>, customers: List<Customer> }
-  where has_distinct_names(customers) and has_possible_plans(customers, releases)
+pub data Vendor {
+  releases: List<Release>,
+  fixes: List<Fix>,
+  customers: List<Customer>,
+  labels: Labels,
+} where has_distinct_names(customers) and has_possible_plans(customers, releases)
 
 pub fn has_distinct_names(customers: [Customer]) -> Bool {
   claim result == every later in 0..customers.size {

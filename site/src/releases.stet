@@ -1,4 +1,5 @@
-// Version numbers, the releases that carry them, and the upgrades between those.
+// Version numbers, the releases that carry them, and the upgrades between those. These are only
+// numbers, and labels.stet says how each is written.
 import time
 
 pub type Day = time.DayNumber
@@ -29,13 +30,7 @@ pub proof fn versions_compare_by_number(a: Version, b: Version) {
   claim (a < b) == ((a.line.major, a.line.minor, a.patch) < (b.line.major, b.line.minor, b.patch))
 }
 
-// `name` is the version as the releases file writes it, with any leading zeros.
-pub data Release { key version: Version, name: Text, published: Day }
-
-// The end of the name, as in ".3".
-pub fn Release.patch_label(self) -> Text {
-  ".{@name.cut_last('.').1 else panic("a release's name has three parts")}"
-}
+pub data Release { key version: Version, published: Day }
 
 pub fn Release.is_out(self, day: Day) -> Bool { @published <= day }
 

@@ -1,4 +1,4 @@
-import ./helpers { fix, installation, release, status, version }
+import ./helpers { fix, installation, release, status, vendor_of, version }
 
 // Both of Acme's installations would lose the low fix, and one would lose the critical fix too.
 // The release that repairs both comes out on day 10.
@@ -8,14 +8,14 @@ fn acme(filter: Filter, day: Day = 10) -> Entry {
     installation(["Payroll"], [status(0, "1.0.1", "2.0.0")]),
     installation(["Ledger"], [status(0, "1.0.1", "2.0.0")]),
   ]
-  vendor = Vendor {
-    releases: [release("1.0.1", 0), release("2.0.0", 0), release("2.0.1", 0), release("2.0.2", 10)],
-    fixes: [
+  vendor = vendor_of(
+    [release("1.0.1", 0), release("2.0.0", 0), release("2.0.1", 0), release("2.0.2", 10)],
+    [
       fix(1, "1.0 2.0", "1.0.1 2.0.2", severity: :low, module: "Payroll"),
       fix(2, "1.0 2.0", "1.0.1 2.0.1", severity: :critical, module: "Tax"),
     ],
     customers: [Customer { name: "Acme", installations: sites }],
-  }
+  )
 
   [entry] = report_on(vendor, day, filter) else panic("Acme is listed once")
   entry
@@ -41,11 +41,11 @@ test "a plan is moved only to a published release, which repairs the hidden fixe
 test "a fix isn't listed for sharing its number with one that's lost" {
   lost = fix(1, "1.0 2.0", "1.0.1")
   site = installation(["Tax"], [status(0, "1.0.1", "2.0.0")])
-  vendor = Vendor {
-    releases: [release("1.0.1", 0), release("2.0.0", 0)],
-    fixes: [lost, fix(1, "1.0", "1.0.1", severity: :critical)],
+  vendor = vendor_of(
+    [release("1.0.1", 0), release("2.0.0", 0)],
+    [lost, fix(1, "1.0", "1.0.1", severity: :critical)],
     customers: [Customer { name: "Acme", installations: [site] }],
-  }
+  )
 
   expect report_on(vendor, 0, Filter {}).map(it => it.lost) == [[lost]]
 }

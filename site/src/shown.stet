@@ -5,7 +5,6 @@ import ./calendar
 import ./dataset { Dataset }
 import ./files { Mistake, Source }
 import ./keeping
-import ./labels { Labels }
 import ./reading { read_records }
 import ./records { Vendor }
 import ./releases { Day }
@@ -32,7 +31,7 @@ pub var mistakes = List<Mistake>()
 pub live dataset = @showing.dataset
 pub live trouble = @showing.trouble
 pub live vendor = @dataset.vendor
-pub live labels = Labels.of(@vendor.releases)
+pub live labels = @vendor.labels
 pub live span = @dataset.span
 
 // As in "Nov 24", with the year too if the timeline has more than one.

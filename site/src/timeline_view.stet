@@ -20,7 +20,7 @@ live filtered = if state.filter.is_empty() {
 
 // The most characters in a label to the left of the track, and in a release's.
 live longest_tick = longest(shown.labels.lines.values() + ["{@peak}"])
-live longest_patch = longest(shown.vendor.releases.map(it => it.patch_label()))
+live longest_patch = longest(shown.vendor.releases.map(it => shown.labels.patch(it.version)))
 
 fn longest(labels: [Text]) -> Size { labels.map(it => it.char_count()).max() else 0 }
 
@@ -91,7 +91,7 @@ view Lane(line: Line) {
       room = releases.get(i + 1).map(next => percent_of(next.published - release.published))
       <Spot day={release.published} room={room else 100.0} length={@longest_patch}>
         <span class="release" class.is-out={release.is_out(state.day)}>
-          <span class="if-room">{release.patch_label()}</span>
+          <span class="if-room">{shown.labels.patch(release.version)}</span>
         </span>
       </Spot>
     }

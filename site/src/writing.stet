@@ -11,9 +11,9 @@ import ./releases { Release }
 import ./report { Entry, Risk }
 
 pub fn file_of(vendor: Vendor, kind: Kind) -> Text {
-  labels = Labels.of(vendor.releases)
+  labels = vendor.labels
   match kind {
-    :releases => as_file(kind.columns(), vendor.releases.map(release_row))
+    :releases => as_file(kind.columns(), vendor.releases.map(it => release_row(it, labels)))
     :fixes => as_file(kind.columns(), vendor.fixes.map(it => fix_row(it, labels)))
     :installations => installations_file(vendor.customers, labels)
   }
@@ -23,7 +23,9 @@ pub fn installations_file(customers: [Customer], labels: Labels) -> Text {
   as_file(Kind.installations.columns(), customers.flat_map(it => customer_rows(it, labels)))
 }
 
-fn release_row(release: Release) -> List<Text> { [release.name, "{date_of(release.published)}"] }
+fn release_row(release: Release, labels: Labels) -> List<Text> {
+  [labels.release(release.version), "{date_of(release.published)}"]
+}
 
 fn fix_row(fix: Fix, labels: Labels) -> List<Text> {
   [
@@ -78,10 +80,14 @@ fn risk_row(customer: Str, risk: Risk, labels: Labels) -> List<Text> {
     labels.release(risk.upgrade.from),
     labels.release(risk.upgrade.to),
     fixes_cell(worst_first(risk.lost)),
-    risk.recommended?.name else "None yet",
-    risk.move_to?.name else "None yet",
+    advice_cell(risk.recommended, labels),
+    advice_cell(risk.move_to, labels),
     fixes_cell(risk.warning?.lost else []),
   ]
+}
+
+fn advice_cell(advised: Release?, labels: Labels) -> Text {
+  advised.map(it => labels.release(it.version)) else "None yet"
 }
 
 fn fixes_cell(fixes: [Fix]) -> Text { fixes.map(it => it.label()).join(" ") }
