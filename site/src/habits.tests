@@ -29,7 +29,7 @@ const habits_file = """
 fn read_with(right: Str, wrong: Str) -> Vendor {
   files = [releases_file, fixes_file, habits_file]
   expect files.count(it => it.contains(right)) == 1
-  read_vendor(
+  read_sample(
     releases_file.replace(right, wrong),
     fixes_file.replace(right, wrong),
     habits_file.replace(right, wrong),
@@ -37,7 +37,7 @@ fn read_with(right: Str, wrong: Str) -> Vendor {
 }
 
 test "sound records are read, with a customer's sites together" {
-  read = read_vendor(releases_file, fixes_file, habits_file)
+  read = read_sample(releases_file, fixes_file, habits_file)
   expect (read.releases.size, read.fixes.size) == (5, 2)
   expect read.customers.map(it => "{it.name} {it.installations.size}") == ["Café Acme 2", "Birch 1"]
 }
@@ -100,10 +100,10 @@ fn with_each_slip(file: Str, slips: fn(Str, Str) -> List<Text>) -> List<Text> {
 // Returns how many slips were tried.
 fn expect_each_refused(slips: fn(Str, Str) -> List<Text>) -> Size {
   bad_fixes = with_each_slip(fixes_file, slips)
-  for file in bad_fixes { expect read_vendor(releases_file, file, habits_file) fails _ }
+  for file in bad_fixes { expect read_sample(releases_file, file, habits_file) fails _ }
 
   bad_sites = with_each_slip(habits_file, slips)
-  for file in bad_sites { expect read_vendor(releases_file, fixes_file, file) fails _ }
+  for file in bad_sites { expect read_sample(releases_file, fixes_file, file) fails _ }
 
   bad_fixes.size + bad_sites.size
 }
@@ -143,7 +143,7 @@ test "no list may name anything twice" {
 }
 
 test "an installation follows its habits" {
-  row = InstallationRow {
+  habits = Habits {
     customer: "Acme",
     site: "Head office",
     modules: "tax",
@@ -153,7 +153,7 @@ test "an installation follows its habits" {
     testing_lag: 3,
   }
 
-  site = Installation { site: row.site, modules: [], history: history_of(row, vendor.releases) }
+  site = installation_of(habits, vendor.releases)
   expect site.status_on(day_of("2026-07-16"))?.running == version("7.4.9")
   expect site.status_on(day_of("2026-07-17"))?.running == version("7.4.10")
   expect site.status_on(day_of("2026-07-23"))?.planned is none

@@ -2,7 +2,7 @@
 import ./calendar { day_of }
 import ./dataset { Dataset, Span }
 import ./fixes { Module }
-import ./habits { read_vendor }
+import ./habits { read_sample }
 import ./records { Vendor }
 import ./releases { Day }
 
@@ -19,9 +19,9 @@ pub const modules: List<Module> = [
 
 const releases_file: Str = embed "sample/releases.csv"
 const fixes_file: Str = embed "sample/fixes.csv"
-const installations_file: Str = embed "sample/installations.csv"
+const habits_file: Str = embed "sample/installations.csv"
 
-pub const vendor: Vendor = read_vendor(releases_file, fixes_file, installations_file) catch e {
+pub const vendor: Vendor = read_sample(releases_file, fixes_file, habits_file) catch e {
   panic("the sample can't be read: {e}")
 }
 

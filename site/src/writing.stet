@@ -2,7 +2,7 @@
 // the list of affected customers.
 import csv
 import ./calendar { date_of }
-import ./customers { Customer }
+import ./customers { Customer, Installation }
 import ./files { Kind }
 import ./fixes { Fix, worst_first }
 import ./labels { Labels }
@@ -15,12 +15,12 @@ pub fn file_of(vendor: Vendor, kind: Kind) -> Text {
   match kind {
     :releases => as_file(kind.columns(), vendor.releases.map(it => release_row(it, labels)))
     :fixes => as_file(kind.columns(), vendor.fixes.map(it => fix_row(it, labels)))
-    :installations => installations_file(vendor.customers, labels)
+    :installations => installations_file(vendor.customers.flat_map(it => customer_rows(it, labels)))
   }
 }
 
-pub fn installations_file(customers: [Customer], labels: Labels) -> Text {
-  as_file(Kind.installations.columns(), customers.flat_map(it => customer_rows(it, labels)))
+pub fn installations_file(rows: [List<Text>]) -> Text {
+  as_file(Kind.installations.columns(), rows)
 }
 
 fn release_row(release: Release, labels: Labels) -> List<Text> {
@@ -39,21 +39,18 @@ fn fix_row(fix: Fix, labels: Labels) -> List<Text> {
 }
 
 fn customer_rows(customer: Customer, labels: Labels) -> List<List<Text>> {
-  var rows = List<List<Text>>()
-  for site in customer.installations {
-    for status in site.history {
-      rows.push([
-        customer.name,
-        site.site,
-        site.modules.join(";"),
-        "{date_of(status.since)}",
-        labels.release(status.running),
-        status.planned.map(it => labels.release(it)) else "",
-      ])
-    }
-  }
+  customer.installations.flat_map(site => site_rows(customer.name, site, labels))
+}
 
-  rows
+pub fn site_rows(customer: Str, site: Installation, labels: Labels) -> List<List<Text>> {
+  site.history.map(status => [
+    customer,
+    site.site,
+    site.modules.join(";"),
+    "{date_of(status.since)}",
+    labels.release(status.running),
+    status.planned.map(it => labels.release(it)) else "",
+  ])
 }
 
 const report_headings: List<Text> = [
