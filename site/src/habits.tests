@@ -1,7 +1,7 @@
-import csv
 import ./calendar { day_of }
 import ./helpers { version }
 import ./sample { vendor }
+import ./small { with_each_slip }
 
 const releases_file = """
   version,published
@@ -36,112 +36,6 @@ fn read_with(right: Str, wrong: Str) -> Vendor {
   )
 }
 
-test "sound records are read, with a customer's sites together" {
-  read = read_sample(releases_file, fixes_file, habits_file)
-  expect (read.releases.size, read.fixes.size) == (5, 2)
-  expect read.customers.map(it => "{it.name} {it.installations.size}") == ["Café Acme 2", "Birch 1"]
-}
-
-test "a word that can't be read is refused by name" {
-  expect read_with("tax payroll", "tax payrol") fails Mistake { what: "payrol isn't a module", .. }
-}
-
-test "a plan to go backward, or to stay in the same version, is refused" {
-  expect read_with("2.0,0,,0", "2.0,0,{each("1.0", "2.0")},0") fails Mistake { .. }
-}
-
-test "a plan for a version that doesn't exist is refused" {
-  expect read_with("1.0,0,2.0,0", "1.0,0,2.2,0") fails Mistake { .. }
-}
-
-test "a bug in a version that doesn't exist is refused" {
-  expect read_with("payslip,2.0 3.0", "payslip,2.0 3.1") fails Mistake { .. }
-}
-
-test "a site with no modules is refused" {
-  expect read_with("Shop,tax", "Shop,") fails Mistake { .. }
-}
-
-test "a customer is one customer, however the rows write the name" {
-  spelling = each("café acme", "Café Acme ", "Cafe\u{301} Acme")
-  read = read_with("Café Acme,Depot", "{spelling},Depot")
-  expect read.customers.map(it => "{it.name} {it.installations.size}") == ["Café Acme 2", "Birch 1"]
-}
-
-test "a release can't have two dates" {
-  expect read_with("3.0.0,2026-02-15", "3.0.0,2026-02-15\n2.0.1,2026-01-20") fails Mistake { .. }
-}
-
-test "a patch can't come out before the one that it follows" {
-  expect read_with("2.0.1,2026-03-01", "2.0.1,2026-01-14") fails Mistake { .. }
-}
-
-test "a repair can't be in a version that's said to lack the bug" {
-  expect read_with("payslip,2.0 3.0", "payslip,3.0") fails Mistake { .. }
-}
-
-// Returns the file with each change that `slips` makes to one cell, given its column's name.
-fn with_each_slip(file: Str, slips: fn(Str, Str) -> List<Text>) -> List<Text> {
-  rows = csv.rows(file, ',')
-  var files = List<Text>()
-  for row in 1..rows.size {
-    for column, name in rows[0] {
-      for slip in slips(name, rows[row][column]) {
-        var changed = copy rows
-        changed[row][column] = slip
-        files.push(changed.map(it => it.join(",")).join("\n"))
-      }
-    }
-  }
-
-  files
-}
-
-// Returns how many slips were tried.
-fn expect_each_refused(slips: fn(Str, Str) -> List<Text>) -> Size {
-  bad_fixes = with_each_slip(fixes_file, slips)
-  for file in bad_fixes { expect read_sample(releases_file, file, habits_file) fails _ }
-
-  bad_sites = with_each_slip(habits_file, slips)
-  for file in bad_sites { expect read_sample(releases_file, fixes_file, file) fails _ }
-
-  bad_fixes.size + bad_sites.size
-}
-
-test "wherever a version or a release is named, it has to be one that's on record" {
-  tried = expect_each_refused((_, cell) => {
-    named = cell.words().list().filter(it => it.has('.'))
-    named.map(it => cell.replace(it, "{it}9"))
-  })
-
-  expect tried == 13
-}
-
-test "no cell may be blank, but for a plan or a fix's repairs" {
-  blank = each("", " ")
-  tried = expect_each_refused((column, _) => {
-    if column is "planned_line" | "repairs" { [] } else { [blank] }
-  })
-
-  expect tried == 28
-}
-
-test "no row of any file may be given twice" {
-  files: List<Text> = [releases_file, fixes_file, habits_file]
-  for row in files.flat_map(file => file.lines()[1..].map(it => Text(it))) {
-    expect read_with(row, "{row}\n{row}") fails Mistake { .. }
-  }
-}
-
-test "no list may name anything twice" {
-  tried = expect_each_refused((column, cell) => {
-    is_list = column is "faulty_lines" | "repairs" | "modules"
-    if is_list { cell.words().list().map(it => "{cell} {it}") } else { [] }
-  })
-
-  expect tried == 12
-}
-
 test "an installation follows its habits" {
   habits = Habits {
     customer: "Acme",
@@ -158,4 +52,73 @@ test "an installation follows its habits" {
   expect site.status_on(day_of("2026-07-17"))?.running == version("7.4.10")
   expect site.status_on(day_of("2026-07-23"))?.planned is none
   expect site.status_on(day_of("2026-07-24"))?.planned == version("9.0.0")
+}
+
+test "sound habits are read, with a customer's sites together" {
+  read = read_sample(releases_file, fixes_file, habits_file)
+  expect (read.releases.size, read.fixes.size) == (5, 2)
+  expect read.customers.map(it => "{it.name} {it.installations.size}") == ["Café Acme 2", "Birch 1"]
+}
+
+test "a customer is one customer, however its habits write the name" {
+  spelling = each("café acme", "Café Acme ", "Cafe\u{301} Acme")
+  read = read_with("Café Acme,Depot", "{spelling},Depot")
+  expect read.customers.map(it => "{it.name} {it.installations.size}") == ["Café Acme 2", "Birch 1"]
+}
+
+test "a habit's module that no fix has is refused by name" {
+  expect read_with("tax payroll", "tax payrol") fails Mistake { what: "payrol isn't a module", .. }
+}
+
+test "a habit of planning to go backward, or to stay in the same version, is refused" {
+  expect read_with("2.0,0,,0", "2.0,0,{each("1.0", "2.0")},0") fails Mistake { .. }
+}
+
+test "a habit of planning a version that doesn't exist is refused" {
+  expect read_with("1.0,0,2.0,0", "1.0,0,2.2,0") fails Mistake { .. }
+}
+
+test "a site's habits may not be given twice" {
+  for row in habits_file.lines()[1..] { expect read_with(row, "{row}\n{row}") fails Mistake { .. } }
+}
+
+// Returns how many slips were tried.
+fn expect_each_refused(slips: fn(Str, Str) -> List<Text>) -> Size {
+  files = with_each_slip(habits_file, slips)
+  for file in files { expect read_sample(releases_file, fixes_file, file) fails _ }
+
+  files.size
+}
+
+test "each version that habits name has to have releases" {
+  tried = expect_each_refused((_, cell) => if cell.has('.') { ["{cell}9"] } else { [] })
+  expect tried == 5
+}
+
+test "no cell of a site's habits may be blank, but for its plan" {
+  blank = each("", " ")
+  tried = expect_each_refused((column, _) => if column == "planned_line" { [] } else { [blank] })
+  expect tried == 18
+  expect read_with("Shop,tax", "Shop,{blank}") fails Mistake { .. }
+}
+
+test "a site's habits may not name a module twice" {
+  tried = expect_each_refused((column, cell) => {
+    if column == "modules" { cell.words().list().map(it => "{cell} {it}") } else { [] }
+  })
+
+  expect tried == 4
+}
+
+// reading.tests has each kind of mistake that these two files can have.
+test "a mistake in the sample's releases or fixes stops it from being read" {
+  expect read_with("2.0.1,2026-03-01", "2.0.1,2026-01-14") fails Mistake {
+    what: "2.0.1 can't come out before 2.0.0.",
+    ..,
+  }
+
+  expect read_with("payslip,2.0 3.0", "payslip,2.0 3.1") fails Mistake {
+    what: "3.1 has no releases.",
+    ..,
+  }
 }

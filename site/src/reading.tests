@@ -3,7 +3,8 @@ import ./calendar { day_of }
 import ./files { Kind }
 import ./helpers { status }
 import ./small {
-  changed, files_of, small_files, small_with, text_of, tied_files, with_four_mistakes,
+  as_csv, changed, files_of, small_files, small_with, text_of, tied_files, with_each_slip,
+  with_four_mistakes,
 }
 import ./writing { file_of }
 
@@ -127,6 +128,7 @@ test "a mistake in a release is blamed on its own row alone" {
     ("2026-01-12", "2025-11-02", "3: 2.9.1 can't come out before 2.9.0."),
     ("2.9.1,2026-01-12", "2.9.1", "3: It has too few cells."),
     ("2027-04-06", "2027-04-06\n2.9.01,2026-01-12", "8: 2.9.1 is given twice."),
+    ("2027-04-06", "2027-04-06\n2.9.1,2026-01-20", "8: 2.9.1 is given twice."),
     ("2027-04-06", "2027-04-06\n3.0,2027-01-01", "8: 3.0 isn't a release such as 8.1.3."),
   )
   expect mistakes_with(right, wrong) == ["releases.csv, row {said}"]
@@ -183,6 +185,52 @@ test "a mistake in an installation is blamed on its own row alone" {
   )
   expect mistakes_with("Main,Routing,2026-02-15,2.9.1,2.10.1", wrong)
     == ["installations.csv, row 6: {said}"]
+}
+
+// Tries each slip in each cell of the small fixes and installations. Returns how many it tried.
+fn expect_each_refused(slips: fn(Str, Str) -> List<Text>) -> Size {
+  var tried = 0
+  for file in small_files()[1..] {
+    for slipped in with_each_slip(text_of(file), slips) {
+      expect not mistakes_with(text_of(file), slipped).is_empty()
+      tried += 1
+    }
+  }
+
+  tried
+}
+
+test "wherever a version or a release is named, it has to be one that's on record" {
+  tried = expect_each_refused((_, cell) => {
+    named = cell.words().list().filter(it => it.has('.'))
+    named.map(it => cell.replace(it, "{it}9"))
+  })
+
+  expect tried == 22
+}
+
+test "no cell may be blank, but for a plan or a fix's repairs" {
+  blank = each("", " ")
+  tried =
+    expect_each_refused((column, _) => if column is "planned" | "repairs" { [] } else { [blank] })
+  expect tried == 50
+}
+
+test "no list may name anything twice" {
+  tried = expect_each_refused((column, cell) => match column {
+    "faulty_lines" | "repairs" => cell.words().list().map(it => "{cell} {it}")
+    "modules" => cell.split(';').list().map(it => "{cell};{it}")
+    else => []
+  })
+
+  expect tried == 21
+}
+
+test "no row of any file may be given twice" {
+  for file in small_files() {
+    text = text_of(file)
+    for row in text.lines()[1..] { expect mistakes_with(text, "{text}\n{row}").size == 1 }
+  }
 }
 
 // Adds blank cells to each row, under the headings that are given.
@@ -327,10 +375,7 @@ fn with_slip(file: Source, slip: Slip) -> Source {
   var rows = csv.rows(text_of(file), ',')
   (row, column) = (Int(slip.row) % rows.size, Int(slip.column) % rows[0].size)
   rows[row][column] = slip.text else rows[1 + Int(slip.other_row) % (rows.size - 1)][column]
-  var sheet = csv.Writer.for_programs(',')
-  for cells in rows { sheet.write_row(cells) }
-
-  Source { ..file, text: sheet.take_text() }
+  Source { ..file, text: as_csv(rows) }
 }
 
 test "changed records are refused, or open with all of their rows and read back the same" (

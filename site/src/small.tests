@@ -1,4 +1,5 @@
 // Records that are small enough to check by hand, and ways to change them.
+import csv
 import ./files { Source }
 
 const releases_text = """
@@ -97,3 +98,27 @@ const tied_installations = """
 // These releases tie on date and these fixes on severity. Both are listed from the highest down, so
 // the files' order and the numbers' give different answers.
 pub fn tied_files() -> List<Source> { files_of(tied_releases, tied_fixes, tied_installations) }
+
+// Returns the file once for each change that `slips` makes to one cell, given its column's name.
+pub fn with_each_slip(file: Str, slips: fn(Str, Str) -> List<Text>) -> List<Text> {
+  rows = csv.rows(file, ',')
+  var files = List<Text>()
+  for row in 1..rows.size {
+    for column, name in rows[0] {
+      for slip in slips(name, rows[row][column]) {
+        var slipped = copy rows
+        slipped[row][column] = slip
+        files.push(as_csv(slipped))
+      }
+    }
+  }
+
+  files
+}
+
+pub fn as_csv(rows: [List<Text>]) -> Text {
+  var sheet = csv.Writer.for_programs(',')
+  for row in rows { sheet.write_row(row) }
+
+  sheet.take_text()
+}
