@@ -30,17 +30,8 @@ main.page-width { padding-block: 0.8rem 2rem; }
 #headline strong { display: block; font-family: var(--font-heading); font-size: 1.6rem; font-weight: 400; line-height: 1.1; }
 #headline b { color: var(--ember); font-size: 3.2rem; }
 
+/* Beside the grid, table_fit.css widens the second column for long releases. */
 .panels { display: grid; grid-template-columns: var(--columns); gap: 1rem; align-items: start; }
-
-/* A line of the table of customers has four releases, an arrow and two marks, which take this many
-   ems. Its other columns take the rest. Beside the grid, long releases get their room from that. */
-.panels { --releases-ems: calc((var(--release-length) - 1) * 2.4 + 4.5); --other-columns: 16rem; }
-@media (min-width: 70.01rem) {
-  .panels {
-    --table-panel: calc(var(--releases-ems) * 1em + var(--other-columns) + 2.4rem);
-    grid-template-columns: minmax(0, 1fr) minmax(min(var(--table-panel), 100% - 20rem), 1.1fr);
-  }
-}
 
 .panel { min-width: 0; padding: 1rem 1.1rem; border: 1px solid var(--border); border-radius: 12px; background: var(--card); }
 .panel tr { --row-background: var(--card); }

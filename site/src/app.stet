@@ -8,10 +8,8 @@ import ./grid_view { UpgradeGrid }
 import ./records_view { RecordsBar }
 import ./shown
 import ./state
+import ./table_fit { TableFit }
 import ./timeline_view { Timeline }
-
-// The table of customers makes room for this many characters in a release.
-live longest_release = shown.labels.releases.values().map(it => it.size).max() else 0
 
 view Page() {
   <header class="masthead">
@@ -29,10 +27,10 @@ view Page() {
   <main class="page-width">
     <RecordsBar/>
     <FilterBar/>
-    <div class="panels" key={shown.generation} style.--release-length={@longest_release}>
+    <TableFit class="panels" key={shown.generation}>
       <UpgradeGrid/>
       <div class="stack"><AffectedCustomers/><Delays/></div>
-    </div>
+    </TableFit>
   </main>
   if state.customer is some(customer) { <CustomerSheet key={customer.name} customer={customer}/> }
 

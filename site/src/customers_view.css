@@ -8,19 +8,3 @@ footer p { margin: 0 auto 0 0; color: var(--muted-foreground); font-size: 0.87re
 .mark { margin-inline-start: 0.2em; }
 #mark-key { display: flex; align-items: baseline; gap: 0.4rem; margin: 0.6rem 0 0; font-size: 0.87rem; }
 #mark-key :global(svg) { flex: none; translate: 0 0.15em; color: var(--warning); }
-
-.affected { container-type: inline-size; }
-
-/* In a card, an upgrade that's too long for a line takes two. */
-@media (max-width: 48rem) {
-  .version { white-space: normal; overflow-wrap: anywhere; }
-}
-
-/* Six columns fit only if they're close together and their headings can wrap. A release can't wrap,
-   or the columns would fall out of step, so the very longest get smaller type. */
-@media (min-width: 48.01rem) {
-  .version { font-size: min(1em, (100cqw - var(--other-columns)) / var(--releases-ems)); }
-  #customers :global(:is(th, td):not(:first-child)) { padding-inline-start: 0.4rem; }
-  #customers :global(:is(th, td):not(:last-child)) { padding-inline-end: 0.4rem; }
-  #customers :global(th) { white-space: normal; }
-}
