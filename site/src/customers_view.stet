@@ -29,15 +29,18 @@ fn row_for(entry: Entry) -> Row {
   Row { name: entry.name, worst: worst.severity, lost: entry.lost.size }
 }
 
+// The table's columns, in order. One that sorts has the name of a field of Row.
+table Heading | label: Str      | sorts: Bool {
+  name        | "Customer"      | true
+  upgrade     | "Next upgrade"  | false
+  worst       | "Worst"         | true
+  lost        | "Lost"          | true
+  safe        | "Earliest safe" | false
+  move        | "Move plan to"  | false
+}
+
 fn columns() -> List<Column> {
-  [
-    data_table.column("name", "Customer"),
-    data_table.column("upgrade", "Next upgrade", has_data: false),
-    data_table.column("worst", "Worst"),
-    data_table.column("lost", "Lost"),
-    data_table.column("safe", "Earliest safe", has_data: false),
-    data_table.column("move", "Move plan to", has_data: false),
-  ]
+  Heading.all.map(it => data_table.column(it.name, it.label, has_data: it.sorts))
 }
 
 pub view AffectedCustomers() {
@@ -70,8 +73,9 @@ pub view AffectedCustomers() {
     } else {
       <data_table.Table table={@table} label="Affected customers" class="affected">
         view cell(row, field) {
+          heading = Heading.from_name(field) else panic("each column is a Heading")
           if @entries.first_where(it => it.name == row.name) is some(entry) {
-            <EntryCell entry={entry} row={row} field={field}/>
+            <EntryCell entry={entry} row={row} heading={heading}/>
           }
         }
       </data_table.Table>
@@ -126,22 +130,22 @@ fn why_nobody() -> Text {
 }
 
 // A customer with several installations at risk gets a line for each.
-view EntryCell(entry: Entry, row: Row, field: Str) {
-  match field {
-    "name" => <button class="plain name row-link" on.click={state.open_customer(entry.name)}>
+view EntryCell(entry: Entry, row: Row, heading: Heading) {
+  match heading {
+    :name => <button class="plain name row-link" on.click={state.open_customer(entry.name)}>
       {entry.name}
     </button>
-    "upgrade" => for risk in entry.risks {
+    :upgrade => for risk in entry.risks {
       <div class="version">{shown.labels.upgrade(risk.upgrade)}</div>
     }
-    "worst" => <span class="worst">
+    :worst => <span class="worst">
       <span class="pip severity-{row.worst.name}"></span>{row.worst.label}
     </span>
-    "lost" => "{row.lost}"
-    "safe" => for risk in entry.risks {
+    :lost => "{row.lost}"
+    :safe => for risk in entry.risks {
       <Recommendation answer={risk.recommended} warning={risk.warning}/>
     }
-    else => for risk in entry.risks {
+    :move => for risk in entry.risks {
       <Recommendation answer={risk.move_to} warning={risk.warning}/>
     }
   }

@@ -27,8 +27,6 @@ fn customers_losing(fix: Fix) -> Size {
 
 pub view Delays() {
   var shows_all = false
-  live is_long =
-    @rows.size > short_list_size and @rows.sum(it => it.delays.size) > most_bars_at_once
 
   <section class="panel" id="delays" aria-labelledby="delays-title">
     <header>
@@ -41,17 +39,7 @@ pub view Delays() {
       <p class="nothing">{why_no_delays()}</p>
     } else {
       <Summary/>
-      <ul>
-        for i, row in @rows key row.fix.id {
-          is_added = if @shows_all { not @is_long } else { state.filter.fix_id == row.fix.id }
-          if i < short_list_size or is_added { <DelayRow row={row}/> }
-        }
-        if @shows_all and @is_long {
-          for row in @rows[short_list_size..] key row.fix.id row_height 600 {
-            <DelayRow row={row}/>
-          }
-        }
-      </ul>
+      <DelayList shows_all={@shows_all}/>
       if @rows.size > short_list_size {
         <button class="ghost more" on.click={@shows_all = not @shows_all}>
           if @shows_all { "Show fewer" } else { "Show all {@rows.size} fixes" }
@@ -94,6 +82,36 @@ view Summary() {
 }
 
 fn in_days(days: Size) -> Text { days.with_noun("day", "days") }
+
+// The first `short_list_size` rows are always drawn. This says which of the later ones are.
+type LaterRows = only_the_picked | all_at_once | as_scrolled_to
+
+fn later_rows(shows_all: Bool) -> LaterRows {
+  if not shows_all or @rows.size <= short_list_size { return :only_the_picked }
+  if @rows.sum(it => it.delays.size) > most_bars_at_once { :as_scrolled_to } else { :all_at_once }
+}
+
+fn LaterRows.draws_at_once(self, fix: Fix) -> Bool {
+  match self {
+    :only_the_picked => state.filter.fix_id == fix.id
+    :all_at_once => true
+    :as_scrolled_to => false
+  }
+}
+
+view DelayList(shows_all: Bool) {
+  live later = later_rows(shows_all)
+
+  <ul>
+    // These share one loop, so that a row keeps the focus as it moves into the first few or out.
+    for i, row in @rows key row.fix.id {
+      if i < short_list_size or @later.draws_at_once(row.fix) { <DelayRow row={row}/> }
+    }
+    if @later is :as_scrolled_to {
+      for row in @rows[short_list_size..] key row.fix.id row_height 600 { <DelayRow row={row}/> }
+    }
+  </ul>
+}
 
 view DelayRow(row: FixDelays) {
   filter = state.filter
