@@ -1,4 +1,4 @@
-// Makes the table of customers fit its panel, however long the releases are (rule 6). The sums are
+// Makes the table of customers fit its panel, however long the releases are (rule 16). The sums are
 // all in table_fit.css, which needs only the length of the longest release.
 import ./shown
 
