@@ -4,7 +4,7 @@ import csv
 import ./customers { Installation, Status }
 import ./files { Mistake, Source }
 import ./names { name_key }
-import ./reading { Refusal, read_records, read_releases_alone }
+import ./reading { read_records, read_releases_alone }
 import ./records { Vendor }
 import ./releases { Day, Line, Release, Version, lines_of }
 import ./writing { installations_file, site_rows }
@@ -31,14 +31,8 @@ pub fn read_sample(releases_file: Str, fixes_file: Str, habits_file: Str) -> Ven
 
   releases = Source { name: "releases", text: releases_file }
   fixes = Source { name: "fixes", text: fixes_file }
-  vendor = read_records([
-    releases,
-    fixes,
-    dated_rows(all_habits, releases),
-  ]) catch Refusal(refusal) {
-    fail refusal.mistakes[0]
-  }
-
+  sources = [releases, fixes, dated_rows(all_habits, releases)]
+  vendor = read_records(sources) catch refusal { fail refusal.mistakes[0] }
   refuse_unknown_modules(vendor)
   vendor
 }
@@ -62,7 +56,7 @@ fn refuse_unknown_modules(vendor: Vendor) {
 
 // Returns the file of installations that these habits lead to.
 fn dated_rows(all_habits: [Habits], releases: Source) -> Source {
-  known = read_releases_alone(releases)
+  known = read_releases_alone(releases) catch refusal { fail refusal.mistakes[0] }
   rows = all_habits.flat_map(habits => {
     site_rows(habits.customer, installation_of(habits, known.releases), known.labels)
   })
