@@ -42,10 +42,7 @@ pub fn earliest_safe(
     }
   }
 
-  candidates = releases
-    .filter(it => within is none or within == it.version.line)
-    .filter(it => running < it.version and it.is_out(day))
-    .sorted_by(it => it.version)
+  candidates = newer_in_order(releases, running, day, within)
 
   // A release mostly loses what the one before it did, so each search starts at the last lost fix.
   var start: Size = 0
@@ -56,9 +53,46 @@ pub fn earliest_safe(
     }
 
     upgrade = Upgrade { from: running, to: release.version }
-    start = fixes[start..].find_where(fix => site.would_lose(fix, upgrade)).map(it => start + it)
-      else fixes[..start].find_where(fix => site.would_lose(fix, upgrade))
-      else return release
+    start = find_loss(fixes, site, upgrade, start) else return release
+  }
+
+  none
+}
+
+// This and `find_loss` go through every release for every site, so they're written as plain loops,
+// which are faster in a browser than `filter` and `find_where`.
+fn newer_in_order(releases: [Release], running: Version, day: Day, within: Line?) -> List<Release> {
+  spec wanted = releases.filter(it => {
+    running < it.version and it.published <= day and (within is none or within == it.version.line)
+  })
+
+  claim is_permutation(result, wanted)
+  claim every later in 0..result.size {
+    every earlier in 0..later { result[earlier].version <= result[later].version }
+  }
+
+  var newer = List<Release>()
+  for release in releases {
+    is_in_line = within is none or within == release.version.line
+    if is_in_line and running < release.version and release.is_out(day) { newer.push(release) }
+  }
+
+  newer.sort_with((a, b) => a.version < b.version)
+  newer
+}
+
+// Returns the position of a fix that's lost, looking from `start` on and then before it.
+fn find_loss(fixes: [Fix], site: Installation, upgrade: Upgrade, start: Size) -> Size? {
+  proved require start <= fixes.size
+  claim (result is none) == keeps_everything(fixes, site, upgrade.from, upgrade.to)
+  claim if result is some(position) { position < fixes.size }
+
+  for i in start..fixes.size {
+    if site.would_lose(fixes[i], upgrade) { return i }
+  }
+
+  for i in 0..start {
+    if site.would_lose(fixes[i], upgrade) { return i }
   }
 
   none
